@@ -1,3 +1,28 @@
 // Numbers that are held as the unevaluated sum of two or four doubles.
 
 pub module
+
+import ./src/error_free
+
+// Returns `a + b` as a double would round it, and the error of that rounding. The two add up to
+// exactly the true sum, unless that overflows.
+pub fn two_sum(a: F64, b: F64) -> (F64, F64) {
+  claim never allocates
+  claim never panics
+
+  // Knuth's branchless sum can overflow on the way when an operand is the largest double.
+  if a.abs() >= b.abs() {
+    error_free.ordered_two_sum(a, b)
+  } else {
+    error_free.ordered_two_sum(b, a)
+  }
+}
+
+// Returns `a * b` as a double would round it, and the error of that rounding. The two add up to
+// exactly the true product, unless that overflows, or is below 2^-968 so that its error underflows.
+pub fn two_product(a: F64, b: F64) -> (F64, F64) {
+  claim never allocates
+  claim never panics
+
+  error_free.two_product(a, b)
+}

@@ -55,6 +55,35 @@ pub fn Exact.in_units(self, exponent: Int) -> Integer {
   if shift >= 0 { @mantissa.shl(shift) } else { @mantissa.shr(-shift) }
 }
 
+// The double that's nearest to the number, with a tie going to even.
+pub fn Exact.nearest_float(self) -> F64 {
+  denominator = Integer.from_int(1).shl(max(-@exponent, 0))
+  @mantissa.shl(max(@exponent, 0)).divide_to_float(denominator) else panic("it's beyond any double")
+}
+
+// The first n words of the number, each being the double that's nearest to what's left.
+pub fn Exact.leading_words(self, n: Size) -> List<F64> {
+  var words = List<F64>()
+  for _ in 0..n { words.push(@sub(Exact.sum_of(words)).nearest_float()) }
+  words
+}
+
+pub fn is_in_normal_form(words: [F64]) -> Bool {
+  Exact.sum_of(words).leading_words(words.size) == words
+}
+
+// The spec's own rule: no word is more than half a unit in the last place of the one before.
+pub fn descend_without_overlap(words: [F64]) -> Bool {
+  for i in 1..words.size {
+    if words[i] == 0.0 { continue }
+    if words[i - 1] == 0.0 { return false }
+    last_place = Exact.power_of_two(Exact.of_float(words[i - 1]).exponent)
+    if not Exact.of_float(words[i]).abs().scaled(1).is_at_most(last_place) { return false }
+  }
+
+  true
+}
+
 test "exact arithmetic agrees with sums that are done by hand" {
   expect Exact.of_float(-0.375).equals(Exact.whole(-3).scaled(-3))
   expect Exact.of_float(5e-324).equals(Exact.power_of_two(-1074))

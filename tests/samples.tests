@@ -16,3 +16,19 @@ pub fn awkward_float(edit rng: Rng, exponent: Int) -> F64 {
 
   F64(if rng.chance(0.5) { mantissa } else { -mantissa }).ldexp(exponent - 52)
 }
+
+// Doubles that fall from 2^exponent by about a word at a time. They often tie, touch or leave gaps,
+// and needn't be in normal form.
+pub fn falling_floats<n>(edit rng: Rng, exponent: Int) -> [F64; n] {
+  var floats = [0.0; n], place = exponent
+  for i in 0..n {
+    floats[i] = if i > 0 and rng.below(10) == 0 { 0.0 } else { awkward_float(edit rng, place) }
+    place -= match rng.below(8) {
+      0 | 1 => 53
+      2 => rng.between(55, 120)
+      else => 54
+    }
+  }
+
+  floats
+}

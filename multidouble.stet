@@ -2,7 +2,10 @@
 
 pub module
 
+import ./src/double_double
 import ./src/error_free
+
+pub type DoubleDouble = double_double.DoubleDouble
 
 // Returns `a + b` as a double would round it, and the error of that rounding. The two add up to
 // exactly the true sum, unless that overflows.

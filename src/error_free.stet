@@ -20,3 +20,20 @@ pub inline fn two_product(a: F64, b: F64) -> (F64, F64) {
   product = a * b
   (product, a.mul_add(b, -product))
 }
+
+// The rounded quotient, and exactly what's left of `a` after taking that many `b`s from it.
+pub inline fn quotient_and_remainder(a: F64, b: F64) -> (F64, F64) {
+  quotient = a / b
+  (quotient, (-quotient).mul_add(b, a))
+}
+
+// The rounded square root, and exactly what's left of `a` after taking its square.
+pub inline fn root_and_remainder(a: F64) -> (F64, F64) {
+  root = a.sqrt()
+  (root, (-root).mul_add(root, a))
+}
+
+// The remainders of a number below `tiny` may underflow, though its quotient or root is far from
+// doing so. Such a number is first multiplied by `lift`, which is an exact square.
+pub const tiny = 1.0.ldexp(-780)
+pub const lift = 1.0.ldexp(400)

@@ -32,3 +32,28 @@ pub fn falling_floats<n>(edit rng: Rng, exponent: Int) -> [F64; n] {
 
   floats
 }
+
+// The same floats as far as some word. That one is nudged or replaced, and the rest are new.
+pub fn nearby_floats<n>(edit rng: Rng, floats: [F64; n]) -> [F64; n] {
+  at = rng.below(n)
+  (_, exponent) = floats[at].frexp()
+  fresh = falling_floats<n>(edit rng, if floats[at] == 0.0 { -400 } else { exponent - 1 })
+
+  var nearby = floats
+  for i in at..n { nearby[i] = fresh[i - at] }
+  if rng.chance(0.8) {
+    nearby[at] = floats[at] + fresh[0].ldexp(-rng.between(1, 53))
+  }
+
+  nearby
+}
+
+// An exponent from anywhere in the range of doubles, and often from near one of its ends.
+pub fn any_exponent(edit rng: Rng) -> Int {
+  match rng.below(4) {
+    0 => rng.between(-1074, -750)
+    1 => rng.between(1018, 1022)
+    2 => rng.between(-3, 3)
+    else => rng.between(-1074, 1022)
+  }
+}

@@ -1,0 +1,113 @@
+// Numbers of two words. In the comments, u is 2^-53, and an error is relative to the true answer.
+// The sum and product are from Joldes, Muller and Popescu, "Tight and rigorous error bounds for
+// basic building blocks of double-word arithmetic" (2017).
+
+import ./error_free {
+  lift, ordered_two_sum, quotient_and_remainder, root_and_remainder, tiny, two_product, two_sum,
+}
+import ./expansion
+
+// A number with 106 bits, or about 31 digits. Its value is the exact sum of its words. Equal
+// numbers have equal words, so `==` and `<` are exact.
+pub type DoubleDouble { pub readonly words: [F64; 2] }
+  where expansion.is_normal(words) or words[0].is_nan()
+
+DoubleDouble is Ordered
+
+const nan = DoubleDouble { words: [F64.nan(); 2] }
+
+// Every operation ends here. `high` and `low` have to suit ordered_two_sum.
+inline fn normalized(high: F64, low: F64) -> DoubleDouble {
+  (first, second) = ordered_two_sum(high, low)
+  if first.is_finite() { DoubleDouble { words: [first, second] } } else { nan }
+}
+
+// Exactly this double, or NaN for an infinity. The double 0.1 isn't a tenth, so parse that instead.
+pub fn DoubleDouble.from_float(x: F64) -> DoubleDouble {
+  claim never allocates
+
+  normalized(x, 0.0)
+}
+
+// The exact sum of two doubles, which may overlap or come in either order.
+pub fn DoubleDouble.from_words(words: [F64; 2]) -> DoubleDouble {
+  claim never allocates
+
+  [a, b] = words
+  if a.abs() >= b.abs() { normalized(a, b) } else { normalized(b, a) }
+}
+
+// The nearest double.
+pub fn DoubleDouble.to_float(self) -> F64 { @words[0] }
+
+// Whether this came from an overflow, a division by zero or the root of a negative number.
+pub fn DoubleDouble.is_nan(self) -> Bool { @words[0].is_nan() }
+
+pub fn DoubleDouble.neg(self) -> DoubleDouble {
+  claim never allocates
+
+  DoubleDouble { words: [-@words[0], -@words[1]] }
+}
+
+pub fn DoubleDouble.abs(self) -> DoubleDouble {
+  claim never allocates
+
+  if @words[0] < 0.0 { @neg() } else { self }
+}
+
+// The error is about 3u² at most, however much cancels.
+pub fn DoubleDouble.add(self, other: DoubleDouble) -> DoubleDouble {
+  claim never allocates
+
+  (high, high_error) = two_sum(@words[0], other.words[0])
+  (low, low_error) = two_sum(@words[1], other.words[1])
+  (sum, error) = ordered_two_sum(high, high_error + low)
+  normalized(sum, error + low_error)
+}
+
+pub fn DoubleDouble.sub(self, other: DoubleDouble) -> DoubleDouble {
+  claim never allocates
+
+  @add(other.neg())
+}
+
+// The error is at most 5u².
+pub fn DoubleDouble.mul(self, other: DoubleDouble) -> DoubleDouble {
+  claim never allocates
+
+  [a0, a1] = @words
+  [b0, b1] = other.words
+  (product, error) = two_product(a0, b0)
+  normalized(product, error + a1.mul_add(b0, a0.mul_add(b1, a1 * b1)))
+}
+
+// The error is about 11u² at most. Dividing by zero gives NaN.
+pub fn DoubleDouble.div(self, other: DoubleDouble) -> DoubleDouble {
+  claim never allocates
+
+  if @words[0].abs() < tiny { return quotient(@scaled(lift), other).scaled(1.0 / lift) }
+  quotient(self, other)
+}
+
+inline fn quotient(a: DoubleDouble, b: DoubleDouble) -> DoubleDouble {
+  (first, remainder) = quotient_and_remainder(a.words[0], b.words[0])
+  normalized(first, (-first).mul_add(b.words[1], remainder + a.words[1]) / b.words[0])
+}
+
+// The error is at most 5u². The root of a negative number is NaN.
+pub fn DoubleDouble.sqrt(self) -> DoubleDouble {
+  claim never allocates
+
+  if @words[0] == 0.0 { return self }
+  if @words[0] < tiny { return root(@scaled(lift)).scaled(1.0 / lift.sqrt()) }
+  root(self)
+}
+
+inline fn root(a: DoubleDouble) -> DoubleDouble {
+  (first, remainder) = root_and_remainder(a.words[0])
+  normalized(first, (remainder + a.words[1]) / (2.0 * first))
+}
+
+fn DoubleDouble.scaled(self, power_of_two: F64) -> DoubleDouble {
+  normalized(@words[0] * power_of_two, @words[1] * power_of_two)
+}

@@ -1,0 +1,130 @@
+// Numbers of four words. In the comments, u is 2^-53, and an error is relative to the true answer.
+//
+// Each operation sorts its terms into levels, where level k is about u^k of the answer. A level is
+// added up without loss, by passing its rounding errors down to the next, and only the last level
+// is rounded. The totals nearly always settle into normal form in one pass. When they don't, the
+// exact sum in expansion.stet takes over.
+
+import hint
+import ./double_double { DoubleDouble }
+import ./error_free { two_sum }
+import ./expansion
+
+// A number with 212 bits, or about 63 digits. Its value is the exact sum of its words. Equal
+// numbers have equal words, so `==` and `<` are exact.
+pub type QuadDouble { pub readonly words: [F64; 4] }
+  where expansion.is_normal(words) or words[0].is_nan()
+
+QuadDouble is Ordered
+
+// Returns exactly these words if they are in normal form, and otherwise their rounded sum.
+inline fn normalized(words: [F64; 4]) -> QuadDouble {
+  if expansion.is_normal(words) { QuadDouble { words } } else { rounded_sum(words) }
+}
+
+// The slow way, which takes any terms. Its error is about u⁴ at most.
+fn rounded_sum<count>(terms: [F64; count]) -> QuadDouble {
+  hint.no_inline()
+  hint.cold_path()
+  QuadDouble { words: expansion.round_sum<4, count>(terms) }
+}
+
+// Exactly this double, or NaN for an infinity. The double 0.1 isn't a tenth, so parse that instead.
+pub fn QuadDouble.from_float(x: F64) -> QuadDouble {
+  claim never allocates
+
+  normalized([x, 0.0, 0.0, 0.0])
+}
+
+// The sum of four doubles, which may overlap or come in any order. It's exact if it fits four
+// words.
+pub fn QuadDouble.from_words(words: [F64; 4]) -> QuadDouble {
+  claim never allocates
+
+  normalized(words)
+}
+
+pub fn QuadDouble.from_double_double(x: DoubleDouble) -> QuadDouble {
+  claim never allocates
+
+  normalized([x.words[0], x.words[1], 0.0, 0.0])
+}
+
+// The first two words.
+pub fn QuadDouble.to_double_double(self) -> DoubleDouble {
+  claim never allocates
+
+  DoubleDouble.from_words([@words[0], @words[1]])
+}
+
+// The nearest double.
+pub fn QuadDouble.to_float(self) -> F64 { @words[0] }
+
+// Whether this came from an overflow, a division by zero or the root of a negative number.
+pub fn QuadDouble.is_nan(self) -> Bool { @words[0].is_nan() }
+
+pub fn QuadDouble.neg(self) -> QuadDouble {
+  claim never allocates
+
+  QuadDouble { words: [-@words[0], -@words[1], -@words[2], -@words[3]] }
+}
+
+pub fn QuadDouble.abs(self) -> QuadDouble {
+  claim never allocates
+
+  if @words[0] < 0.0 { @neg() } else { self }
+}
+
+// The error is under 2u⁴, however much cancels.
+pub fn QuadDouble.add(self, other: QuadDouble) -> QuadDouble {
+  claim never allocates
+
+  sum(@words, other.words)
+}
+
+pub fn QuadDouble.sub(self, other: QuadDouble) -> QuadDouble {
+  claim never allocates
+
+  [b0, b1, b2, b3] = other.words
+  sum(@words, [-b0, -b1, -b2, -b3])
+}
+
+// Rounding level 4 costs under 2^9 u⁵ of the larger operand. That's u⁴/16 of a sum that keeps this
+// much of it.
+const least_uncanceled = 1.0.ldexp(-40)
+
+inline fn sum(a: [F64; 4], b: [F64; 4]) -> QuadDouble {
+  (s0, e1) = two_sum(a[0], b[0])
+  (s1, e2) = two_sum(a[1], b[1])
+  (s2, e3) = two_sum(a[2], b[2])
+  (s3, e4) = two_sum(a[3], b[3])
+
+  if s0.abs() >= least_uncanceled * a[0].abs() {
+    (level1, f2) = two_sum(s1, e1)
+    (level2, f3, g3) = three_sum(s2, e2, f2)
+    (part3, f4, g4) = three_sum(s3, e3, f3)
+    (level3, h4) = two_sum(part3, g3)
+    level4 = ((e4 + f4) + g4) + h4
+
+    [w0, w1, w2, rest] = settled(s0, level1, level2, level3)
+    words = [w0, w1, w2, rest + level4]
+    if expansion.is_normal(words) { return QuadDouble { words } }
+  }
+
+  rounded_sum([s0, s1, e1, s2, e2, s3, e3, e4])
+}
+
+// The rounded sum, and the two errors that make it exact.
+inline fn three_sum(a: F64, b: F64, c: F64) -> (F64, F64, F64) {
+  (partial, first_error) = two_sum(a, b)
+  (total, second_error) = two_sum(partial, c)
+  (total, first_error, second_error)
+}
+
+// Fills each word from the levels below it. The sum is exactly what it was.
+inline fn settled(level0: F64, level1: F64, level2: F64, level3: F64) -> [F64; 4] {
+  (w0, rest1) = two_sum(level0, level1)
+  (w1, rest2) = two_sum(rest1, level2)
+  (w2, w3) = two_sum(rest2, level3)
+  [w0, w1, w2, w3]
+}

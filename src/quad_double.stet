@@ -5,9 +5,10 @@
 // is rounded. The totals nearly always settle into normal form in one pass. When they don't, the
 // exact sum in expansion.stet takes over.
 
+import arrays
 import hint
 import ./double_double { DoubleDouble }
-import ./error_free { two_sum }
+import ./error_free { lift, quotient_and_remainder, root_and_remainder, tiny, two_product, two_sum }
 import ./expansion
 
 // A number with 212 bits, or about 63 digits. Its value is the exact sum of its words. Equal
@@ -114,11 +115,101 @@ inline fn sum(a: [F64; 4], b: [F64; 4]) -> QuadDouble {
   rounded_sum([s0, s1, e1, s2, e2, s3, e3, e4])
 }
 
+// Level 3 is at most 34u³. Its roundings, and level 4, which is left out, come to about 130u⁴.
+pub fn QuadDouble.mul(self, other: QuadDouble) -> QuadDouble {
+  claim never allocates
+
+  [a0, a1, a2, a3] = @words
+  [b0, b1, b2, b3] = other.words
+  (level0, e00) = two_product(a0, b0)
+
+  (p01, e01) = two_product(a0, b1)
+  (p10, e10) = two_product(a1, b0)
+  (level1, f2, g2) = three_sum(p01, p10, e00)
+
+  (p02, e02) = two_product(a0, b2)
+  (p20, e20) = two_product(a2, b0)
+  (p11, e11) = two_product(a1, b1)
+  (level2, errors) = seven_sum([p02, p20, e01, e10, p11, f2, g2])
+
+  products = a0.mul_add(b3, a3.mul_add(b0, a1.mul_add(b2, a2.mul_add(b1, (e02 + e20) + e11))))
+  normalized(settled(level0, level1, level2, products + errors))
+}
+
+// The error is under 512u⁴. Dividing by zero gives NaN.
+pub fn QuadDouble.div(self, other: QuadDouble) -> QuadDouble {
+  claim never allocates
+
+  if @words[0].abs() < tiny { return quotient(@scaled(lift), other).scaled(1.0 / lift) }
+  quotient(self, other)
+}
+
+// Long division. Level k is what's left of a there, and dividing it by b0 gives the next digit.
+fn quotient(a: QuadDouble, b: QuadDouble) -> QuadDouble {
+  [a0, a1, a2, a3] = a.words
+  [b0, b1, b2, b3] = b.words
+  (q0, r1) = quotient_and_remainder(a0, b0)
+
+  (p01, e01) = two_product(-q0, b1)
+  (level1, f2, g2) = three_sum(a1, r1, p01)
+  (q1, r2) = quotient_and_remainder(level1, b0)
+
+  (p02, e02) = two_product(-q0, b2)
+  (p11, e11) = two_product(-q1, b1)
+  (level2, errors) = seven_sum([a2, e01, p02, f2, g2, p11, r2])
+  (q2, r3) = quotient_and_remainder(level2, b0)
+
+  products = (-q2).mul_add(b1, (-q1).mul_add(b2, (-q0).mul_add(b3, (a3 + e02) + e11)))
+  normalized(settled(q0, q1, q2, ((products + r3) + errors) / b0))
+}
+
+// The error is under 256u⁴. The root of a negative number is NaN.
+pub fn QuadDouble.sqrt(self) -> QuadDouble {
+  claim never allocates
+
+  if @words[0] == 0.0 { return self }
+  if @words[0] < tiny { return root(@scaled(lift)).scaled(1.0 / lift.sqrt()) }
+  root(self)
+}
+
+// The same as long division, with the root so far as the divisor.
+fn root(a: QuadDouble) -> QuadDouble {
+  [a0, a1, a2, a3] = a.words
+  (q0, r1) = root_and_remainder(a0)
+  divisor = 2.0 * q0
+
+  (level1, f2) = two_sum(a1, r1)
+  (q1, r2) = quotient_and_remainder(level1, divisor)
+
+  (p11, e11) = two_product(-q1, q1)
+  (part2, f3, g3) = three_sum(a2, p11, f2)
+  (level2, h3) = two_sum(part2, r2)
+  (q2, r3) = quotient_and_remainder(level2, divisor)
+
+  level3 = (-2.0 * q1).mul_add(q2, (((a3 + e11) + f3) + g3) + (h3 + r3))
+  normalized(settled(q0, q1, q2, level3 / divisor))
+}
+
+fn QuadDouble.scaled(self, power_of_two: F64) -> QuadDouble {
+  normalized(arrays.map(@words, word => word * power_of_two))
+}
+
 // The rounded sum, and the two errors that make it exact.
 inline fn three_sum(a: F64, b: F64, c: F64) -> (F64, F64, F64) {
   (partial, first_error) = two_sum(a, b)
   (total, second_error) = two_sum(partial, c)
   (total, first_error, second_error)
+}
+
+// The rounded sum, and the rounded sum of its errors. The terms go in pairs, so that few sums wait
+// for another. The error bounds count on the larger terms coming last.
+inline fn seven_sum(terms: [F64; 7]) -> (F64, F64) {
+  (first, e1) = two_sum(terms[0], terms[1])
+  (second, e2) = two_sum(terms[2], terms[3])
+  (left, e3) = two_sum(first, second)
+  (right, e4, e5) = three_sum(terms[4], terms[5], terms[6])
+  (total, e6) = two_sum(left, right)
+  (total, (((e1 + e2) + e3) + (e4 + e5)) + e6)
 }
 
 // Fills each word from the levels below it. The sum is exactly what it was.

@@ -1,6 +1,6 @@
 import multidouble { DoubleDouble, QuadDouble }
 import random { Rng }
-import ./bounds { is_close }
+import ./bounds { is_close, is_close_to_ratio, is_close_to_root }
 import ./exact { Exact }
 import ./samples { any_exponent, awkward_float, falling_floats, nearby_floats }
 
@@ -16,6 +16,9 @@ fn check_operations(a: QuadDouble, b: QuadDouble) {
   y = Exact.sum_of(b.words)
   expect is_close(a.add(b).words, x.add(y), 211)
   expect is_close(a.sub(b).words, x.sub(y), 211)
+  expect is_close(a.mul(b).words, x.mul(y), 204)
+  if b != number(0.0) { expect is_close_to_ratio(a.div(b).words, x, y, 203) }
+  expect is_close_to_root(a.abs().sqrt().words, x.abs(), 204)
   expect (a < b) == (x.compare(y) < 0) and (a == b) == x.equals(y)
 }
 
@@ -67,6 +70,14 @@ test "a word far below the others survives their cancellation" {
   expect a.sub(a) == number(0.0)
 }
 
+test "whole numbers that fit stay whole" {
+  a = number(9007199254740991.0)
+  square = a.mul(a)
+  expect Exact.sum_of(square.mul(a).words)
+    .equals(Exact.sum_of(square.words).mul(Exact.sum_of(a.words)))
+  expect square.div(a) == a and square.sqrt() == a
+}
+
 test "four words in any order make their sum" (seed: Int) {
   var rng = random.new(seed)
   var words = falling_floats<4>(edit rng, any_exponent(edit rng))
@@ -89,12 +100,27 @@ test "what's out of range is NaN, and stays so" {
   huge = number(F64.max_value())
   bad = each(
     huge.add(huge),
+    huge.mul(huge),
+    huge.div(number(0.5)),
+    one.div(number(0.0)),
+    number(0.0).div(number(0.0)),
+    one.neg().sqrt(),
     number(F64.infinity()),
     QuadDouble.from_words([1.0, 0.0, 0.0, F64.nan()]),
     QuadDouble.from_double_double(DoubleDouble.from_float(F64.nan())),
   )
 
-  results = [bad, bad.neg(), bad.abs(), one.add(bad), bad.sub(bad)]
+  results = [
+    bad,
+    bad.neg(),
+    bad.abs(),
+    bad.sqrt(),
+    one.add(bad),
+    bad.sub(bad),
+    number(0.0).mul(bad),
+    one.div(bad),
+    bad.div(one),
+  ]
   expect results.all(result => result.is_nan() and result.to_float().is_nan())
   expect bad.to_double_double().is_nan()
   expect bad != bad and not (bad < one or bad <= one or bad > one or bad >= one)

@@ -6,6 +6,7 @@ import ./error_free {
   lift, ordered_two_sum, quotient_and_remainder, root_and_remainder, tiny, two_product, two_sum,
 }
 import ./expansion
+import ./parsing { ParseError }
 
 // A number with 106 bits, or about 31 digits. Its value is the exact sum of its words. Equal
 // numbers have equal words, so `==` and `<` are exact.
@@ -35,6 +36,11 @@ pub fn DoubleDouble.from_words(words: [F64; 2]) -> DoubleDouble {
 
   [a, b] = words
   if a.abs() >= b.abs() { normalized(a, b) } else { normalized(b, a) }
+}
+
+// Reads text such as "-12.5" or ".3e-7". Each word is the double that's nearest to what's left.
+pub fn DoubleDouble.parse(text: Str) -> DoubleDouble fails ParseError {
+  DoubleDouble { words: parsing.parse<2>(text) }
 }
 
 // The nearest double.

@@ -10,6 +10,7 @@ import hint
 import ./double_double { DoubleDouble }
 import ./error_free { lift, quotient_and_remainder, root_and_remainder, tiny, two_product, two_sum }
 import ./expansion
+import ./parsing { ParseError }
 
 // A number with 212 bits, or about 63 digits. Its value is the exact sum of its words. Equal
 // numbers have equal words, so `==` and `<` are exact.
@@ -56,6 +57,11 @@ pub fn QuadDouble.to_double_double(self) -> DoubleDouble {
   claim never allocates
 
   DoubleDouble.from_words([@words[0], @words[1]])
+}
+
+// Reads text such as "-12.5" or ".3e-7". Each word is the double that's nearest to what's left.
+pub fn QuadDouble.parse(text: Str) -> QuadDouble fails ParseError {
+  QuadDouble { words: parsing.parse<4>(text) }
 }
 
 // The nearest double.

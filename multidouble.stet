@@ -5,11 +5,13 @@ pub module
 import ./src/double_double
 import ./src/error_free
 import ./src/parsing
+import ./src/printing
 import ./src/quad_double
 
 pub type DoubleDouble = double_double.DoubleDouble
 pub type QuadDouble = quad_double.QuadDouble
 pub type ParseError = parsing.ParseError
+pub type DigitCount = printing.DigitCount
 
 // Returns `a + b` as a double would round it, and the error of that rounding. The two add up to
 // exactly the true sum, unless that overflows.

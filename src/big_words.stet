@@ -31,7 +31,9 @@ pub fn from_ratio<n>(numerator: Integer, denominator: Integer) -> [F64; n]? {
     rest = rest.sub(to_units([words[i]]).mul(denominator))
   }
 
-  // What's left over may have broken a tie, and it's about to be dropped.
+  if expansion.is_normal(words) { return words }
+
+  // What's left over broke a tie, and now that it's dropped, the tie has to go to even.
   normal = expansion.round_sum<n, n>(words)
   if normal[0].is_nan() { none } else { normal }
 }

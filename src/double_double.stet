@@ -7,6 +7,7 @@ import ./error_free {
 }
 import ./expansion
 import ./parsing { ParseError }
+import ./printing { DigitCount }
 
 // A number with 106 bits, or about 31 digits. Its value is the exact sum of its words. Equal
 // numbers have equal words, so `==` and `<` are exact.
@@ -14,6 +15,11 @@ pub type DoubleDouble { pub readonly words: [F64; 2] }
   where expansion.is_normal(words) or words[0].is_nan()
 
 DoubleDouble is Ordered
+
+// It prints up to 31 digits, which is as many as always survive being parsed.
+DoubleDouble is Shown {
+  fn text(self) -> Text { printing.brief(@words, 31) }
+}
 
 const nan = DoubleDouble { words: [F64.nan(); 2] }
 
@@ -42,6 +48,14 @@ pub fn DoubleDouble.from_words(words: [F64; 2]) -> DoubleDouble {
 pub fn DoubleDouble.parse(text: Str) -> DoubleDouble fails ParseError {
   DoubleDouble { words: parsing.parse<2>(text) }
 }
+
+// The number rounded to this many significant digits, as in "1.2500e1".
+pub fn DoubleDouble.to_scientific(self, digits: DigitCount) -> Text {
+  printing.scientific(@words, digits)
+}
+
+// Every digit of the number, so that `parse` gives the same words back. Save a number this way.
+pub fn DoubleDouble.to_exact_text(self) -> Text { printing.exact(@words) }
 
 // The nearest double.
 pub fn DoubleDouble.to_float(self) -> F64 { @words[0] }

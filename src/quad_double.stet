@@ -11,6 +11,7 @@ import ./double_double { DoubleDouble }
 import ./error_free { lift, quotient_and_remainder, root_and_remainder, tiny, two_product, two_sum }
 import ./expansion
 import ./parsing { ParseError }
+import ./printing { DigitCount }
 
 // A number with 212 bits, or about 63 digits. Its value is the exact sum of its words. Equal
 // numbers have equal words, so `==` and `<` are exact.
@@ -18,6 +19,11 @@ pub type QuadDouble { pub readonly words: [F64; 4] }
   where expansion.is_normal(words) or words[0].is_nan()
 
 QuadDouble is Ordered
+
+// It prints up to 63 digits, which is as many as always survive being parsed.
+QuadDouble is Shown {
+  fn text(self) -> Text { printing.brief(@words, 63) }
+}
 
 // Returns exactly these words if they are in normal form, and otherwise their rounded sum.
 inline fn normalized(words: [F64; 4]) -> QuadDouble {
@@ -63,6 +69,14 @@ pub fn QuadDouble.to_double_double(self) -> DoubleDouble {
 pub fn QuadDouble.parse(text: Str) -> QuadDouble fails ParseError {
   QuadDouble { words: parsing.parse<4>(text) }
 }
+
+// The number rounded to this many significant digits, as in "1.2500e1".
+pub fn QuadDouble.to_scientific(self, digits: DigitCount) -> Text {
+  printing.scientific(@words, digits)
+}
+
+// Every digit of the number, so that `parse` gives the same words back. Save a number this way.
+pub fn QuadDouble.to_exact_text(self) -> Text { printing.exact(@words) }
 
 // The nearest double.
 pub fn QuadDouble.to_float(self) -> F64 { @words[0] }

@@ -7,9 +7,11 @@ import ./src/error_free
 import ./src/parsing
 import ./src/printing
 import ./src/quad_double
+import ./src/real
 
 pub type DoubleDouble = double_double.DoubleDouble
 pub type QuadDouble = quad_double.QuadDouble
+pub trait Real = real.Real
 pub type ParseError = parsing.ParseError
 pub type DigitCount = printing.DigitCount
 

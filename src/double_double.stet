@@ -8,6 +8,7 @@ import ./error_free {
 import ./expansion
 import ./parsing { ParseError }
 import ./printing { DigitCount }
+import ./real { Real }
 
 // A number with 106 bits, or about 31 digits. Its value is the exact sum of its words. Equal
 // numbers have equal words, so `==` and `<` are exact.
@@ -15,6 +16,88 @@ pub type DoubleDouble { pub readonly words: [F64; 2] }
   where expansion.is_normal(words) or words[0].is_nan()
 
 DoubleDouble is Ordered
+
+pub DoubleDouble is Real {
+  precision = 106
+
+  // Exactly this double, or NaN for an infinity. The double 0.1 isn't a tenth, so parse that
+  // instead.
+  fn from_float(x: F64) -> DoubleDouble {
+    claim never allocates
+
+    normalized(x, 0.0)
+  }
+
+  // Exactly this integer.
+  fn from_int(n: Int) -> DoubleDouble {
+    claim never allocates
+
+    normalized(F64(n >> 32) * 4294967296.0, F64(n & 0xffff_ffff))
+  }
+
+  // Reads text such as "-12.5" or ".3e-7". Each word is the double that's nearest to what's left.
+  fn parse(text: Str) -> DoubleDouble fails ParseError {
+    DoubleDouble { words: parsing.parse<2>(text) }
+  }
+
+  // The nearest double.
+  fn to_float(self) -> F64 { @words[0] }
+
+  fn neg(self) -> DoubleDouble {
+    claim never allocates
+
+    DoubleDouble { words: [-@words[0], -@words[1]] }
+  }
+
+  fn abs(self) -> DoubleDouble {
+    claim never allocates
+
+    if @words[0] < 0.0 { @neg() } else { self }
+  }
+
+  // The error is about 3u² at most, however much cancels.
+  fn add(self, other: DoubleDouble) -> DoubleDouble {
+    claim never allocates
+
+    (high, high_error) = two_sum(@words[0], other.words[0])
+    (low, low_error) = two_sum(@words[1], other.words[1])
+    (sum, error) = ordered_two_sum(high, high_error + low)
+    normalized(sum, error + low_error)
+  }
+
+  fn sub(self, other: DoubleDouble) -> DoubleDouble {
+    claim never allocates
+
+    @add(other.neg())
+  }
+
+  // The error is at most 5u².
+  fn mul(self, other: DoubleDouble) -> DoubleDouble {
+    claim never allocates
+
+    [a0, a1] = @words
+    [b0, b1] = other.words
+    (product, error) = two_product(a0, b0)
+    normalized(product, error + a1.mul_add(b0, a0.mul_add(b1, a1 * b1)))
+  }
+
+  // The error is about 11u² at most. Dividing by zero gives NaN.
+  fn div(self, other: DoubleDouble) -> DoubleDouble {
+    claim never allocates
+
+    if @words[0].abs() < tiny { return quotient(@scaled(lift), other).scaled(1.0 / lift) }
+    quotient(self, other)
+  }
+
+  // The error is at most 5u². The root of a negative number is NaN.
+  fn sqrt(self) -> DoubleDouble {
+    claim never allocates
+
+    if @words[0] == 0.0 { return self }
+    if @words[0] < tiny { return root(@scaled(lift)).scaled(1.0 / lift.sqrt()) }
+    root(self)
+  }
+}
 
 // It prints up to 31 digits, which is as many as always survive being parsed.
 DoubleDouble is Shown {
@@ -29,24 +112,12 @@ inline fn normalized(high: F64, low: F64) -> DoubleDouble {
   if first.is_finite() { DoubleDouble { words: [first, second] } } else { nan }
 }
 
-// Exactly this double, or NaN for an infinity. The double 0.1 isn't a tenth, so parse that instead.
-pub fn DoubleDouble.from_float(x: F64) -> DoubleDouble {
-  claim never allocates
-
-  normalized(x, 0.0)
-}
-
 // The exact sum of two doubles, which may overlap or come in either order.
 pub fn DoubleDouble.from_words(words: [F64; 2]) -> DoubleDouble {
   claim never allocates
 
   [a, b] = words
   if a.abs() >= b.abs() { normalized(a, b) } else { normalized(b, a) }
-}
-
-// Reads text such as "-12.5" or ".3e-7". Each word is the double that's nearest to what's left.
-pub fn DoubleDouble.parse(text: Str) -> DoubleDouble fails ParseError {
-  DoubleDouble { words: parsing.parse<2>(text) }
 }
 
 // The number rounded to this many significant digits, as in "1.2500e1".
@@ -57,70 +128,12 @@ pub fn DoubleDouble.to_scientific(self, digits: DigitCount) -> Text {
 // Every digit of the number, so that `parse` gives the same words back. Save a number this way.
 pub fn DoubleDouble.to_exact_text(self) -> Text { printing.exact(@words) }
 
-// The nearest double.
-pub fn DoubleDouble.to_float(self) -> F64 { @words[0] }
-
 // Whether this came from an overflow, a division by zero or the root of a negative number.
 pub fn DoubleDouble.is_nan(self) -> Bool { @words[0].is_nan() }
-
-pub fn DoubleDouble.neg(self) -> DoubleDouble {
-  claim never allocates
-
-  DoubleDouble { words: [-@words[0], -@words[1]] }
-}
-
-pub fn DoubleDouble.abs(self) -> DoubleDouble {
-  claim never allocates
-
-  if @words[0] < 0.0 { @neg() } else { self }
-}
-
-// The error is about 3u² at most, however much cancels.
-pub fn DoubleDouble.add(self, other: DoubleDouble) -> DoubleDouble {
-  claim never allocates
-
-  (high, high_error) = two_sum(@words[0], other.words[0])
-  (low, low_error) = two_sum(@words[1], other.words[1])
-  (sum, error) = ordered_two_sum(high, high_error + low)
-  normalized(sum, error + low_error)
-}
-
-pub fn DoubleDouble.sub(self, other: DoubleDouble) -> DoubleDouble {
-  claim never allocates
-
-  @add(other.neg())
-}
-
-// The error is at most 5u².
-pub fn DoubleDouble.mul(self, other: DoubleDouble) -> DoubleDouble {
-  claim never allocates
-
-  [a0, a1] = @words
-  [b0, b1] = other.words
-  (product, error) = two_product(a0, b0)
-  normalized(product, error + a1.mul_add(b0, a0.mul_add(b1, a1 * b1)))
-}
-
-// The error is about 11u² at most. Dividing by zero gives NaN.
-pub fn DoubleDouble.div(self, other: DoubleDouble) -> DoubleDouble {
-  claim never allocates
-
-  if @words[0].abs() < tiny { return quotient(@scaled(lift), other).scaled(1.0 / lift) }
-  quotient(self, other)
-}
 
 inline fn quotient(a: DoubleDouble, b: DoubleDouble) -> DoubleDouble {
   (first, remainder) = quotient_and_remainder(a.words[0], b.words[0])
   normalized(first, (-first).mul_add(b.words[1], remainder + a.words[1]) / b.words[0])
-}
-
-// The error is at most 5u². The root of a negative number is NaN.
-pub fn DoubleDouble.sqrt(self) -> DoubleDouble {
-  claim never allocates
-
-  if @words[0] == 0.0 { return self }
-  if @words[0] < tiny { return root(@scaled(lift)).scaled(1.0 / lift.sqrt()) }
-  root(self)
 }
 
 inline fn root(a: DoubleDouble) -> DoubleDouble {

@@ -12,6 +12,7 @@ import ./error_free { lift, quotient_and_remainder, root_and_remainder, tiny, tw
 import ./expansion
 import ./parsing { ParseError }
 import ./printing { DigitCount }
+import ./real { Real }
 
 // A number with 212 bits, or about 63 digits. Its value is the exact sum of its words. Equal
 // numbers have equal words, so `==` and `<` are exact.
@@ -20,12 +21,103 @@ pub type QuadDouble { pub readonly words: [F64; 4] }
 
 QuadDouble is Ordered
 
+pub QuadDouble is Real {
+  precision = 212
+
+  // Exactly this double, or NaN for an infinity. The double 0.1 isn't a tenth, so parse that
+  // instead.
+  fn from_float(x: F64) -> QuadDouble {
+    claim never allocates
+
+    normalized([x, 0.0, 0.0, 0.0])
+  }
+
+  // Exactly this integer.
+  fn from_int(n: Int) -> QuadDouble {
+    claim never allocates
+
+    QuadDouble.from_double_double(DoubleDouble.from_int(n))
+  }
+
+  // Reads text such as "-12.5" or ".3e-7". Each word is the double that's nearest to what's left.
+  fn parse(text: Str) -> QuadDouble fails ParseError {
+    QuadDouble { words: parsing.parse<4>(text) }
+  }
+
+  // The nearest double.
+  fn to_float(self) -> F64 { @words[0] }
+
+  fn neg(self) -> QuadDouble {
+    claim never allocates
+
+    QuadDouble { words: [-@words[0], -@words[1], -@words[2], -@words[3]] }
+  }
+
+  fn abs(self) -> QuadDouble {
+    claim never allocates
+
+    if @words[0] < 0.0 { @neg() } else { self }
+  }
+
+  // The error is under 2u⁴, however much cancels.
+  fn add(self, other: QuadDouble) -> QuadDouble {
+    claim never allocates
+
+    sum(@words, other.words)
+  }
+
+  fn sub(self, other: QuadDouble) -> QuadDouble {
+    claim never allocates
+
+    [b0, b1, b2, b3] = other.words
+    sum(@words, [-b0, -b1, -b2, -b3])
+  }
+
+  // Level 3 is at most 34u³. Its roundings, and level 4, which is left out, come to about 130u⁴.
+  fn mul(self, other: QuadDouble) -> QuadDouble {
+    claim never allocates
+
+    [a0, a1, a2, a3] = @words
+    [b0, b1, b2, b3] = other.words
+    (level0, e00) = two_product(a0, b0)
+
+    (p01, e01) = two_product(a0, b1)
+    (p10, e10) = two_product(a1, b0)
+    (level1, f2, g2) = three_sum(p01, p10, e00)
+
+    (p02, e02) = two_product(a0, b2)
+    (p20, e20) = two_product(a2, b0)
+    (p11, e11) = two_product(a1, b1)
+    (level2, errors) = seven_sum([p02, p20, e01, e10, p11, f2, g2])
+
+    products = a0.mul_add(b3, a3.mul_add(b0, a1.mul_add(b2, a2.mul_add(b1, (e02 + e20) + e11))))
+    normalized(settled(level0, level1, level2, products + errors))
+  }
+
+  // The error is under 512u⁴. Dividing by zero gives NaN.
+  fn div(self, other: QuadDouble) -> QuadDouble {
+    claim never allocates
+
+    if @words[0].abs() < tiny { return quotient(@scaled(lift), other).scaled(1.0 / lift) }
+    quotient(self, other)
+  }
+
+  // The error is under 256u⁴. The root of a negative number is NaN.
+  fn sqrt(self) -> QuadDouble {
+    claim never allocates
+
+    if @words[0] == 0.0 { return self }
+    if @words[0] < tiny { return root(@scaled(lift)).scaled(1.0 / lift.sqrt()) }
+    root(self)
+  }
+}
+
 // It prints up to 63 digits, which is as many as always survive being parsed.
 QuadDouble is Shown {
   fn text(self) -> Text { printing.brief(@words, 63) }
 }
 
-// Returns exactly these words if they are in normal form, and otherwise their rounded sum.
+// These very words if they're in normal form, and otherwise their rounded sum.
 inline fn normalized(words: [F64; 4]) -> QuadDouble {
   if expansion.is_normal(words) { QuadDouble { words } } else { rounded_sum(words) }
 }
@@ -37,15 +129,8 @@ fn rounded_sum<count>(terms: [F64; count]) -> QuadDouble {
   QuadDouble { words: expansion.round_sum<4, count>(terms) }
 }
 
-// Exactly this double, or NaN for an infinity. The double 0.1 isn't a tenth, so parse that instead.
-pub fn QuadDouble.from_float(x: F64) -> QuadDouble {
-  claim never allocates
-
-  normalized([x, 0.0, 0.0, 0.0])
-}
-
 // The sum of four doubles, which may overlap or come in any order. It's exact if it fits four
-// words.
+// words, and NaN if the total overflows on the way.
 pub fn QuadDouble.from_words(words: [F64; 4]) -> QuadDouble {
   claim never allocates
 
@@ -65,11 +150,6 @@ pub fn QuadDouble.to_double_double(self) -> DoubleDouble {
   DoubleDouble.from_words([@words[0], @words[1]])
 }
 
-// Reads text such as "-12.5" or ".3e-7". Each word is the double that's nearest to what's left.
-pub fn QuadDouble.parse(text: Str) -> QuadDouble fails ParseError {
-  QuadDouble { words: parsing.parse<4>(text) }
-}
-
 // The number rounded to this many significant digits, as in "1.2500e1".
 pub fn QuadDouble.to_scientific(self, digits: DigitCount) -> Text {
   printing.scientific(@words, digits)
@@ -78,37 +158,8 @@ pub fn QuadDouble.to_scientific(self, digits: DigitCount) -> Text {
 // Every digit of the number, so that `parse` gives the same words back. Save a number this way.
 pub fn QuadDouble.to_exact_text(self) -> Text { printing.exact(@words) }
 
-// The nearest double.
-pub fn QuadDouble.to_float(self) -> F64 { @words[0] }
-
 // Whether this came from an overflow, a division by zero or the root of a negative number.
 pub fn QuadDouble.is_nan(self) -> Bool { @words[0].is_nan() }
-
-pub fn QuadDouble.neg(self) -> QuadDouble {
-  claim never allocates
-
-  QuadDouble { words: [-@words[0], -@words[1], -@words[2], -@words[3]] }
-}
-
-pub fn QuadDouble.abs(self) -> QuadDouble {
-  claim never allocates
-
-  if @words[0] < 0.0 { @neg() } else { self }
-}
-
-// The error is under 2u⁴, however much cancels.
-pub fn QuadDouble.add(self, other: QuadDouble) -> QuadDouble {
-  claim never allocates
-
-  sum(@words, other.words)
-}
-
-pub fn QuadDouble.sub(self, other: QuadDouble) -> QuadDouble {
-  claim never allocates
-
-  [b0, b1, b2, b3] = other.words
-  sum(@words, [-b0, -b1, -b2, -b3])
-}
 
 // Rounding level 4 costs under 2^9 u⁵ of the larger operand. That's u⁴/16 of a sum that keeps this
 // much of it.
@@ -135,35 +186,6 @@ inline fn sum(a: [F64; 4], b: [F64; 4]) -> QuadDouble {
   rounded_sum([s0, s1, e1, s2, e2, s3, e3, e4])
 }
 
-// Level 3 is at most 34u³. Its roundings, and level 4, which is left out, come to about 130u⁴.
-pub fn QuadDouble.mul(self, other: QuadDouble) -> QuadDouble {
-  claim never allocates
-
-  [a0, a1, a2, a3] = @words
-  [b0, b1, b2, b3] = other.words
-  (level0, e00) = two_product(a0, b0)
-
-  (p01, e01) = two_product(a0, b1)
-  (p10, e10) = two_product(a1, b0)
-  (level1, f2, g2) = three_sum(p01, p10, e00)
-
-  (p02, e02) = two_product(a0, b2)
-  (p20, e20) = two_product(a2, b0)
-  (p11, e11) = two_product(a1, b1)
-  (level2, errors) = seven_sum([p02, p20, e01, e10, p11, f2, g2])
-
-  products = a0.mul_add(b3, a3.mul_add(b0, a1.mul_add(b2, a2.mul_add(b1, (e02 + e20) + e11))))
-  normalized(settled(level0, level1, level2, products + errors))
-}
-
-// The error is under 512u⁴. Dividing by zero gives NaN.
-pub fn QuadDouble.div(self, other: QuadDouble) -> QuadDouble {
-  claim never allocates
-
-  if @words[0].abs() < tiny { return quotient(@scaled(lift), other).scaled(1.0 / lift) }
-  quotient(self, other)
-}
-
 // Long division. Level k is what's left of a there, and dividing it by b0 gives the next digit.
 fn quotient(a: QuadDouble, b: QuadDouble) -> QuadDouble {
   [a0, a1, a2, a3] = a.words
@@ -181,15 +203,6 @@ fn quotient(a: QuadDouble, b: QuadDouble) -> QuadDouble {
 
   products = (-q2).mul_add(b1, (-q1).mul_add(b2, (-q0).mul_add(b3, (a3 + e02) + e11)))
   normalized(settled(q0, q1, q2, ((products + r3) + errors) / b0))
-}
-
-// The error is under 256u⁴. The root of a negative number is NaN.
-pub fn QuadDouble.sqrt(self) -> QuadDouble {
-  claim never allocates
-
-  if @words[0] == 0.0 { return self }
-  if @words[0] < tiny { return root(@scaled(lift)).scaled(1.0 / lift.sqrt()) }
-  root(self)
 }
 
 // The same as long division, with the root so far as the divisor.

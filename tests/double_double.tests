@@ -1,4 +1,4 @@
-import multidouble { DoubleDouble }
+import multidouble { DoubleDouble, Real }
 import random { Rng }
 import ./bounds { is_close, is_close_to_ratio, is_close_to_root }
 import ./exact { Exact }

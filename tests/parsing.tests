@@ -1,5 +1,5 @@
 import big { Integer }
-import multidouble { DoubleDouble, QuadDouble }
+import multidouble { DoubleDouble, QuadDouble, Real }
 import random
 import ./bounds { is_close_to_ratio }
 import ./exact { Exact }

@@ -1,5 +1,5 @@
 import big { Integer }
-import multidouble { DoubleDouble, QuadDouble }
+import multidouble { DoubleDouble, QuadDouble, Real }
 import random
 import ./exact { Exact }
 import ./samples { any_exponent, falling_floats }

@@ -1,4 +1,4 @@
-import multidouble { DoubleDouble, QuadDouble }
+import multidouble { DoubleDouble, QuadDouble, Real }
 import random { Rng }
 import ./bounds { is_close, is_close_to_ratio, is_close_to_root }
 import ./exact { Exact }

@@ -1,0 +1,44 @@
+// Lets one routine run at each precision.
+
+import ./parsing { ParseError }
+
+// F64, DoubleDouble and QuadDouble are all Real.
+pub trait Real: Plain + Ordered + Shown {
+  // How many bits of a number are significant.
+  const precision: Int
+
+  from_float(x: F64) -> Self uses nothing
+  from_int(n: Int) -> Self uses nothing
+  parse(text: Str) -> Self fails ParseError uses nothing
+  to_float(self) -> F64 uses nothing
+  neg(self) -> Self uses nothing
+  abs(self) -> Self uses nothing
+  add(self, other: Self) -> Self uses nothing
+  sub(self, other: Self) -> Self uses nothing
+  mul(self, other: Self) -> Self uses nothing
+  div(self, other: Self) -> Self uses nothing
+  sqrt(self) -> Self uses nothing
+}
+
+// These are a double's ordinary operations, so they overflow to an infinity.
+pub F64 is Real {
+  precision = 53
+
+  fn from_float(x: F64) -> F64 { x }
+  fn from_int(n: Int) -> F64 { F64(n) }
+
+  fn parse(text: Str) -> F64 fails ParseError {
+    // The first of two words could be rounded twice, so this only decides what's accepted.
+    _ = parsing.parse<2>(text)
+    text.to_float() else panic("a double can be written as any wider number can")
+  }
+
+  fn to_float(self) -> F64 { self }
+  fn neg(self) -> F64 { -self }
+  fn abs(self) -> F64 { F64.abs(self) }
+  fn add(self, other: F64) -> F64 { self + other }
+  fn sub(self, other: F64) -> F64 { self - other }
+  fn mul(self, other: F64) -> F64 { self * other }
+  fn div(self, other: F64) -> F64 { self / other }
+  fn sqrt(self) -> F64 { F64.sqrt(self) }
+}

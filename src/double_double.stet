@@ -2,6 +2,7 @@
 // The sum and product are from Joldes, Muller and Popescu, "Tight and rigorous error bounds for
 // basic building blocks of double-word arithmetic" (2017).
 
+import ./circle
 import ./error_free {
   lift, ordered_two_sum, quotient_and_remainder, root_and_remainder, tiny, two_product, two_sum,
 }
@@ -19,6 +20,7 @@ DoubleDouble is Ordered
 
 pub DoubleDouble is Real {
   precision = 106
+  pi = DoubleDouble { words: circle.pi_words<2>() }
 
   // Exactly this double, or NaN for an infinity. The double 0.1 isn't a tenth, so parse that
   // instead.

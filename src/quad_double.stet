@@ -7,6 +7,7 @@
 
 import arrays
 import hint
+import ./circle
 import ./double_double { DoubleDouble }
 import ./error_free { lift, quotient_and_remainder, root_and_remainder, tiny, two_product, two_sum }
 import ./expansion
@@ -23,6 +24,7 @@ QuadDouble is Ordered
 
 pub QuadDouble is Real {
   precision = 212
+  pi = QuadDouble { words: circle.pi_words<4>() }
 
   // Exactly this double, or NaN for an infinity. The double 0.1 isn't a tenth, so parse that
   // instead.

@@ -1,11 +1,13 @@
 // Lets one routine run at each precision.
 
+import math
 import ./parsing { ParseError }
 
 // F64, DoubleDouble and QuadDouble are all Real.
 pub trait Real: Plain + Ordered + Shown {
   // How many bits of a number are significant.
   const precision: Int
+  const pi: Self
 
   from_float(x: F64) -> Self uses nothing
   from_int(n: Int) -> Self uses nothing
@@ -23,6 +25,7 @@ pub trait Real: Plain + Ordered + Shown {
 // These are a double's ordinary operations, so they overflow to an infinity.
 pub F64 is Real {
   precision = 53
+  pi = math.pi
 
   fn from_float(x: F64) -> F64 { x }
   fn from_int(n: Int) -> F64 { F64(n) }

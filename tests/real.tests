@@ -42,3 +42,13 @@ test "any integer converts exactly" (drawn: Int) {
     expect Exact.sum_of(QuadDouble.from_int(n).words).equals(Exact.whole(n))
   }
 }
+
+// These digits are from bc.
+const pi_digits =
+  "3.14159265358979323846264338327950288419716939937510582097494459230781640628620899"
+
+fn has_pi<T: Real>() -> Bool { T.pi == T.parse(pi_digits) }
+
+test "pi is right to the last word" {
+  expect has_pi<F64>() and has_pi<DoubleDouble>() and has_pi<QuadDouble>()
+}

@@ -1,7 +1,7 @@
-// Pi, worked out with big integers while the program is built, so that there are no digits to
-// mistype.
+// Pi, and the constants that come from it. They're worked out with big integers while the program
+// is built, so that there are no digits to mistype.
 
-import big { Integer }
+import big { Integer, Nat }
 import ./big_words
 
 // A fixed-point number here has this many bits after its point. Rounding spoils under 20 of them.
@@ -14,6 +14,24 @@ pub fn pi_words<n>() -> [F64; n] {
   require n >= 2
 
   to_words<n>(fixed_pi, pi_bits)
+}
+
+// Angles are measured in steps, of which there are this many in a right angle.
+pub const quarter_turn = 128
+
+// One step, in radians.
+pub fn step_words<n>() -> [F64; n] {
+  require n >= 2
+
+  to_words<n>(divided(fixed_pi, 2 * quarter_turn), pi_bits)
+}
+
+// The number of steps in a radian, times 2^bits and rounded down.
+pub fn steps_per_radian(bits: Size) -> Nat {
+  require bits <= pi_bits - 100
+
+  steps = power_of_two(pi_bits + bits).mul_int(2 * quarter_turn)
+  steps.div_rem_truncated(fixed_pi)?.quotient.magnitude else panic("pi isn't zero")
 }
 
 // The arctangent of 1/x.

@@ -1,0 +1,50 @@
+// Pi, sine and cosine, the slow way. It shares no formula or table with the package.
+
+import big { Integer }
+import ./exact { Exact }
+
+// Enough for the largest angle, with 900 bits to spare.
+const pi_bits = 2000
+
+// Gauss's formula.
+pub const pi = Exact {
+  mantissa: arccotangent(18)
+    .mul_int(48)
+    .add(arccotangent(57).mul_int(32))
+    .sub(arccotangent(239).mul_int(20)),
+  exponent: -pi_bits,
+}
+
+fn arccotangent(x: Int) -> Integer {
+  var total = Integer.from_int(0)
+  var power = nearest_quotient(Exact.power_of_two(pi_bits), Exact.whole(x))
+  for k in 0..pi_bits / 8 {
+    term = over(power, 2 * k + 1)
+    total = if k % 2 == 0 { total.add(term) } else { total.sub(term) }
+    power = over(power, x * x)
+  }
+
+  total
+}
+
+fn over(a: Integer, b: Int) -> Integer {
+  a.div_rounded(Integer.from_int(b), :half_even) else panic("no divisor here is zero")
+}
+
+pub fn nearest_quotient(a: Exact, b: Exact) -> Integer {
+  exponent = min(a.exponent, b.exponent)
+  a.in_units(exponent).div_rounded(b.in_units(exponent), :half_even) else panic("b is zero")
+}
+
+// The nearest whole number of `unit`s, and what's left.
+pub fn split(angle: Exact, unit: Exact) -> (Integer, Exact) {
+  count = nearest_quotient(angle, unit)
+  (count, angle.sub(unit.mul(Exact { mantissa: count, exponent: 0 })))
+}
+
+pub fn modulo(x: Integer, size: Int) -> Int {
+  x.div_rem_floor(Integer.from_int(size))?.remainder.to_int() else panic("size is zero")
+}
+
+// The multiple of a right angle that's nearest to `angle`.
+pub fn nearest_right_angle(angle: Exact) -> Exact { angle.sub(split(angle, pi.scaled(-1)).1) }

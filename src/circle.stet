@@ -34,6 +34,43 @@ pub fn steps_per_radian(bits: Size) -> Nat {
   steps.div_rem_truncated(fixed_pi)?.quotient.magnitude else panic("pi isn't zero")
 }
 
+// The sines are worked out to this many bits, and the last of them are then rounded off. That makes
+// the sine of a right angle exactly 1.
+const sine_bits = 400
+const spare_bits = 64
+
+const fixed_sines = List.filled_by(quarter_turn + 1, steps => fixed_sine(steps))
+
+// The sine of a whole number of steps, up to a right angle.
+pub fn sine_words<n>(steps: Int) -> [F64; n] {
+  require n >= 2, 0 <= steps <= quarter_turn
+
+  to_words<n>(fixed_sines[steps], sine_bits - spare_bits)
+}
+
+fn fixed_sine(steps: Int) -> Integer {
+  angle = divided(fixed_pi.shr(pi_bits - sine_bits).mul_int(steps), 2 * quarter_turn)
+  square = angle.mul(angle).shr(sine_bits)
+  var term = angle, total = power_of_two(spare_bits - 1), degree = 1
+  while not term.is_zero() {
+    total = total.add(term)
+    degree += 2
+    term = divided(term.mul(square).shr(sine_bits), -degree * (degree - 1))
+  }
+
+  total.shr(spare_bits)
+}
+
+// The coefficient of x^degree in the series for the sine if that's odd, or else for the cosine.
+pub fn coefficient_words<n>(degree: Size) -> [F64; n] {
+  require n >= 2
+
+  var factorial = Integer.from_int(1)
+  for factor in 2..=degree { factorial = factorial.mul_int(factor) }
+  sign = Integer.from_int(if degree % 4 < 2 { 1 } else { -1 })
+  big_words.from_ratio<n>(sign, factorial) else panic("no constant here is large")
+}
+
 // The arctangent of 1/x.
 fn inverse_arctangent(x: Int) -> Integer {
   var power = divided(power_of_two(pi_bits), x), total = Integer.from_int(0), odd = 1

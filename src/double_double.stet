@@ -10,6 +10,8 @@ import ./expansion
 import ./parsing { ParseError }
 import ./printing { DigitCount }
 import ./real { Real }
+import ./reduction
+import ./trig { Series }
 
 // A number with 106 bits, or about 31 digits. Its value is the exact sum of its words. Equal
 // numbers have equal words, so `==` and `<` are exact.
@@ -99,6 +101,20 @@ pub DoubleDouble is Real {
     if @words[0] < tiny { return root(@scaled(lift)).scaled(1.0 / lift.sqrt()) }
     root(self)
   }
+
+  // The error is under 32u², for any angle.
+  fn sin_cos(self) -> (DoubleDouble, DoubleDouble) {
+    claim never allocates
+
+    if @is_nan() { return (nan, nan) }
+    if trig.is_small(@words[0]) {
+      return trig.sin_cos(sines, 0, self, square => series.sum(square))
+    }
+
+    reduced = reduction.reduce(@words)
+    rest = DoubleDouble { words: reduced.fraction }.mul(step)
+    trig.sin_cos(sines, reduced.steps, rest, square => series.sum(square))
+  }
 }
 
 // It prints up to 31 digits, which is as many as always survive being parsed.
@@ -146,3 +162,11 @@ inline fn root(a: DoubleDouble) -> DoubleDouble {
 fn DoubleDouble.scaled(self, power_of_two: F64) -> DoubleDouble {
   normalized(@words[0] * power_of_two, @words[1] * power_of_two)
 }
+
+const step = DoubleDouble { words: circle.step_words<2>() }
+const sines = trig.sine_table(steps => DoubleDouble { words: circle.sine_words<2>(steps) })
+
+// Within half a step, the next term is under 2^-117.
+const series = Series<DoubleDouble, 5>.from(2, degree => DoubleDouble {
+  words: circle.coefficient_words<2>(degree),
+})

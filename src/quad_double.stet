@@ -14,6 +14,8 @@ import ./expansion
 import ./parsing { ParseError }
 import ./printing { DigitCount }
 import ./real { Real }
+import ./reduction
+import ./trig { Series }
 
 // A number with 212 bits, or about 63 digits. Its value is the exact sum of its words. Equal
 // numbers have equal words, so `==` and `<` are exact.
@@ -111,6 +113,17 @@ pub QuadDouble is Real {
     if @words[0] == 0.0 { return self }
     if @words[0] < tiny { return root(@scaled(lift)).scaled(1.0 / lift.sqrt()) }
     root(self)
+  }
+
+  // The error is under 512u⁴, for any angle. Most of that is from two products.
+  fn sin_cos(self) -> (QuadDouble, QuadDouble) {
+    claim never allocates
+
+    if @is_nan() { return (self, self) }
+    if trig.is_small(@words[0]) { return trig.sin_cos(sines, 0, self, sum_series) }
+    reduced = reduction.reduce(@words)
+    rest = QuadDouble { words: reduced.fraction }.mul(step)
+    trig.sin_cos(sines, reduced.steps, rest, sum_series)
   }
 }
 
@@ -253,4 +266,26 @@ inline fn settled(level0: F64, level1: F64, level2: F64, level3: F64) -> [F64; 4
   (w1, rest2) = two_sum(rest1, level2)
   (w2, w3) = two_sum(rest2, level3)
   [w0, w1, w2, w3]
+}
+
+const step = QuadDouble { words: circle.step_words<4>() }
+const sines = trig.sine_table(steps => QuadDouble { words: circle.sine_words<4>(steps) })
+
+// Within half a step, the late terms are under 2^-117, so two words are enough for them. The term
+// after them is under 2^-231.
+const early_terms =
+  Series<QuadDouble, 5>.from(2, degree => QuadDouble { words: circle.coefficient_words<4>(degree) })
+
+const late_terms = Series<DoubleDouble, 5>.from(
+  12,
+  degree => DoubleDouble.from_words(circle.coefficient_words<2>(degree)),
+)
+
+fn sum_series(square: QuadDouble) -> (QuadDouble, QuadDouble) {
+  (sine, cosine) = late_terms.sum(square.to_double_double())
+  early_terms.sum_before(
+    square,
+    QuadDouble.from_double_double(sine),
+    QuadDouble.from_double_double(cosine),
+  )
 }

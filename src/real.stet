@@ -20,6 +20,11 @@ pub trait Real: Plain + Ordered + Shown {
   mul(self, other: Self) -> Self uses nothing
   div(self, other: Self) -> Self uses nothing
   sqrt(self) -> Self uses nothing
+
+  // Angles are in radians. If you need both, `sin_cos` shares most of the work.
+  sin_cos(self) -> (Self, Self) uses nothing
+  sin(self) -> Self uses nothing { @sin_cos().0 }
+  cos(self) -> Self uses nothing { @sin_cos().1 }
 }
 
 // These are a double's ordinary operations, so they overflow to an infinity.
@@ -44,4 +49,7 @@ pub F64 is Real {
   fn mul(self, other: F64) -> F64 { self * other }
   fn div(self, other: F64) -> F64 { self / other }
   fn sqrt(self) -> F64 { F64.sqrt(self) }
+  fn sin_cos(self) -> (F64, F64) { (@sin_full_range(), @cos_full_range()) }
+  fn sin(self) -> F64 { @sin_full_range() }
+  fn cos(self) -> F64 { @cos_full_range() }
 }

@@ -48,3 +48,33 @@ pub fn modulo(x: Integer, size: Int) -> Int {
 
 // The multiple of a right angle that's nearest to `angle`.
 pub fn nearest_right_angle(angle: Exact) -> Exact { angle.sub(split(angle, pi.scaled(-1)).1) }
+
+// The sine and cosine, each to about 300 significant bits.
+pub fn sin_cos(angle: Exact) -> (Exact, Exact) {
+  (right_angles, rest) = split(angle, pi.scaled(-1))
+  sine = rest.mul(series(rest, 1))
+  cosine = series(rest, 0)
+  match modulo(right_angles, 4) {
+    0 => (sine, cosine)
+    1 => (cosine, sine.neg())
+    2 => (sine.neg(), cosine.neg())
+    else => (cosine.neg(), sine)
+  }
+}
+
+const series_bits = 320
+
+// Taylor's series for cos x if the first degree is 0, or for (sin x) / x if it's 1.
+fn series(x: Exact, first_degree: Int) -> Exact {
+  square = x.mul(x).in_units(-series_bits)
+  var term = Integer.from_int(1).shl(series_bits)
+  var total = Integer.from_int(0)
+  var degree = first_degree
+  while not term.is_zero() {
+    total = total.add(term)
+    term = over(term.mul(square).shr(series_bits), -(degree + 1) * (degree + 2))
+    degree += 2
+  }
+
+  Exact { mantissa: total, exponent: -series_bits }
+}

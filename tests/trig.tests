@@ -1,0 +1,71 @@
+import multidouble { DoubleDouble, QuadDouble, Real }
+import random
+import ./bounds { is_close }
+import ./exact { Exact }
+import ./exact_circle { nearest_right_angle, pi, sin_cos }
+import ./samples { any_exponent, awkward_float, falling_floats }
+
+// The bounds are those in README.md.
+fn check_angle(long: QuadDouble) {
+  (sine, cosine) = sin_cos(Exact.sum_of(long.words))
+  expect is_close(long.sin().words, sine, 203) and is_close(long.cos().words, cosine, 203)
+
+  short = long.to_double_double()
+  (short_sine, short_cosine) = sin_cos(Exact.sum_of(short.words))
+  expect is_close(short.sin().words, short_sine, 101)
+    and is_close(short.cos().words, short_cosine, 101)
+}
+
+fn nearest(x: Exact) -> QuadDouble {
+  [a, b, c, d] = x.leading_words(4) else panic("there are four words")
+  QuadDouble.from_words([a, b, c, d])
+}
+
+test "ordinary angles are within the bound" (seed: Int) {
+  var rng = random.new(seed)
+  check_angle(QuadDouble.from_words(falling_floats<4>(edit rng, rng.between(-10, 6))))
+}
+
+test "so are huge and tiny ones" (seed: Int) {
+  var rng = random.new(seed)
+  check_angle(QuadDouble.from_words(falling_floats<4>(edit rng, any_exponent(edit rng))))
+}
+
+test "so are those next to a right angle, where the answer nearly vanishes" (seed: Int) {
+  var rng = random.new(seed)
+  check_angle(
+    nearest(nearest_right_angle(Exact.of_float(awkward_float(edit rng, rng.between(0, 60)))))
+  )
+}
+
+test "every step of the turn is right, at the edge where its series is worst" {
+  half_steps = 2 * each(0..512) + 1
+  check_angle(nearest(pi.mul(Exact.whole(half_steps)).scaled(-9).sub(Exact.power_of_two(-70))))
+}
+
+test "the hardest angles are within the bound" {
+  // No double comes closer to a multiple of a right angle than this one.
+  closest = 6381956970095103.0.ldexp(797)
+  check_angle(QuadDouble.from_float(each(closest, F64.max_value(), 5e-324)))
+}
+
+fn digits_at(angle: F64) -> (Text, Text) {
+  (sine, cosine) = QuadDouble.from_float(angle).sin_cos()
+  (sine.to_exact_text(), cosine.to_exact_text())
+}
+
+test "the digits agree with bc's" {
+  (sine, _) = digits_at(1.0)
+  expect sine.starts_with("0.8414709848078965066525023216302989996225630607983710656727")
+  (_, cosine) = digits_at(1.0.ldexp(1000))
+  expect cosine.starts_with("0.9872460775989134842399017963294680056270379668341074928488")
+}
+
+fn at_zero<T: Real>() -> Bool { T.from_int(0).sin_cos() == (T.from_int(0), T.from_int(1)) }
+
+test "zero gives exact answers, and NaN gives NaN" {
+  expect at_zero<F64>() and at_zero<DoubleDouble>() and at_zero<QuadDouble>()
+  nan = QuadDouble.from_float(F64.nan())
+  expect nan.sin().is_nan() and nan.cos().is_nan()
+  expect nan.to_double_double().sin().is_nan() and nan.to_double_double().cos().is_nan()
+}

@@ -89,24 +89,28 @@ pub DoubleDouble is Real {
   fn div(self, other: DoubleDouble) -> DoubleDouble {
     claim never allocates
 
-    if @words[0].abs() < tiny { return quotient(@scaled(lift), other).scaled(1.0 / lift) }
-    quotient(self, other)
+    (up, down) = if @words[0].abs() < tiny { (lift, 1.0 / lift) } else { (1.0, 1.0) }
+    [b0, b1] = other.words
+    (quotient, remainder) = quotient_and_remainder(@words[0] * up, b0)
+    correction = (-quotient).mul_add(b1, @words[1].mul_add(up, remainder)) / b0
+    normalized(quotient * down, correction * down)
   }
 
   // The error is at most 5u². The root of a negative number is NaN.
   fn sqrt(self) -> DoubleDouble {
     claim never allocates
 
-    if @words[0] == 0.0 { return self }
-    if @words[0] < tiny { return root(@scaled(lift)).scaled(1.0 / lift.sqrt()) }
-    root(self)
+    (up, down) = if @words[0] < tiny { (lift, 1.0 / lift.sqrt()) } else { (1.0, 1.0) }
+    (root, remainder) = root_and_remainder(@words[0] * up)
+    correction = if root == 0.0 { 0.0 } else { @words[1].mul_add(up, remainder) / (2.0 * root) }
+    normalized(root * down, correction * down)
   }
 
   // The error is under 32u², for any angle.
   fn sin_cos(self) -> (DoubleDouble, DoubleDouble) {
     claim never allocates
 
-    if @is_nan() { return (nan, nan) }
+    if @is_nan() { return (self, self) }
     if trig.is_small(@words[0]) {
       return trig.sin_cos(sines, 0, self, square => series.sum(square))
     }
@@ -122,12 +126,13 @@ DoubleDouble is Shown {
   fn text(self) -> Text { printing.brief(@words, 31) }
 }
 
-const nan = DoubleDouble { words: [F64.nan(); 2] }
-
 // Every operation ends here. `high` and `low` have to suit ordered_two_sum.
 inline fn normalized(high: F64, low: F64) -> DoubleDouble {
-  (first, second) = ordered_two_sum(high, low)
-  if first.is_finite() { DoubleDouble { words: [first, second] } } else { nan }
+  (sum, error) = ordered_two_sum(high, low)
+
+  // Choosing between two whole numbers would go through memory, and take twice as long.
+  first = if sum.is_finite() { sum } else { F64.nan() }
+  DoubleDouble { words: [first, if sum.is_finite() { error } else { first }] }
 }
 
 // The exact sum of two doubles, which may overlap or come in either order.
@@ -148,20 +153,6 @@ pub fn DoubleDouble.to_exact_text(self) -> Text { printing.exact(@words) }
 
 // Whether this came from an overflow, a division by zero or the root of a negative number.
 pub fn DoubleDouble.is_nan(self) -> Bool { @words[0].is_nan() }
-
-inline fn quotient(a: DoubleDouble, b: DoubleDouble) -> DoubleDouble {
-  (first, remainder) = quotient_and_remainder(a.words[0], b.words[0])
-  normalized(first, (-first).mul_add(b.words[1], remainder + a.words[1]) / b.words[0])
-}
-
-inline fn root(a: DoubleDouble) -> DoubleDouble {
-  (first, remainder) = root_and_remainder(a.words[0])
-  normalized(first, (remainder + a.words[1]) / (2.0 * first))
-}
-
-fn DoubleDouble.scaled(self, power_of_two: F64) -> DoubleDouble {
-  normalized(@words[0] * power_of_two, @words[1] * power_of_two)
-}
 
 const step = DoubleDouble { words: circle.step_words<2>() }
 const sines = trig.sine_table(steps => DoubleDouble { words: circle.sine_words<2>(steps) })

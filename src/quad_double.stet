@@ -134,7 +134,13 @@ QuadDouble is Shown {
 
 // These very words if they're in normal form, and otherwise their rounded sum.
 inline fn normalized(words: [F64; 4]) -> QuadDouble {
-  if expansion.is_normal(words) { QuadDouble { words } } else { rounded_sum(words) }
+  // Passing `words` on would keep it in memory, which is slow to read back.
+  [w0, w1, w2, w3] = words
+  if expansion.is_normal(words) {
+    QuadDouble { words: [w0, w1, w2, w3] }
+  } else {
+    rounded_sum([w0, w1, w2, w3])
+  }
 }
 
 // The slow way, which takes any terms. Its error is about u⁴ at most.
@@ -194,8 +200,8 @@ inline fn sum(a: [F64; 4], b: [F64; 4]) -> QuadDouble {
     level4 = ((e4 + f4) + g4) + h4
 
     [w0, w1, w2, rest] = settled(s0, level1, level2, level3)
-    words = [w0, w1, w2, rest + level4]
-    if expansion.is_normal(words) { return QuadDouble { words } }
+    w3 = rest + level4
+    if expansion.is_normal([w0, w1, w2, w3]) { return QuadDouble { words: [w0, w1, w2, w3] } }
   }
 
   rounded_sum([s0, s1, e1, s2, e2, s3, e3, e4])

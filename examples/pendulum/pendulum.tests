@@ -1,0 +1,49 @@
+import math
+import multidouble { DoubleDouble, QuadDouble }
+
+fn released<T: Real>(degrees: [F64; 3], stride: F64 = best_stride) -> Pendulum<T> {
+  Pendulum.new(arrays.map(degrees, angle => T.from_float(angle)), stride)
+}
+
+const raised = [120.0, 150.0, 170.0]
+
+fn energy_drift<T: Real>(seconds: F64) -> F64 {
+  var pendulum = released<T>(raised)
+  before = pendulum.energy()
+  pendulum.advance(seconds)
+  pendulum.energy().sub(before).abs().to_float()
+}
+
+test "energy is kept to nearly every digit, so the order is high enough" {
+  expect energy_drift<F64>(2.0) < 1e-12
+  expect energy_drift<DoubleDouble>(2.0) < 1e-28
+  expect energy_drift<QuadDouble>(0.25) < 1e-60
+}
+
+test "the length of the steps doesn't change the path" {
+  var long = released<DoubleDouble>(raised), short = released<DoubleDouble>(raised, 0.1)
+  long.advance(1.0)
+  for _ in 0..4 { short.advance(0.25) }
+  expect long.tip().0.sub(short.tip().0).abs().to_float() < 1e-28
+}
+
+test "a small swing in the slowest mode has the textbook's period" {
+  // For a chain of three, the frequency squared over g is a root of the Laguerre polynomial L3.
+  root = 0.4157745567834791
+  second = (3.0 - root) / 2.0
+  var pendulum = released<F64>([1e-4, 1e-4 * second, 1e-4 * second * 2.0 / (2.0 - root)])
+  start = pendulum.angles
+
+  pendulum.advance(math.pi / (9.81 * root).sqrt() / 2.0)
+  expect pendulum.angles.all(angle => angle.abs() < 1e-9 * start[0])
+  pendulum.advance(math.pi / (9.81 * root).sqrt() / 2.0)
+  for rod in 0..3 {
+    expect (pendulum.angles[rod] / start[rod]).is_near(-1.0, 1e-9)
+  }
+}
+
+test "a pendulum that hangs straight down stays there" {
+  var pendulum = released<DoubleDouble>([0.0, 0.0, 0.0])
+  pendulum.advance(1000.0)
+  expect pendulum.tip() == (DoubleDouble.from_int(0), DoubleDouble.from_int(-3))
+}

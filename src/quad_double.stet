@@ -5,8 +5,6 @@
 // is rounded. The totals nearly always settle into normal form in one pass. When they don't, the
 // exact sum in expansion.stet takes over.
 
-import arrays
-import hint
 import ./circle
 import ./double_double { DoubleDouble }
 import ./error_free { lift, quotient_and_remainder, root_and_remainder, tiny, two_product, two_sum }
@@ -145,8 +143,6 @@ inline fn normalized(words: [F64; 4]) -> QuadDouble {
 
 // The slow way, which takes any terms. Its error is about u⁴ at most.
 fn rounded_sum<count>(terms: [F64; count]) -> QuadDouble {
-  hint.no_inline()
-  hint.cold_path()
   QuadDouble { words: expansion.round_sum<4, count>(terms) }
 }
 
@@ -245,7 +241,9 @@ fn root(a: QuadDouble) -> QuadDouble {
 }
 
 fn QuadDouble.scaled(self, power_of_two: F64) -> QuadDouble {
-  normalized(arrays.map(@words, word => word * power_of_two))
+  var words = @words
+  for edit word in words { word *= power_of_two }
+  normalized(words)
 }
 
 // The rounded sum, and the two errors that make it exact.

@@ -9,7 +9,6 @@
 //     -c2 t1 +  2 t2 - c3 t3 = w2²               w2' =  s3 t3 - s2 t1
 //             -c3 t2 +  2 t3 = w3²               w3' = -s3 t2
 
-import arrays
 import multidouble { Real }
 
 pub type Pendulum<T: Real> {
@@ -29,7 +28,7 @@ pub fn Pendulum.new(degrees: [T; 3], stride: F64 = best_stride) -> Pendulum<T> {
   require 0.0 < stride <= best_stride
 
   Pendulum {
-    angles: arrays.map(degrees, angle => angle.mul(T.pi.div(T.from_int(180)))),
+    angles: map_rods(degrees, angle => angle.mul(T.pi.div(T.from_int(180)))),
     rates: [T.from_int(0); 3],
     gravity: T.from_int(981).div(T.from_int(100)),
     stride,
@@ -52,8 +51,8 @@ pub fn Pendulum.advance(edit self, seconds: F64) {
 
     // This subtraction is exact, so the steps add up to just `seconds` at every precision.
     step = T.from_float(remaining - after)
-    @angles = arrays.map(series.angles, terms => evaluate(terms, step))
-    @rates = arrays.map(series.rates, terms => evaluate(terms, step))
+    @angles = map_rods(series.angles, terms => evaluate(terms, step))
+    @rates = map_rods(series.rates, terms => evaluate(terms, step))
     remaining = after
   }
 }
@@ -90,9 +89,9 @@ type Series<T: Real> { angles: [List<T>; 3], rates: [List<T>; 3] }
 
 // Each pass uses the terms so far in the equations above, which give the next term of the motion.
 fn Pendulum.expand(self) -> Series<T> {
-  var angles = arrays.map(@angles, angle => [angle].list())
-  var rates = arrays.map(@rates, rate => [rate].list())
-  var joints = arrays.map(bends(@angles), bend => Joint.new(bend))
+  var angles = map_rods(@angles, angle => [angle].list())
+  var rates = map_rods(@rates, rate => [rate].list())
+  var joints = map_rods(bends(@angles), bend => Joint.new(bend))
   var tensions = [List<T>(), List<T>(), List<T>()]
   for k in 0..order<T>() {
     loads = [
@@ -118,6 +117,10 @@ fn Pendulum.expand(self) -> Series<T> {
   }
 
   Series { angles, rates }
+}
+
+fn map_rods<A, B: Owned>(rods: [A; 3], f: fn(A) -> B) -> [B; 3] {
+  [f(rods[0]), f(rods[1]), f(rods[2])]
 }
 
 // Each rod's angle, or its rate, relative to the rod above.

@@ -2,7 +2,7 @@ import math
 import multidouble { DoubleDouble, QuadDouble }
 
 fn released<T: Real>(degrees: [F64; 3], stride: F64 = best_stride) -> Pendulum<T> {
-  Pendulum.new(arrays.map(degrees, angle => T.from_float(angle)), stride)
+  Pendulum.new(map_rods(degrees, angle => T.from_float(angle)), stride)
 }
 
 const raised = [120.0, 150.0, 170.0]

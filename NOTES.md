@@ -10,6 +10,19 @@
    is exactly the true answer.
 2. Every number's words come in descending size, and never overlap.
 3. Every answer is within its stated bound of the true one, even when nearly equal values cancel.
-4. An answer that's out of range never passes for an ordinary number.
+4. An overflow, a division by zero or the root of a negative number never passes for a number.
 5. Decimal conversion rounds correctly, and a number that I save as exact text reads back the same.
 6. Arithmetic allocates nothing, and gets through millions of quad-double operations in seconds.
+
+## Other rules
+- `parse` takes an optional sign, digits with an optional point, and an optional exponent, at any
+  length. It refuses spaces, "inf" and "NaN", so a NaN that's saved as text doesn't read back.
+- Text that's too small for a double reads as zero, and doesn't fail.
+- Printing rounds ties to even. `"{x}"` drops trailing zeros, and has an exponent only below 1e-6 or
+  from 1e21 up.
+- A zero's sign means nothing, and isn't printed.
+- NaN is neither equal to, less than nor greater than any number, even itself.
+- An `F64` that's used as a `Real` keeps a double's own rules, so it overflows to an infinity.
+- `two_product` is exact down to a product of 2^-968. `two_sum` is exact whenever its sum is finite.
+- The pendulum has three equal masses on rods of one meter, with g = 9.81 m/s². It starts at rest,
+  at angles from -360 to 360 degrees, and the paths are compared four times a second.

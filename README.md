@@ -1,3 +1,86 @@
 # multidouble
+Double-double and quad-double arithmetic for Stet. A number is the unevaluated sum of two or four
+doubles, which gives it about 31 or 63 digits, with no allocation.
 
-Double-double and quad-double arithmetic for Stet. SPEC.md says what it's for.
+Add the package with `stet add DIR local/multidouble`, where DIR is this folder.
+
+```stet
+import local/multidouble { DoubleDouble, QuadDouble, Real }
+
+// Import Real even if you have no generic code, since the operations belong to it.
+fn golden_ratio<T: Real>() -> T { T.from_int(5).sqrt().add(T.from_int(1)).div(T.from_int(2)) }
+
+fn main() {
+  Console.print("{golden_ratio<F64>()}")  // 1.618033988749895
+  Console.print("{golden_ratio<DoubleDouble>()}")  // 1.618033988749894848204586834366
+
+  sine = QuadDouble.parse("0.1").sin()
+  Console.print(sine.to_scientific(45))  // 9.98334166468281523068141984106220269899153880e-2
+}
+```
+
+| On | Calls |
+|-|-|
+| Any `Real`: `F64`, `DoubleDouble` or `QuadDouble` | `add`, `sub`, `mul`, `div`, `neg`, `abs`, `sqrt`, `sin`, `cos`, `sin_cos`, `from_float`, `from_int`, `parse`, `to_float`, `pi`, `precision`, `==`, `<` and `"{x}"` |
+| `DoubleDouble` and `QuadDouble` | `words`, `from_words`, `is_nan`, `to_scientific(digits)` and `to_exact_text` |
+| `QuadDouble` | `from_double_double` and `to_double_double` |
+| The package | `two_sum(a, b)` and `two_product(a, b)`, which return a double's result and its exact error |
+
+- Write `parse("0.1")` for a tenth. `from_float(0.1)` is exactly that double, which isn't one.
+- `"{x}"` rounds to 31 or 63 digits. To save a number and get the same words back, use `to_exact_text`.
+- Each word is the double that's nearest to what the earlier ones leave. So a word is at most half a
+  unit in the last place of the one before, and equal numbers have equal words.
+
+## Error and speed
+The bounds are relative to the true answer. They hold when nearly equal values cancel, and for an
+angle of any size, even next to a multiple of pi. The times are from bench/main.stet, on one core of
+a Xeon with fused multiply-add.
+
+| | Double-double | | Quad-double | |
+|-|-|-:|-|-:|
+| `add`, `sub` | 2^-104 | 5 ns | 2^-211 | 15 ns, or 100 if over 40 bits cancel |
+| `mul` | 2^-103 | 3 ns | 2^-204 | 14 ns |
+| `div` | 2^-102 | 6 ns | 2^-203 | 18 ns |
+| `sqrt` | 2^-103 | 8 ns | 2^-204 | 20 ns |
+| `sin`, `cos`, `sin_cos` | 2^-101 | 290 ns | 2^-203 | 870 ns |
+| `parse` | 2^-106 | | 2^-212 | |
+
+## Out of range
+The range is that of a double.
+- An overflow, a division by zero or the root of a negative number gives NaN, and so does any
+  operation on a NaN, so one `is_nan()` at the end is enough. There are no infinities. An answer
+  above 2^1023, which is half the largest double, may already count as an overflow.
+- Underflow is gradual, and adds at most 2^-1070 to an error. That starts to cost digits below about
+  1e-290 for a double-double, and 1e-258 for a quad-double.
+- `parse` fails with `:malformed` or `:too_large`.
+
+## The triple pendulum
+examples/pendulum releases the same pendulum at each precision, and moves it by a Taylor series
+whose order suits that precision. It takes about 20 seconds, and `--help` lists its options.
+
+    stet build examples/pendulum/main.stet -o tmp/pendulum && tmp/pendulum
+
+It prints how far each run is from a quad-double one, and then when each was first 10 cm away. The
+quad-double column is a second run, with shorter steps. Some of its rows are left out here.
+
+    seconds         double  double-double    quad-double
+          5        1.2e-11        6.3e-28        3.2e-61
+         15         2.7e-2        1.4e-18        4.9e-52
+         30         parted         2.0e-7        7.0e-41
+         60         parted         parted         1.1e-6
+
+    Double (order 20) parts after 15.5 s.
+    Double-double (order 38) parts after 35 s.
+    Quad-double (order 75) parts after 64.5 s.
+
+## What's proved, checked and tested
+- **Proved:** the four operations, square root, sine and cosine never allocate. Nor do `two_sum` and
+  `two_product`, which also never panic. Decimal conversion does allocate.
+- **Checked on every call:** a number's words descend and don't overlap, unless it's NaN. One that
+  broke this rule would panic instead of being returned.
+- **Only tested,** against exact big-integer arithmetic, on inputs that tie, cancel, underflow and
+  overflow: that `two_sum` and `two_product` are exact, every bound above, NaN for what's out of
+  range, and decimal conversion. The bounds come from error analysis by hand. Those for sine and
+  cosine also assume that no number comes within 2^-200 of a nonzero multiple of pi/2 (2^-400 for a
+  quad-double), which is far closer than chance would allow.
+- The pendulum is tested by its energy, by the period of a small swing, and by changing its steps.

@@ -85,3 +85,10 @@ test "digits can make up for a large exponent" {
   expect QuadDouble.parse("3{zeros}e-6000") == QuadDouble.from_float(3.0)
   expect QuadDouble.parse("0.{zeros}3e6001") == QuadDouble.from_float(3.0)
 }
+
+test "the last place of the finest tie is read" {
+  // 3 * 2^-1075 is halfway between the two smallest doubles, and needs all of its 1,075 places.
+  tie = Integer.from_int(5).pow(1075).mul_int(3)
+  expect DoubleDouble.parse("{tie}e-1075") == DoubleDouble.from_float(1e-323)
+  expect DoubleDouble.parse("{tie.sub_int(1)}999e-1078") == DoubleDouble.from_float(5e-324)
+}

@@ -179,7 +179,7 @@ pub fn QuadDouble.to_exact_text(self) -> Text { printing.exact(@words) }
 pub fn QuadDouble.is_nan(self) -> Bool { @words[0].is_nan() }
 
 // Rounding level 4 costs under 2^9 u⁵ of the larger operand. That's u⁴/16 of a sum that keeps this
-// much of it.
+// much of it. The bound rests on this, though no test is known to fail without it.
 const least_uncanceled = 1.0.ldexp(-40)
 
 inline fn sum(a: [F64; 4], b: [F64; 4]) -> QuadDouble {

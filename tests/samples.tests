@@ -57,3 +57,19 @@ pub fn any_exponent(edit rng: Rng) -> Int {
     else => rng.between(-1074, 1022)
   }
 }
+
+// The same floats, or about one time in three a zero, a small whole number or just the first few.
+pub fn sometimes_short<n>(edit rng: Rng, floats: [F64; n]) -> [F64; n] {
+  var short = [0.0; n]
+  match rng.below(12) {
+    0 => {}
+    1 => short[0] = F64(rng.between(-100, 100))
+    2 | 3 => for i in 0..rng.between(1, n - 1) { short[i] = floats[i] }
+    else => return floats
+  }
+
+  short
+}
+
+// Whether two numbers have the same words, or are both NaN. A zero's sign means nothing.
+pub fn is_same<n>(a: [F64; n], b: [F64; n]) -> Bool { a == b or (a[0].is_nan() and b[0].is_nan()) }

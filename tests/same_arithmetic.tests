@@ -1,0 +1,69 @@
+// The tuned arithmetic gives the very words that the plain arithmetic does.
+
+import multidouble { DoubleDouble, QuadDouble, Real }
+import random { Rng }
+import ./plain/double_double as plain_short
+import ./plain/quad_double as plain_long
+import ./samples { any_exponent, falling_floats, is_same, nearby_floats, sometimes_short }
+
+fn sample(edit rng: Rng, exponent: Int) -> QuadDouble {
+  floats = falling_floats<4>(edit rng, exponent)
+  QuadDouble.from_words(sometimes_short(edit rng, floats))
+}
+
+fn compare_short(a: DoubleDouble, b: DoubleDouble) {
+  expect is_same(a.add(b).words, plain_short.add(a.words, b.words))
+  expect is_same(a.sub(b).words, plain_short.add(a.words, plain_short.neg(b.words)))
+  expect is_same(a.mul(b).words, plain_short.mul(a.words, b.words))
+  expect is_same(a.div(b).words, plain_short.div(a.words, b.words))
+  expect is_same(a.sqrt().words, plain_short.sqrt(a.words))
+  expect is_same(a.abs().words, if a.words[0] < 0.0 { plain_short.neg(a.words) } else { a.words })
+}
+
+fn compare(a: QuadDouble, b: QuadDouble) {
+  expect is_same(a.add(b).words, plain_long.add(a.words, b.words))
+  expect is_same(a.sub(b).words, plain_long.add(a.words, plain_long.neg(b.words)))
+  expect is_same(a.mul(b).words, plain_long.mul(a.words, b.words))
+  expect is_same(a.div(b).words, plain_long.div(a.words, b.words))
+  expect is_same(a.sqrt().words, plain_long.sqrt(a.words))
+  expect is_same(a.abs().words, if a.words[0] < 0.0 { plain_long.neg(a.words) } else { a.words })
+  compare_short(a.to_double_double(), b.to_double_double())
+}
+
+test "numbers of like and unlike sizes" (seed: Int) {
+  var rng = random.new(seed)
+  for _ in 0..50 {
+    compare(sample(edit rng, 0), sample(edit rng, rng.between(-2, 2)))
+    compare(sample(edit rng, 0), sample(edit rng, rng.between(-280, 280)))
+  }
+}
+
+test "nearly equal numbers" (seed: Int) {
+  var rng = random.new(seed)
+  for _ in 0..50 {
+    a = sample(edit rng, 0)
+    compare(a, QuadDouble.from_words(nearby_floats(edit rng, a.words)))
+    compare(a, a.add(sample(edit rng, -rng.below(230))))
+  }
+}
+
+test "numbers from underflow to overflow" (seed: Int) {
+  var rng = random.new(seed)
+  for _ in 0..50 {
+    a = sample(edit rng, any_exponent(edit rng))
+    compare(a, sample(edit rng, any_exponent(edit rng)))
+    compare(a, QuadDouble.from_words(nearby_floats(edit rng, a.words)))
+  }
+}
+
+test "the largest and smallest numbers, and NaN" {
+  largest = QuadDouble.from_words([F64.max_value(), 1.0.ldexp(970).nextafter(0.0), 1e270, 1e250])
+  floats = [0.0, 5e-324, 1.0, 3.0, 1.5.ldexp(971), 1.0.ldexp(1023), F64.max_value(), F64.nan()]
+  ends = floats.map(x => QuadDouble.from_float(x)) + [largest]
+  for a in ends {
+    for b in ends {
+      compare(a, b)
+      compare(a.neg(), b)
+    }
+  }
+}

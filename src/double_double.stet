@@ -1,12 +1,8 @@
 // Numbers of two words. In the comments, u is 2^-53, and an error is relative to the true answer.
-// The sum and product are from Joldes, Muller and Popescu, "Tight and rigorous error bounds for
-// basic building blocks of double-word arithmetic" (2017).
 
 import ./circle
-import ./error_free {
-  lift, ordered_two_sum, quotient_and_remainder, root_and_remainder, tiny, two_product, two_sum,
-}
-import ./expansion
+import ./double_words { Words, is_normal, settled }
+import ./error_free { is_tiny, lift }
 import ./parsing { ParseError }
 import ./printing { DigitCount }
 import ./real { Real }
@@ -15,28 +11,28 @@ import ./trig { Series }
 
 // A number with 106 bits, or about 31 digits. Its value is the exact sum of its words. Equal
 // numbers have equal words, so `==` and `<` are exact.
-pub type DoubleDouble { pub readonly words: [F64; 2] }
-  where expansion.is_normal(words) or words[0].is_nan()
+pub type DoubleDouble { pub readonly words: [F64; 2] } where is_normal(words) or words[0].is_nan()
 
 DoubleDouble is Ordered
 
+// The short operations are inline, since a call would pass its numbers through memory.
 pub DoubleDouble is Real {
   precision = 106
   pi = DoubleDouble { words: circle.pi_words<2>() }
 
   // Exactly this double, or NaN for an infinity. The double 0.1 isn't a tenth, so parse that
   // instead.
-  fn from_float(x: F64) -> DoubleDouble {
+  inline fn from_float(x: F64) -> DoubleDouble {
     claim never allocates
 
-    normalized(x, 0.0)
+    normalized([x + 0.0, 0.0])
   }
 
   // Exactly this integer.
-  fn from_int(n: Int) -> DoubleDouble {
+  inline fn from_int(n: Int) -> DoubleDouble {
     claim never allocates
 
-    normalized(F64(n >> 32) * 4294967296.0, F64(n & 0xffff_ffff))
+    normalized(settled(F64(n >> 32) * 4294967296.0, F64(n & 0xffff_ffff)))
   }
 
   // Reads text such as "-12.5" or ".3e-7". Each word is the double that's nearest to what's left.
@@ -47,63 +43,57 @@ pub DoubleDouble is Real {
   // The nearest double.
   fn to_float(self) -> F64 { @words[0] }
 
-  fn neg(self) -> DoubleDouble {
+  inline fn neg(self) -> DoubleDouble {
     claim never allocates
 
     DoubleDouble { words: [-@words[0], -@words[1]] }
   }
 
-  fn abs(self) -> DoubleDouble {
+  inline fn abs(self) -> DoubleDouble {
     claim never allocates
 
-    if @words[0] < 0.0 { @neg() } else { self }
+    // Choosing between two whole numbers would take a branch, which is often mispredicted.
+    sign = if @words[0] < 0.0 { -1.0 } else { 1.0 }
+    DoubleDouble { words: [sign * @words[0], sign * @words[1]] }
   }
 
   // The error is about 3u² at most, however much cancels.
-  fn add(self, other: DoubleDouble) -> DoubleDouble {
+  inline fn add(self, other: DoubleDouble) -> DoubleDouble {
     claim never allocates
 
-    (high, high_error) = two_sum(@words[0], other.words[0])
-    (low, low_error) = two_sum(@words[1], other.words[1])
-    (sum, error) = ordered_two_sum(high, high_error + low)
-    normalized(sum, error + low_error)
+    normalized(double_words.sum(@words, other.words))
   }
 
-  fn sub(self, other: DoubleDouble) -> DoubleDouble {
+  inline fn sub(self, other: DoubleDouble) -> DoubleDouble {
     claim never allocates
 
-    @add(other.neg())
+    normalized(double_words.sum(@words, [-other.words[0], -other.words[1]]))
   }
 
   // The error is at most 5u².
-  fn mul(self, other: DoubleDouble) -> DoubleDouble {
+  inline fn mul(self, other: DoubleDouble) -> DoubleDouble {
     claim never allocates
 
-    [a0, a1] = @words
-    [b0, b1] = other.words
-    (product, error) = two_product(a0, b0)
-    normalized(product, error + a1.mul_add(b0, a0.mul_add(b1, a1 * b1)))
+    normalized(double_words.product(@words, other.words))
   }
 
   // The error is about 11u² at most. Dividing by zero gives NaN.
-  fn div(self, other: DoubleDouble) -> DoubleDouble {
+  inline fn div(self, other: DoubleDouble) -> DoubleDouble {
     claim never allocates
 
-    (up, down) = if @words[0].abs() < tiny { (lift, 1.0 / lift) } else { (1.0, 1.0) }
-    [b0, b1] = other.words
-    (quotient, remainder) = quotient_and_remainder(@words[0] * up, b0)
-    correction = (-quotient).mul_add(b1, @words[1].mul_add(up, remainder)) / b0
-    normalized(quotient * down, correction * down)
+    if not is_tiny(@words[0]) {
+      return normalized(double_words.quotient(@words, other.words))
+    }
+
+    normalized(double_words.quotient(lifted(@words), other.words, 1.0 / lift))
   }
 
   // The error is at most 5u². The root of a negative number is NaN.
-  fn sqrt(self) -> DoubleDouble {
+  inline fn sqrt(self) -> DoubleDouble {
     claim never allocates
 
-    (up, down) = if @words[0] < tiny { (lift, 1.0 / lift.sqrt()) } else { (1.0, 1.0) }
-    (root, remainder) = root_and_remainder(@words[0] * up)
-    correction = if root == 0.0 { 0.0 } else { @words[1].mul_add(up, remainder) / (2.0 * root) }
-    normalized(root * down, correction * down)
+    if not is_tiny(@words[0]) { return normalized(double_words.root(@words)) }
+    normalized(double_words.root(lifted(@words), 1.0 / lift.sqrt()))
   }
 
   // The error is under 32u², for any angle.
@@ -126,21 +116,24 @@ DoubleDouble is Shown {
   fn text(self) -> Text { printing.brief(@words, 31) }
 }
 
-// Every operation ends here. `high` and `low` have to suit ordered_two_sum.
-inline fn normalized(high: F64, low: F64) -> DoubleDouble {
-  (sum, error) = ordered_two_sum(high, low)
+// Every operation ends here. The words have to suit ordered_two_sum.
+inline fn normalized(words: Words) -> DoubleDouble {
+  [high, low] = words
+  if is_normal([high, low]) { return DoubleDouble { words: [high, low] } }
 
-  // Choosing between two whole numbers would go through memory, and take twice as long.
+  [sum, error] = settled(high, low)
   first = if sum.is_finite() { sum } else { F64.nan() }
   DoubleDouble { words: [first, if sum.is_finite() { error } else { first }] }
 }
+
+inline fn lifted(words: Words) -> Words { [words[0] * lift, words[1] * lift] }
 
 // The exact sum of two doubles, which may overlap or come in either order.
 pub fn DoubleDouble.from_words(words: [F64; 2]) -> DoubleDouble {
   claim never allocates
 
   [a, b] = words
-  if a.abs() >= b.abs() { normalized(a, b) } else { normalized(b, a) }
+  if a.abs() >= b.abs() { normalized(settled(a, b)) } else { normalized(settled(b, a)) }
 }
 
 // The number rounded to this many significant digits, as in "1.2500e1".

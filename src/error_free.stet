@@ -37,3 +37,9 @@ pub inline fn root_and_remainder(a: F64) -> (F64, F64) {
 // doing so. Such a number is first multiplied by `lift`, which is an exact square.
 pub const tiny = 1.0.ldexp(-780)
 pub const lift = 1.0.ldexp(400)
+
+// Zero is common and needs no lifting, so it's left out, and without a branch of its own.
+pub inline fn is_tiny(x: F64) -> Bool { (x.abs() < tiny) & (x != 0.0) }
+
+// Twice the root of a number that isn't tiny. It's never zero, so zero needs no branch.
+pub inline fn root_divisor(root: F64) -> F64 { root.mul_add(2.0, tiny) }

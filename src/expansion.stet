@@ -20,6 +20,13 @@ pub inline fn is_normal<n>(words: [F64; n]) -> Bool {
   words[n - 2] + words[n - 1] == words[n - 2] and words[0].is_finite()
 }
 
+// A quicker test, which also refuses a word that's just halfway to the next double before it.
+pub inline fn is_clearly_normal(words: [F64; 4]) -> Bool {
+  words[1].mul_add(just_over_one, words[0]) - words[0] == 0.0
+    and words[2].mul_add(just_over_one, words[1]) == words[1]
+    and words[3].mul_add(just_over_one, words[2]) == words[2]
+}
+
 // Whether `word` is the double that's nearest to `word + next + after`, where `after` is too small
 // to change `next`. So `after` only matters if `next` reaches just halfway to another double.
 inline fn is_nearest(word: F64, next: F64, after: F64) -> Bool {

@@ -46,6 +46,7 @@ test "is_normal accepts just the normal form" (seed: Int) {
   for _ in 0..20 {
     words = falling_floats<4>(edit rng, rng.between(-1074, 1000))
     expect is_normal(words) == is_in_normal_form(words)
+    expect is_normal(words) or not is_clearly_normal(words)
   }
 }
 
@@ -56,6 +57,7 @@ test "is_normal is exact on both sides of a tie" {
         for third in [0.0, 1e-200, -1e-200] {
           words = [first, second, third, 0.0]
           expect is_normal(words) == is_in_normal_form(words)
+          expect is_normal(words) or not is_clearly_normal(words)
         }
       }
     }
@@ -65,5 +67,6 @@ test "is_normal is exact on both sides of a tie" {
 test "a sum that's out of range is NaN" {
   bad = each(F64.max_value(), F64.infinity(), F64.nan())
   expect round_sum<4, 3>([F64.max_value(), bad, 1.0]).all(word => word.is_nan())
+  expect not is_clearly_normal([F64.infinity(), 0.0, 0.0, 0.0])
   expect not is_normal([F64.infinity(), 0.0, 0.0, 0.0])
 }

@@ -1,16 +1,15 @@
 // Numbers of four words. In the comments, u is 2^-53, and an error is relative to the true answer.
-//
-// Each operation sorts its terms into levels, where level k is about u^k of the answer. A level is
-// added up without loss, by passing its rounding errors down to the next, and only the last level
-// is rounded. The totals nearly always settle into normal form in one pass. When they don't, the
-// exact sum in expansion.stet takes over.
+// The formulas are in quad_words.stet. When their answer isn't in normal form,
+// quad_rounding.stet takes over.
 
 import ./circle
 import ./double_double { DoubleDouble }
-import ./error_free { lift, quotient_and_remainder, root_and_remainder, tiny, two_product, two_sum }
-import ./expansion
+import ./error_free { is_tiny, lift }
+import ./expansion { is_clearly_normal }
 import ./parsing { ParseError }
 import ./printing { DigitCount }
+import ./quad_rounding
+import ./quad_words { Words }
 import ./real { Real }
 import ./reduction
 import ./trig { Series }
@@ -18,17 +17,22 @@ import ./trig { Series }
 // A number with 212 bits, or about 63 digits. Its value is the exact sum of its words. Equal
 // numbers have equal words, so `==` and `<` are exact.
 pub type QuadDouble { pub readonly words: [F64; 4] }
-  where expansion.is_normal(words) or words[0].is_nan()
+  where is_valid(words[0], words[1], words[2], words[3])
+
+inline fn is_valid(w0: F64, w1: F64, w2: F64, w3: F64) -> Bool {
+  is_clearly_normal([w0, w1, w2, w3]) or expansion.is_normal([w0, w1, w2, w3]) or w0.is_nan()
+}
 
 QuadDouble is Ordered
 
+// The short operations are inline, since a call would pass its numbers through memory.
 pub QuadDouble is Real {
   precision = 212
   pi = QuadDouble { words: circle.pi_words<4>() }
 
   // Exactly this double, or NaN for an infinity. The double 0.1 isn't a tenth, so parse that
   // instead.
-  fn from_float(x: F64) -> QuadDouble {
+  inline fn from_float(x: F64) -> QuadDouble {
     claim never allocates
 
     normalized([x, 0.0, 0.0, 0.0])
@@ -49,68 +53,56 @@ pub QuadDouble is Real {
   // The nearest double.
   fn to_float(self) -> F64 { @words[0] }
 
-  fn neg(self) -> QuadDouble {
+  inline fn neg(self) -> QuadDouble {
     claim never allocates
 
-    QuadDouble { words: [-@words[0], -@words[1], -@words[2], -@words[3]] }
+    normalized([-@words[0], -@words[1], -@words[2], -@words[3]])
   }
 
-  fn abs(self) -> QuadDouble {
+  inline fn abs(self) -> QuadDouble {
     claim never allocates
 
-    if @words[0] < 0.0 { @neg() } else { self }
+    // Choosing between two whole numbers would take a branch, which is often mispredicted.
+    [w0, w1, w2, w3] = @words
+    sign = if w0 < 0.0 { -1.0 } else { 1.0 }
+    normalized([sign * w0, sign * w1, sign * w2, sign * w3])
   }
 
   // The error is under 2u⁴, however much cancels.
-  fn add(self, other: QuadDouble) -> QuadDouble {
+  inline fn add(self, other: QuadDouble) -> QuadDouble {
     claim never allocates
 
     sum(@words, other.words)
   }
 
-  fn sub(self, other: QuadDouble) -> QuadDouble {
+  inline fn sub(self, other: QuadDouble) -> QuadDouble {
     claim never allocates
 
     [b0, b1, b2, b3] = other.words
     sum(@words, [-b0, -b1, -b2, -b3])
   }
 
-  // Level 3 is at most 34u³. Its roundings, and level 4, which is left out, come to about 130u⁴.
-  fn mul(self, other: QuadDouble) -> QuadDouble {
+  // The error is about 130u⁴ at most.
+  inline fn mul(self, other: QuadDouble) -> QuadDouble {
     claim never allocates
 
-    [a0, a1, a2, a3] = @words
-    [b0, b1, b2, b3] = other.words
-    (level0, e00) = two_product(a0, b0)
-
-    (p01, e01) = two_product(a0, b1)
-    (p10, e10) = two_product(a1, b0)
-    (level1, f2, g2) = three_sum(p01, p10, e00)
-
-    (p02, e02) = two_product(a0, b2)
-    (p20, e20) = two_product(a2, b0)
-    (p11, e11) = two_product(a1, b1)
-    (level2, errors) = seven_sum([p02, p20, e01, e10, p11, f2, g2])
-
-    products = a0.mul_add(b3, a3.mul_add(b0, a1.mul_add(b2, a2.mul_add(b1, (e02 + e20) + e11))))
-    normalized(settled(level0, level1, level2, products + errors))
+    normalized(quad_words.product(@words, other.words))
   }
 
   // The error is under 512u⁴. Dividing by zero gives NaN.
-  fn div(self, other: QuadDouble) -> QuadDouble {
+  inline fn div(self, other: QuadDouble) -> QuadDouble {
     claim never allocates
 
-    if @words[0].abs() < tiny { return quotient(@scaled(lift), other).scaled(1.0 / lift) }
-    quotient(self, other)
+    if is_tiny(@words[0]) { return tiny_quotient(self, other) }
+    normalized(quad_words.quotient(@words, other.words))
   }
 
   // The error is under 256u⁴. The root of a negative number is NaN.
-  fn sqrt(self) -> QuadDouble {
+  inline fn sqrt(self) -> QuadDouble {
     claim never allocates
 
-    if @words[0] == 0.0 { return self }
-    if @words[0] < tiny { return root(@scaled(lift)).scaled(1.0 / lift.sqrt()) }
-    root(self)
+    if is_tiny(@words[0]) { return tiny_root(self) }
+    normalized(quad_words.root(@words))
   }
 
   // The error is under 512u⁴, for any angle. Most of that is from two products.
@@ -131,20 +123,37 @@ QuadDouble is Shown {
 }
 
 // These very words if they're in normal form, and otherwise their rounded sum.
-inline fn normalized(words: [F64; 4]) -> QuadDouble {
-  // Passing `words` on would keep it in memory, which is slow to read back.
-  [w0, w1, w2, w3] = words
-  if expansion.is_normal(words) {
-    QuadDouble { words: [w0, w1, w2, w3] }
-  } else {
-    rounded_sum([w0, w1, w2, w3])
+inline fn normalized(words: Words) -> QuadDouble {
+  // Choosing between two arrays would put them in memory, so the words are kept apart until the
+  // end.
+  var w0 = words[0], w1 = words[1], w2 = words[2], w3 = words[3]
+  if not is_clearly_normal([w0, w1, w2, w3]) {
+    (w0, w1, w2, w3) = apart(quad_rounding.normalize(w0, w1, w2, w3))
   }
+
+  QuadDouble { words: [w0, w1, w2, w3] }
 }
 
-// The slow way, which takes any terms. Its error is about u⁴ at most.
-fn rounded_sum<count>(terms: [F64; count]) -> QuadDouble {
-  QuadDouble { words: expansion.round_sum<4, count>(terms) }
+inline fn sum(a: Words, b: Words) -> QuadDouble {
+  [a0, a1, a2, a3] = a
+  [b0, b1, b2, b3] = b
+  (w0, w1, w2, w3) = if quad_words.cancels_little(a0, b0) {
+    words = quad_words.sum([a0, a1, a2, a3], [b0, b1, b2, b3])
+    if is_clearly_normal(words) {
+      apart(words)
+    } else {
+      apart(quad_rounding.unsettled_sum([a0, a1, a2, a3], [b0, b1, b2, b3]))
+    }
+  } else {
+    apart(
+      quad_rounding.canceling_sum([a0, a1, a2, a3, 0.0, 0.0, 0.0], [b0, b1, b2, b3, 0.0, 0.0, 0.0])
+    )
+  }
+
+  QuadDouble { words: [w0, w1, w2, w3] }
 }
+
+inline fn apart(words: Words) -> (F64, F64, F64, F64) { (words[0], words[1], words[2], words[3]) }
 
 // The sum of four doubles, which may overlap or come in any order. It's exact if it fits four
 // words, and NaN if the total overflows on the way.
@@ -178,98 +187,18 @@ pub fn QuadDouble.to_exact_text(self) -> Text { printing.exact(@words) }
 // Whether this came from an overflow, a division by zero or the root of a negative number.
 pub fn QuadDouble.is_nan(self) -> Bool { @words[0].is_nan() }
 
-// Rounding level 4 costs under 2^9 u⁵ of the larger operand. That's u⁴/16 of a sum that keeps this
-// much of it. The bound rests on this, though no test is known to fail without it.
-const least_uncanceled = 1.0.ldexp(-40)
-
-inline fn sum(a: [F64; 4], b: [F64; 4]) -> QuadDouble {
-  (s0, e1) = two_sum(a[0], b[0])
-  (s1, e2) = two_sum(a[1], b[1])
-  (s2, e3) = two_sum(a[2], b[2])
-  (s3, e4) = two_sum(a[3], b[3])
-
-  if s0.abs() >= least_uncanceled * a[0].abs() {
-    (level1, f2) = two_sum(s1, e1)
-    (level2, f3, g3) = three_sum(s2, e2, f2)
-    (part3, f4, g4) = three_sum(s3, e3, f3)
-    (level3, h4) = two_sum(part3, g3)
-    level4 = ((e4 + f4) + g4) + h4
-
-    [w0, w1, w2, rest] = settled(s0, level1, level2, level3)
-    w3 = rest + level4
-    if expansion.is_normal([w0, w1, w2, w3]) { return QuadDouble { words: [w0, w1, w2, w3] } }
-  }
-
-  rounded_sum([s0, s1, e1, s2, e2, s3, e3, e4])
+fn tiny_quotient(a: QuadDouble, b: QuadDouble) -> QuadDouble {
+  normalized(quad_words.quotient(a.scaled(lift).words, b.words)).scaled(1.0 / lift)
 }
 
-// Long division. Level k is what's left of a there, and dividing it by b0 gives the next digit.
-fn quotient(a: QuadDouble, b: QuadDouble) -> QuadDouble {
-  [a0, a1, a2, a3] = a.words
-  [b0, b1, b2, b3] = b.words
-  (q0, r1) = quotient_and_remainder(a0, b0)
-
-  (p01, e01) = two_product(-q0, b1)
-  (level1, f2, g2) = three_sum(a1, r1, p01)
-  (q1, r2) = quotient_and_remainder(level1, b0)
-
-  (p02, e02) = two_product(-q0, b2)
-  (p11, e11) = two_product(-q1, b1)
-  (level2, errors) = seven_sum([a2, e01, p02, f2, g2, p11, r2])
-  (q2, r3) = quotient_and_remainder(level2, b0)
-
-  products = (-q2).mul_add(b1, (-q1).mul_add(b2, (-q0).mul_add(b3, (a3 + e02) + e11)))
-  normalized(settled(q0, q1, q2, ((products + r3) + errors) / b0))
-}
-
-// The same as long division, with the root so far as the divisor.
-fn root(a: QuadDouble) -> QuadDouble {
-  [a0, a1, a2, a3] = a.words
-  (q0, r1) = root_and_remainder(a0)
-  divisor = 2.0 * q0
-
-  (level1, f2) = two_sum(a1, r1)
-  (q1, r2) = quotient_and_remainder(level1, divisor)
-
-  (p11, e11) = two_product(-q1, q1)
-  (part2, f3, g3) = three_sum(a2, p11, f2)
-  (level2, h3) = two_sum(part2, r2)
-  (q2, r3) = quotient_and_remainder(level2, divisor)
-
-  level3 = (-2.0 * q1).mul_add(q2, (((a3 + e11) + f3) + g3) + (h3 + r3))
-  normalized(settled(q0, q1, q2, level3 / divisor))
+fn tiny_root(a: QuadDouble) -> QuadDouble {
+  normalized(quad_words.root(a.scaled(lift).words)).scaled(1.0 / lift.sqrt())
 }
 
 fn QuadDouble.scaled(self, power_of_two: F64) -> QuadDouble {
   var words = @words
   for edit word in words { word *= power_of_two }
   normalized(words)
-}
-
-// The rounded sum, and the two errors that make it exact.
-inline fn three_sum(a: F64, b: F64, c: F64) -> (F64, F64, F64) {
-  (partial, first_error) = two_sum(a, b)
-  (total, second_error) = two_sum(partial, c)
-  (total, first_error, second_error)
-}
-
-// The rounded sum, and the rounded sum of its errors. The terms go in pairs, so that few sums wait
-// for another. The error bounds count on the larger terms coming last.
-inline fn seven_sum(terms: [F64; 7]) -> (F64, F64) {
-  (first, e1) = two_sum(terms[0], terms[1])
-  (second, e2) = two_sum(terms[2], terms[3])
-  (left, e3) = two_sum(first, second)
-  (right, e4, e5) = three_sum(terms[4], terms[5], terms[6])
-  (total, e6) = two_sum(left, right)
-  (total, (((e1 + e2) + e3) + (e4 + e5)) + e6)
-}
-
-// Fills each word from the levels below it. The sum is exactly what it was.
-inline fn settled(level0: F64, level1: F64, level2: F64, level3: F64) -> [F64; 4] {
-  (w0, rest1) = two_sum(level0, level1)
-  (w1, rest2) = two_sum(rest1, level2)
-  (w2, w3) = two_sum(rest2, level3)
-  [w0, w1, w2, w3]
 }
 
 const step = QuadDouble { words: circle.step_words<4>() }

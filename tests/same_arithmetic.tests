@@ -67,3 +67,17 @@ test "the largest and smallest numbers, and NaN" {
     }
   }
 }
+
+test "any four words" (seed: Int) {
+  var rng = random.new(seed)
+  for _ in 0..50 {
+    var words = falling_floats<4>(edit rng, any_exponent(edit rng) + 1)
+    if rng.chance(0.5) { rng.shuffle(edit words) }
+    expect is_same(QuadDouble.from_words(words).words, plain_long.normalized(words))
+  }
+}
+
+test "words that overflow only if they're added in the plain order" {
+  words = [F64.max_value(), 9.979201547673598e291, 9.272331054197984e275, -3.0750789159895283e259]
+  expect is_same(QuadDouble.from_words(words).words, plain_long.normalized(words))
+}

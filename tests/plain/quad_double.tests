@@ -38,7 +38,7 @@ pub fn sqrt(a: Words) -> Words {
   root(a)
 }
 
-fn normalized(words: Words) -> Words {
+pub fn normalized(words: Words) -> Words {
   if expansion.is_normal(words) { words } else { expansion.round_sum<4, 4>(words) }
 }
 

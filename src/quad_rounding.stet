@@ -1,0 +1,71 @@
+// What a quad-double operation does when its formula's answer cancels or isn't in normal form. It
+// returns the first four words of the exact sum, as expansion.round_sum does, but usually sooner.
+
+import ./error_free { two_sum }
+import ./expansion { is_clearly_normal, is_normal }
+import ./quad_words { Words }
+
+// From here up, whether a sum overflows depends on the order of its terms, so round_sum decides.
+const huge = 1.0.ldexp(1023)
+
+// These very words if they're in normal form, and otherwise their rounded sum.
+pub fn normalize(w0: F64, w1: F64, w2: F64, w3: F64) -> Words {
+  if is_normal([w0, w1, w2, w3]) { return [w0, w1, w2, w3] }
+  if w1.is_nan() { return [F64.nan(); 4] }
+  by_passes([w0, w1, w2, w3, 0.0]) else expansion.round_sum<4, 4>([w0, w1, w2, w3])
+}
+
+// The sum of two numbers that cancel little.
+pub fn unsettled_sum(a: Words, b: Words) -> Words {
+  words = quad_words.sum(a, b)
+  if is_normal(words) { words } else { rounded_sum(a, b) }
+}
+
+// A number's words and then zeros, so that any of the words can be taken as its first.
+pub type Padded = [F64; 7]
+
+// It skips the words that cancel completely, without branches that would be hard to predict.
+pub fn canceling_sum(a: Padded, b: Padded) -> Words {
+  one = a[0] == -b[0]
+  two = one & (a[1] == -b[1])
+  three = two & (a[2] == -b[2])
+  at = Int(one) + Int(two) + Int(three)
+  rounded_sum([a[at], a[at + 1], a[at + 2], a[at + 3]], [b[at], b[at + 1], b[at + 2], b[at + 3]])
+}
+
+inline fn rounded_sum(a: Words, b: Words) -> Words {
+  [w0, w1, w2, rest, e4, f4, g4, h4] = quad_words.exact_sum(a, b)
+  (left, left_error) = two_sum(e4, f4)
+  (right, right_error) = two_sum(g4, h4)
+  (level4, error) = two_sum(left, right)
+  is_exact = left_error.abs() + right_error.abs() + error.abs() == 0.0
+  if is_exact and w0.abs() < huge {
+    (w3, dropped) = two_sum(rest, level4)
+    if is_clearly_normal([w0, w1, w2, w3]) { return [w0, w1, w2, w3] }
+    if by_passes([w0, w1, w2, w3, dropped]) is some(words) { return words }
+  }
+
+  (s0, e1) = two_sum(a[0], b[0])
+  (s1, e2) = two_sum(a[1], b[1])
+  (s2, e3) = two_sum(a[2], b[2])
+  expansion.round_sum<4, 8>([s0, s1, e1, s2, e2, a[3] + b[3], e3, e4])
+}
+
+// Each pass keeps the exact sum, and closes a gap or mends an overlap. A few are nearly always
+// enough.
+fn by_passes(start: [F64; 5]) -> Words? {
+  if start.sum(term => term.abs()) >= huge { return none }
+
+  var terms = start
+  for _ in 0..3 {
+    for i in 0..4 { (terms[i], terms[i + 1]) = two_sum(terms[i], terms[i + 1]) }
+    [w0, w1, w2, w3, dropped] = terms
+
+    // What's dropped only matters if it would break a tie.
+    if is_clearly_normal([w0, w1, w2, w3]) or (dropped == 0.0 and is_normal([w0, w1, w2, w3])) {
+      return [w0, w1, w2, w3]
+    }
+  }
+
+  none
+}

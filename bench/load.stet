@@ -19,8 +19,10 @@ fn signed(edit rng: Rng, size: F64) -> F64 {
   if rng.chance(0.5) { size } else { -size }
 }
 
-// A number close to `x` that uses every word.
-fn filled<T: Real>(x: F64) -> T { T.from_float(x / 3.2).mul(T.pi) }
+// A number of either sign, a little smaller than `x`, that uses every word.
+fn filled<T: Real>(edit rng: Rng, x: F64) -> T {
+  T.from_float(signed(edit rng, x)).mul(T.from_float(1.0 - rng.float() / 10.0).sqrt())
+}
 
 // A number about as large as `size`, or one time in ten a zero, a whole number or a plain double.
 fn operand<T: Real>(edit rng: Rng, size: F64) -> T {
@@ -28,7 +30,7 @@ fn operand<T: Real>(edit rng: Rng, size: F64) -> T {
     0 => T.from_int(0)
     1 => T.from_int(rng.between(-100, 100))
     2 => T.from_float(signed(edit rng, size))
-    else => filled<T>(signed(edit rng, size))
+    else => filled<T>(edit rng, size)
   }
 }
 
@@ -104,7 +106,11 @@ fn run<T: Real>(title: Str, hash: fn(T) -> u64, exact_text: fn(T) -> Text) {
   })
 
   // Two paths may share anything from a few bits to all of them.
-  close = a.map(x => x.add(x.mul(filled<T>(rng.normal().ldexp(-rng.between(10, T.precision))))))
+  close = a.map(x => {
+    gap = (1.0 + rng.float()).ldexp(-rng.between(10, T.precision))
+    x.add(x.mul(filled<T>(edit rng, gap)))
+  })
+
   time("{title} close differences", () => repeat(10_000_000, hash, i => a[i].sub(close[i])))
   time("{title} quotients", () => repeat(10_000_000, hash, i => a[i].div(b[i])))
   time("{title} roots", () => repeat(10_000_000, hash, i => a[i].abs().sqrt()))

@@ -34,6 +34,14 @@ pub fn steps_per_radian(bits: Size) -> Nat {
   steps.div_rem_truncated(fixed_pi)?.quotient.magnitude else panic("pi isn't zero")
 }
 
+// The number of steps in a radian.
+pub fn steps_per_radian_words<n>() -> [F64; n] {
+  require n >= 2
+
+  big_words.from_ratio<n>(power_of_two(pi_bits).mul_int(2 * quarter_turn), fixed_pi)
+    else panic("no constant here is large")
+}
+
 // The sines are worked out to this many bits, and the last of them are then rounded off. That makes
 // the sine of a right angle exactly 1.
 const sine_bits = 400

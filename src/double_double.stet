@@ -6,7 +6,7 @@ import ./error_free { is_tiny, lift }
 import ./parsing { ParseError }
 import ./printing { DigitCount }
 import ./real { Real }
-import ./reduction
+import ./quick_reduction
 import ./trig { Series }
 
 // A number with 106 bits, or about 31 digits. Its value is the exact sum of its words. Equal
@@ -105,7 +105,7 @@ pub DoubleDouble is Real {
       return trig.sin_cos(sines, 0, self, square => series.sum(square))
     }
 
-    reduced = reduction.reduce(@words)
+    reduced = quick_reduction.reduce(@words)
     rest = DoubleDouble { words: reduced.fraction }.mul(step)
     trig.sin_cos(sines, reduced.steps, rest, square => series.sum(square))
   }

@@ -22,16 +22,21 @@ pub inline fn is_normal<n>(words: [F64; n]) -> Bool {
 
 // A quicker test, which also refuses a word that's just halfway to the next double before it.
 pub inline fn is_clearly_normal(words: [F64; 4]) -> Bool {
+  // The subtraction is there to refuse an infinity.
   words[1].mul_add(just_over_one, words[0]) - words[0] == 0.0
-    and words[2].mul_add(just_over_one, words[1]) == words[1]
-    and words[3].mul_add(just_over_one, words[2]) == words[2]
+    and is_short_of_halfway(words[1], words[2])
+    and is_short_of_halfway(words[2], words[3])
+}
+
+// Whether `next` reaches less than halfway from `word` to another double.
+pub inline fn is_short_of_halfway(word: F64, next: F64) -> Bool {
+  next.mul_add(just_over_one, word) == word
 }
 
 // Whether `word` is the double that's nearest to `word + next + after`, where `after` is too small
 // to change `next`. So `after` only matters if `next` reaches just halfway to another double.
 inline fn is_nearest(word: F64, next: F64, after: F64) -> Bool {
-  is_short_of_halfway = next.mul_add(just_over_one, word) == word
-  if is_short_of_halfway { return true }
+  if is_short_of_halfway(word, next) { return true }
   if after == 0.0 { return word + next == word }
   if (after < 0.0) != (next < 0.0) { return next.mul_add(just_under_one, word) == word }
   word + next == word and not is_halfway(word, next)

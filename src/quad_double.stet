@@ -11,7 +11,7 @@ import ./printing { DigitCount }
 import ./quad_rounding
 import ./quad_words { Words }
 import ./real { Real }
-import ./reduction
+import ./quick_reduction
 import ./trig { Series }
 
 // A number with 212 bits, or about 63 digits. Its value is the exact sum of its words. Equal
@@ -111,7 +111,7 @@ pub QuadDouble is Real {
 
     if @is_nan() { return (self, self) }
     if trig.is_small(@words[0]) { return trig.sin_cos(sines, 0, self, sum_series) }
-    reduced = reduction.reduce(@words)
+    reduced = quick_reduction.reduce(@words)
     rest = QuadDouble { words: reduced.fraction }.mul(step)
     trig.sin_cos(sines, reduced.steps, rest, sum_series)
   }

@@ -1,0 +1,35 @@
+// The tuned sine and cosine give the very words that the plain ones do.
+
+import multidouble { QuadDouble, Real }
+import random { Rng }
+import ./plain/trig as plain
+import ./samples { any_exponent, falling_floats, sometimes_short }
+
+fn sample(edit rng: Rng, exponent: Int) -> QuadDouble {
+  floats = falling_floats<4>(edit rng, exponent)
+  QuadDouble.from_words(sometimes_short(edit rng, floats))
+}
+
+fn compare(long: QuadDouble) {
+  short = long.to_double_double()
+  expect long.sin_cos() == plain.long_sin_cos(long) and long.sin_cos() == (long.sin(), long.cos())
+  expect short.sin_cos() == plain.short_sin_cos(short)
+  expect short.sin_cos() == (short.sin(), short.cos())
+}
+
+test "angles of any size" (seed: Int) {
+  var rng = random.new(seed)
+  for _ in 0..5 {
+    compare(sample(edit rng, rng.between(-10, 7)))
+    compare(sample(edit rng, rng.between(-120, 60)))
+    compare(sample(edit rng, any_exponent(edit rng)))
+  }
+}
+
+test "angles next to a whole step, or halfway between two" (seed: Int) {
+  var rng = random.new(seed)
+  for _ in 0..10 {
+    near = QuadDouble.pi.mul(QuadDouble.from_float(F64(rng.between(-9999, 9999)) / 512.0))
+    compare(near.add(sample(edit rng, -rng.below(230))))
+  }
+}

@@ -7,6 +7,7 @@ import ./parsing { ParseError }
 import ./printing { DigitCount }
 import ./real { Real }
 import ./quick_reduction
+import ./quick_trig
 import ./trig { Series }
 
 // A number with 106 bits, or about 31 digits. Its value is the exact sum of its words. Equal
@@ -101,13 +102,21 @@ pub DoubleDouble is Real {
     claim never allocates
 
     if @is_nan() { return (self, self) }
-    if trig.is_small(@words[0]) {
-      return trig.sin_cos(sines, 0, self, square => series.sum(square))
+    (steps, rest) = if trig.is_small(@words[0]) {
+      (0, self)
+    } else {
+      reduced = quick_reduction.reduce(@words)
+      (reduced.steps, normalized(double_words.product(reduced.fraction, step)))
     }
 
-    reduced = quick_reduction.reduce(@words)
-    rest = DoubleDouble { words: reduced.fraction }.mul(step)
-    trig.sin_cos(sines, reduced.steps, rest, square => series.sum(square))
+    (sine, cosine) = trig.at_steps(sines, steps)
+    quick = quick_trig.short_sin_cos(rest.words, sine, cosine) else return trig.sin_cos(
+      DoubleDouble { words: sine },
+      DoubleDouble { words: cosine },
+      rest,
+      square => series.sum(square),
+    )
+    (DoubleDouble { words: quick.0 }, DoubleDouble { words: quick.1 })
   }
 }
 
@@ -147,8 +156,8 @@ pub fn DoubleDouble.to_exact_text(self) -> Text { printing.exact(@words) }
 // Whether this came from an overflow, a division by zero or the root of a negative number.
 pub fn DoubleDouble.is_nan(self) -> Bool { @words[0].is_nan() }
 
-const step = DoubleDouble { words: circle.step_words<2>() }
-const sines = trig.sine_table(steps => DoubleDouble { words: circle.sine_words<2>(steps) })
+const step = circle.step_words<2>()
+const sines = trig.sine_table<2>()
 
 // Within half a step, the next term is under 2^-117.
 const series = Series<DoubleDouble, 5>.from(2, degree => DoubleDouble {

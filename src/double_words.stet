@@ -3,7 +3,8 @@
 // Popescu, "Tight and rigorous error bounds for basic building blocks of double-word arithmetic".
 
 import ./error_free {
-  ordered_two_sum, quotient_and_remainder, root_and_remainder, root_divisor, two_product, two_sum,
+  Order, ordered_two_sum, quotient_and_remainder, root_and_remainder, root_divisor, two_product,
+  two_sum, two_sum_in,
 }
 
 pub type Words = [F64; 2]
@@ -12,8 +13,8 @@ pub type Words = [F64; 2]
 pub inline fn is_normal(words: Words) -> Bool { (words[0] + words[1]) - words[0] == 0.0 }
 
 // This leaves out the paper's last step, which changes nothing if the words are already normal.
-pub inline fn sum(a: Words, b: Words) -> Words {
-  (high, high_error) = two_sum(a[0], b[0])
+pub inline fn sum(a: Words, b: Words, order: Order = :either) -> Words {
+  (high, high_error) = two_sum_in(order, a[0], b[0])
   (low, low_error) = two_sum(a[1], b[1])
   (total, error) = ordered_two_sum(high, high_error + low)
   [total, error + low_error]

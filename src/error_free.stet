@@ -15,6 +15,13 @@ pub inline fn ordered_two_sum(large: F64, small: F64) -> (F64, F64) {
   (sum, small - (sum - large))
 }
 
+// What's known of two terms. With `larger_first`, the first is zero or well above the second.
+pub type Order = either | larger_first
+
+pub inline fn two_sum_in(order: Order, a: F64, b: F64) -> (F64, F64) {
+  if order is :larger_first { ordered_two_sum(a, b) } else { two_sum(a, b) }
+}
+
 // The rounded product, and exactly what rounding left out.
 pub inline fn two_product(a: F64, b: F64) -> (F64, F64) {
   product = a * b

@@ -12,6 +12,7 @@ import ./quad_rounding
 import ./quad_words { Words }
 import ./real { Real }
 import ./quick_reduction
+import ./quick_trig
 import ./trig { Series }
 
 // A number with 212 bits, or about 63 digits. Its value is the exact sum of its words. Equal
@@ -110,10 +111,21 @@ pub QuadDouble is Real {
     claim never allocates
 
     if @is_nan() { return (self, self) }
-    if trig.is_small(@words[0]) { return trig.sin_cos(sines, 0, self, sum_series) }
-    reduced = quick_reduction.reduce(@words)
-    rest = QuadDouble { words: reduced.fraction }.mul(step)
-    trig.sin_cos(sines, reduced.steps, rest, sum_series)
+    (steps, rest) = if trig.is_small(@words[0]) {
+      (0, self)
+    } else {
+      reduced = quick_reduction.reduce(@words)
+      (reduced.steps, normalized(quad_words.product(reduced.fraction, step)))
+    }
+
+    (sine, cosine) = trig.at_steps(sines, steps)
+    quick = quick_trig.long_sin_cos(rest.words, sine, cosine) else return trig.sin_cos(
+      QuadDouble { words: sine },
+      QuadDouble { words: cosine },
+      rest,
+      sum_series,
+    )
+    (QuadDouble { words: quick.0 }, QuadDouble { words: quick.1 })
   }
 }
 
@@ -201,8 +213,8 @@ fn QuadDouble.scaled(self, power_of_two: F64) -> QuadDouble {
   normalized(words)
 }
 
-const step = QuadDouble { words: circle.step_words<4>() }
-const sines = trig.sine_table(steps => QuadDouble { words: circle.sine_words<4>(steps) })
+const step = circle.step_words<4>()
+const sines = trig.sine_table<4>()
 
 // Within half a step, the late terms are under 2^-117, so two words are enough for them. The term
 // after them is under 2^-231.

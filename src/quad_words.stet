@@ -9,7 +9,8 @@
 // Each use of it here rests on that, and on the operands being in normal form.
 
 import ./error_free {
-  ordered_two_sum, quotient_and_remainder, root_and_remainder, root_divisor, two_product, two_sum,
+  Order, ordered_two_sum, quotient_and_remainder, root_and_remainder, root_divisor, two_product,
+  two_sum, two_sum_in,
 }
 
 pub type Words = [F64; 4]
@@ -23,14 +24,14 @@ pub inline fn cancels_little(a0: F64, b0: F64) -> Bool {
   (a0 + b0).abs() >= least_uncanceled * a0.abs()
 }
 
-pub inline fn sum(a: Words, b: Words) -> Words {
-  [w0, w1, w2, rest, e4, f4, g4, h4] = exact_sum(a, b)
+pub inline fn sum(a: Words, b: Words, order: Order = :either) -> Words {
+  [w0, w1, w2, rest, e4, f4, g4, h4] = exact_sum(a, b, order)
   [w0, w1, w2, rest + (((e4 + f4) + g4) + h4)]
 }
 
 // Three words, what they leave of level 3, and the four terms of level 4.
-pub inline fn exact_sum(a: Words, b: Words) -> [F64; 8] {
-  (level0, e1) = two_sum(a[0], b[0])
+pub inline fn exact_sum(a: Words, b: Words, order: Order = :either) -> [F64; 8] {
+  (level0, e1) = two_sum_in(order, a[0], b[0])
   (s1, e2) = two_sum(a[1], b[1])
   (level1, f2) = two_sum(s1, e1)
 

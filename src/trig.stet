@@ -9,39 +9,47 @@ import ./reduction { Step, full_turn }
 // Whether an angle is already within half a step of zero. Reducing it could lose its low bits.
 pub fn is_small(angle: F64) -> Bool { angle.abs() <= math.pi / (4.0 * quarter_turn) }
 
-// The sine of each step from zero to a right angle.
-pub fn sine_table<T: Plain>(sine_of: fn(Int) -> T) -> [T; quarter_turn + 1] {
-  var sines = [sine_of(0); quarter_turn + 1]
-  for steps in 1..=quarter_turn { sines[steps] = sine_of(steps) }
+// The words of the sine of each step from zero to a right angle.
+pub type SineTable<n> = [[F64; n]; quarter_turn + 1]
+
+pub fn sine_table<n>() -> SineTable<n> {
+  require n >= 2
+
+  var sines = [[0.0; n]; quarter_turn + 1]
+  for steps in 0..=quarter_turn { sines[steps] = circle.sine_words<n>(steps) }
   sines
 }
 
-// Given x², `sum_series` returns (sin x - x) / x³ and (cos x - 1) / x².
-pub inline fn sin_cos<T: Real>(
-  sines: [T; quarter_turn + 1],
-  steps: Step,
-  rest: T,
-  sum_series: fn(T) -> (T, T),
-) -> (T, T) {
+// The sine and cosine of whole steps.
+pub inline fn at_steps<n>(sines: SineTable<n>, steps: Step) -> ([F64; n], [F64; n]) {
+  (look_up(sines, steps), look_up(sines, (steps + quarter_turn) % full_turn))
+}
+
+inline fn look_up<n>(sines: SineTable<n>, steps: Step) -> [F64; n] {
+  half_turn = 2 * quarter_turn
+  within_half = steps % half_turn
+  size = sines[min(within_half, half_turn - within_half)]
+
+  // A branch on the sign would often be mispredicted.
+  sign = F64(1 - 2 * (steps / half_turn))
+  var words = [0.0; n]
+  for i in 0..n { words[i] = sign * size[i] }
+  words
+}
+
+// Turns on by `rest` from an angle with this sine and cosine. Given x², `sum_series` returns
+// (sin x - x) / x³ and (cos x - 1) / x². quick_trig.stet has to take the same steps.
+pub fn sin_cos<T: Real>(sine: T, cosine: T, rest: T, sum_series: fn(T) -> (T, T)) -> (T, T) {
   square = rest.mul(rest)
   (sine_series, cosine_series) = sum_series(square)
   rest_sine = rest.add(rest.mul(square).mul(sine_series))
   rest_cosine_less_one = square.mul(cosine_series)
 
   // The table's value is added last, so that the other roundings are of something smaller.
-  sine = look_up(sines, steps)
-  cosine = look_up(sines, (steps + quarter_turn) % full_turn)
   (
     sine.add(cosine.mul(rest_sine).add(sine.mul(rest_cosine_less_one))),
     cosine.add(cosine.mul(rest_cosine_less_one).sub(sine.mul(rest_sine))),
   )
-}
-
-fn look_up<T: Real>(sines: [T; quarter_turn + 1], steps: Step) -> T {
-  half_turn = 2 * quarter_turn
-  within_half = steps % half_turn
-  size = sines[min(within_half, half_turn - within_half)]
-  if steps < half_turn { size } else { size.neg() }
 }
 
 // Some consecutive coefficients of the two series. They're summed side by side, so that the

@@ -1,0 +1,104 @@
+// The steps of trig.sin_cos, with the sine's and the cosine's done side by side in vectors. It
+// gives the same words, or none if one of its steps is in doubt.
+//
+// Lanes 0 and 3 work out the sine of the rest, and lanes 1 and 2 its cosine less one. Multiplied by
+// values from the table, the first two then add up to the sine, and the last two to the cosine.
+
+import ./circle
+import ./rows { Rows, Trust, product, sum, words_in }
+
+type Lanes<size> = Rows<size, 4>
+
+const short_terms = coefficients<2>(2)
+const early_terms = coefficients<4>(2)
+const late_terms = coefficients<2>(12)
+
+fn coefficients<size>(first_degree: Size) -> [Lanes<size>; 5] {
+  require size >= 2
+
+  var terms = [[[0.0; 4]; size]; 5]
+  for i in 0..5 {
+    degree = first_degree + 2 * i
+    terms[i] =
+      paired(circle.coefficient_words<size>(degree + 1), circle.coefficient_words<size>(degree))
+  }
+
+  terms
+}
+
+// `sine` and `cosine` are those of the whole steps.
+pub simd fn short_sin_cos(
+  rest: [F64; 2],
+  sine: [F64; 2],
+  cosine: [F64; 2],
+) -> ([F64; 2], [F64; 2])? {
+  var trust = rows.full_trust<4>()
+  square = product(paired(rest, rest), paired(rest, rest), edit trust)
+  powers = product(paired(rest, [1.0, 0.0]), square, edit trust)
+  series = sum_series(short_terms, 4, square, short_terms[4], edit trust)
+  turn(rest, product(powers, series, edit trust), sine, cosine, edit trust)
+}
+
+pub simd fn long_sin_cos(
+  rest: [F64; 4],
+  sine: [F64; 4],
+  cosine: [F64; 4],
+) -> ([F64; 4], [F64; 4])? {
+  var trust = rows.full_trust<4>()
+  square = product(paired(rest, rest), paired(rest, rest), edit trust)
+  late = sum_series(late_terms, 4, [square[0], square[1]], late_terms[4], edit trust)
+  powers = product(paired(rest, [1.0, 0.0, 0.0, 0.0]), square, edit trust)
+  series = sum_series(early_terms, 5, square, [late[0], late[1], [0.0; 4], [0.0; 4]], edit trust)
+  turn(rest, product(powers, series, edit trust), sine, cosine, edit trust)
+}
+
+// The first `count` terms, as polynomials in `square`, before later ones whose sum is given.
+inline fn sum_series<size>(
+  terms: [Lanes<size>; 5],
+  count: Size,
+  square: Lanes<size>,
+  later: Lanes<size>,
+  edit trust: Trust<4>,
+) -> Lanes<size> {
+  require count <= 5
+
+  var total = later
+  for i in reverse 0..count {
+    total = sum(terms[i], product(total, square, edit trust), edit trust, :larger_first)
+  }
+
+  total
+}
+
+// Turns on from the whole steps by `rest`. `tails` holds its sine less itself, and its cosine less
+// one.
+inline fn turn<size>(
+  rest: [F64; size],
+  tails: Lanes<size>,
+  sine: [F64; size],
+  cosine: [F64; size],
+  edit trust: Trust<4>,
+) -> ([F64; size], [F64; size])? {
+  of_rest = sum(paired(rest, [0.0; size]), tails, edit trust, :larger_first)
+  factors = lanes_of<size>(i => [cosine[i], sine[i], cosine[i], -sine[i]])
+  parts = product(factors, of_rest, edit trust)
+  partners = lanes_of<size>(i => [parts[i][1], parts[i][0], parts[i][3], parts[i][2]])
+  changes = sum(parts, partners, edit trust)
+  answers = sum(
+    lanes_of<size>(i => [sine[i], sine[i], cosine[i], cosine[i]]),
+    changes,
+    edit trust,
+    :larger_first,
+  )
+  if rows.is_sure(trust) { (words_in(answers, 0), words_in(answers, 2)) } else { none }
+}
+
+inline fn paired<size>(for_sine: [F64; size], for_cosine: [F64; size]) -> Lanes<size> {
+  lanes_of<size>(i => [for_sine[i], for_cosine[i], for_cosine[i], for_sine[i]])
+}
+
+inline fn lanes_of<size>(row: fn(Int) -> [F64; 4]) -> Lanes<size> {
+  var lanes = [[0.0; 4]; size]
+  for i in 0..size { lanes[i] = row(i) }
+  lanes
+}

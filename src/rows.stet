@@ -1,0 +1,84 @@
+// Arithmetic on several numbers side by side, for a `simd fn` to call. There's no branch for the
+// rare answer that isn't in normal form. Its lane loses its trust, and has to be done again.
+
+import ./double_words
+import ./error_free { Order }
+import ./expansion { is_clearly_normal }
+import ./quad_words
+
+// Row i holds word i of each number. A number has two words or four.
+pub type Rows<size, lanes> = [[F64; lanes]; size]
+
+// A lane's answers can be used as long as its item here isn't zero.
+pub type Trust<lanes> = [u64; lanes]
+
+pub inline fn full_trust<lanes>() -> Trust<lanes> { [1; lanes] }
+
+pub inline fn is_sure<lanes>(trust: Trust<lanes>) -> Bool { trust.all(lane => lane != 0) }
+
+pub inline fn sum<size, lanes>(
+  a: Rows<size, lanes>,
+  b: Rows<size, lanes>,
+  edit trust: Trust<lanes>,
+  order: Order = :either,
+) -> Rows<size, lanes> {
+  require size == 2 or size == 4
+
+  var out = [[0.0; lanes]; size]
+  for k in 0..lanes {
+    if size == 2 {
+      [w0, w1] = double_words.sum([a[0][k], a[1][k]], [b[0][k], b[1][k]], order)
+      (out[0][k], out[1][k]) = (w0, w1)
+      trust[k] = kept_if(trust[k], double_words.is_normal([w0, w1]))
+    } else {
+      [w0, w1, w2, w3] = quad_words.sum(
+        [a[0][k], a[1][k], a[2][k], a[3][k]],
+        [b[0][k], b[1][k], b[2][k], b[3][k]],
+        order,
+      )
+      (out[0][k], out[1][k], out[2][k], out[3][k]) = (w0, w1, w2, w3)
+      is_accurate = order is :larger_first or quad_words.cancels_little(a[0][k], b[0][k])
+      trust[k] = kept_if(trust[k], is_accurate & is_clearly_normal([w0, w1, w2, w3]))
+    }
+  }
+
+  out
+}
+
+// A product of two words is normal unless it overflows, which is left for the next sum to notice.
+pub inline fn product<size, lanes>(
+  a: Rows<size, lanes>,
+  b: Rows<size, lanes>,
+  edit trust: Trust<lanes>,
+) -> Rows<size, lanes> {
+  require size == 2 or size == 4
+
+  var out = [[0.0; lanes]; size]
+  for k in 0..lanes {
+    if size == 2 {
+      [w0, w1] = double_words.product([a[0][k], a[1][k]], [b[0][k], b[1][k]])
+      (out[0][k], out[1][k]) = (w0, w1)
+    } else {
+      [w0, w1, w2, w3] = quad_words.product(
+        [a[0][k], a[1][k], a[2][k], a[3][k]],
+        [b[0][k], b[1][k], b[2][k], b[3][k]],
+      )
+      (out[0][k], out[1][k], out[2][k], out[3][k]) = (w0, w1, w2, w3)
+      trust[k] = kept_if(trust[k], is_clearly_normal([w0, w1, w2, w3]))
+    }
+  }
+
+  out
+}
+
+inline fn kept_if(trust: u64, is_right: Bool) -> u64 {
+  if is_right { trust } else { 0 }
+}
+
+pub inline fn words_in<size, lanes>(rows: Rows<size, lanes>, lane: Int) -> [F64; size] {
+  require 0 <= lane < lanes
+
+  var words = [0.0; size]
+  for i in 0..size { words[i] = rows[i][lane] }
+  words
+}

@@ -1,5 +1,5 @@
-// Exact conversions between a number's words and big integers. These allocate, so only decimal
-// conversion and constants use them.
+// Exact conversions between a number's words and big integers. These are slow, so only constants
+// use them.
 
 import big { Integer }
 import ./expansion

@@ -1,7 +1,8 @@
 // The tuned decimal conversion gives just what the plain one does.
 
-import multidouble { QuadDouble, Real }
+import multidouble { DoubleDouble, ParseError, QuadDouble, Real }
 import random { Rng }
+import ./plain/parsing as plain_parsing
 import ./plain/printing as plain_printing
 import ./samples { any_exponent, falling_floats, sometimes_short }
 
@@ -34,4 +35,46 @@ test "numbers of any size print the same" (seed: Int) {
 test "numbers that round up to a power of ten print the same" {
   x = QuadDouble.parse("0.{"9".repeat(each(15, 16, 17, 32, 64))}e{each(-17..23)}")
   compare_printing(x, 16)
+}
+
+type Reading = number(List<F64>) | refused(ParseError)
+
+fn reading(parse: fn() -> List<F64> fails ParseError) -> Reading {
+  :number(parse() catch e { return :refused(e) })
+}
+
+fn compare_parsing(text: Str) {
+  expect reading(() => QuadDouble.parse(text).words.list())
+    == reading(() => plain_parsing.parse<4>(text).list())
+  expect reading(() => DoubleDouble.parse(text).words.list())
+    == reading(() => plain_parsing.parse<2>(text).list())
+}
+
+test "what's printed reads the same, even after it's been changed or spoiled" (seed: Int) {
+  var rng = random.new(seed)
+  x = sample(edit rng)
+  var text = (if rng.chance(0.5) { x.to_exact_text() } else { "{x}" }).into_bytes()
+  for _ in 0..4 {
+    compare_parsing(text.utf8_lossy())
+    at = rng.below(text.size + 1)
+    match rng.below(4) {
+      0 => text.insert(at, rng.choice("0059.eE-+ /:".bytes) else panic("there are choices"))
+      1 => text.truncate(at)
+      2 => text.extend("e{rng.between(-400, 400)}")
+      else => text.insert(text.find_or_end('e'), '1')
+    }
+  }
+}
+
+test "ties, and digits that are far below the others, read the same" (seed: Int) {
+  var rng = random.new(seed)
+  text = plain_printing.exact(falling_floats<6>(edit rng, rng.between(-19, 60)))
+  compare_parsing(text)
+  compare_parsing("{text}{"0".repeat(rng.below(1200))}1")
+}
+
+test "digits at each end of the range of places read the same" {
+  compare_parsing(
+    "{each("1", "9", "0.011", "10.01")}e{each(307, 308, 309, 310, -324, -1087, -1088, -1089)}"
+  )
 }

@@ -2,6 +2,8 @@
 
 pub module
 
+import ./src/batch
+import ./src/batch_words
 import ./src/double_double
 import ./src/error_free
 import ./src/parsing
@@ -14,6 +16,9 @@ pub type QuadDouble = quad_double.QuadDouble
 pub trait Real = real.Real
 pub type ParseError = parsing.ParseError
 pub type DigitCount = printing.DigitCount
+pub type Batch<T: Batched> = batch.Batch<T>
+pub trait Batched = batch.Batched
+pub type Lane = batch_words.Lane
 
 // Returns `a + b` as a double would round it, and the error of that rounding. The two add up to
 // exactly the true sum, unless that overflows.

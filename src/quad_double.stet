@@ -169,7 +169,7 @@ inline fn apart(words: Words) -> (F64, F64, F64, F64) { (words[0], words[1], wor
 
 // The sum of four doubles, which may overlap or come in any order. It's exact if it fits four
 // words, and NaN if the total overflows on the way.
-pub fn QuadDouble.from_words(words: [F64; 4]) -> QuadDouble {
+pub inline fn QuadDouble.from_words(words: [F64; 4]) -> QuadDouble {
   claim never allocates
 
   normalized(words)

@@ -2,11 +2,11 @@
 // rare answer that isn't in normal form. Its lane loses its trust, and has to be done again.
 
 import ./double_words
-import ./error_free { Order }
+import ./error_free { Order, is_tiny }
 import ./expansion { is_clearly_normal }
 import ./quad_words
 
-// Row i holds word i of each number. A number has two words or four.
+// Row i holds word i of each number. A number has one word, two or four.
 pub type Rows<size, lanes> = [[F64; lanes]; size]
 
 // A lane's answers can be used as long as its item here isn't zero.
@@ -22,11 +22,13 @@ pub inline fn sum<size, lanes>(
   edit trust: Trust<lanes>,
   order: Order = :either,
 ) -> Rows<size, lanes> {
-  require size == 2 or size == 4
+  require size == 1 or size == 2 or size == 4
 
   var out = [[0.0; lanes]; size]
   for k in 0..lanes {
-    if size == 2 {
+    if size == 1 {
+      out[0][k] = a[0][k] + b[0][k]
+    } else if size == 2 {
       [w0, w1] = double_words.sum([a[0][k], a[1][k]], [b[0][k], b[1][k]], order)
       (out[0][k], out[1][k]) = (w0, w1)
       trust[k] = kept_if(trust[k], double_words.is_normal([w0, w1]))
@@ -45,19 +47,23 @@ pub inline fn sum<size, lanes>(
   out
 }
 
-// A product of two words is normal unless it overflows, which is left for the next sum to notice.
 pub inline fn product<size, lanes>(
   a: Rows<size, lanes>,
   b: Rows<size, lanes>,
   edit trust: Trust<lanes>,
 ) -> Rows<size, lanes> {
-  require size == 2 or size == 4
+  require size == 1 or size == 2 or size == 4
 
   var out = [[0.0; lanes]; size]
   for k in 0..lanes {
-    if size == 2 {
+    if size == 1 {
+      out[0][k] = a[0][k] * b[0][k]
+    } else if size == 2 {
       [w0, w1] = double_words.product([a[0][k], a[1][k]], [b[0][k], b[1][k]])
       (out[0][k], out[1][k]) = (w0, w1)
+
+      // A product of two words is normal unless it overflows.
+      trust[k] = kept_if(trust[k], w0.is_finite())
     } else {
       [w0, w1, w2, w3] = quad_words.product(
         [a[0][k], a[1][k], a[2][k], a[3][k]],
@@ -66,6 +72,43 @@ pub inline fn product<size, lanes>(
       (out[0][k], out[1][k], out[2][k], out[3][k]) = (w0, w1, w2, w3)
       trust[k] = kept_if(trust[k], is_clearly_normal([w0, w1, w2, w3]))
     }
+  }
+
+  out
+}
+
+pub inline fn quotient<size, lanes>(
+  a: Rows<size, lanes>,
+  b: Rows<size, lanes>,
+  edit trust: Trust<lanes>,
+) -> Rows<size, lanes> {
+  require size == 1 or size == 2 or size == 4
+
+  var out = [[0.0; lanes]; size]
+  for k in 0..lanes {
+    if size == 1 {
+      out[0][k] = a[0][k] / b[0][k]
+    } else if size == 2 {
+      [w0, w1] = double_words.quotient([a[0][k], a[1][k]], [b[0][k], b[1][k]])
+      (out[0][k], out[1][k]) = (w0, w1)
+      trust[k] = kept_if(trust[k], double_words.is_normal([w0, w1]) and not is_tiny(a[0][k]))
+    } else {
+      [w0, w1, w2, w3] = quad_words.quotient(
+        [a[0][k], a[1][k], a[2][k], a[3][k]],
+        [b[0][k], b[1][k], b[2][k], b[3][k]],
+      )
+      (out[0][k], out[1][k], out[2][k], out[3][k]) = (w0, w1, w2, w3)
+      trust[k] = kept_if(trust[k], is_clearly_normal([w0, w1, w2, w3]) and not is_tiny(a[0][k]))
+    }
+  }
+
+  out
+}
+
+pub inline fn negated<size, lanes>(a: Rows<size, lanes>) -> Rows<size, lanes> {
+  var out = [[0.0; lanes]; size]
+  for i in 0..size {
+    for k in 0..lanes { out[i][k] = -a[i][k] }
   }
 
   out

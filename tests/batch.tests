@@ -1,0 +1,73 @@
+import multidouble { Batch, Batched, QuadDouble, Real }
+import random { Rng }
+import ./samples { any_exponent, falling_floats, nearby_floats, sometimes_short }
+
+fn sample(edit rng: Rng) -> QuadDouble {
+  exponent = if rng.chance(0.2) { any_exponent(edit rng) } else { rng.between(-60, 60) }
+  floats = falling_floats<4>(edit rng, exponent)
+  QuadDouble.from_words(sometimes_short(edit rng, floats))
+}
+
+fn is_same<T: Real>(a: T, b: T) -> Bool {
+  a == b or (a.to_float().is_nan() and b.to_float().is_nan())
+}
+
+fn compare<T: Batched>(a: [T], b: [T]) {
+  (x, y) = (Batch.of(a), Batch.of(b))
+  (sums, differences, products, quotients) = (x.add(y), x.sub(y), x.mul(y), x.div(y))
+  for lane in 0..a.size {
+    expect is_same(sums.get(lane), a[lane].add(b[lane]))
+    expect is_same(differences.get(lane), a[lane].sub(b[lane]))
+    expect is_same(products.get(lane), a[lane].mul(b[lane]))
+    expect is_same(quotients.get(lane), a[lane].div(b[lane]))
+  }
+}
+
+fn compare_each_precision(a: [QuadDouble], b: [QuadDouble]) {
+  compare(a, b)
+  compare(a.map(x => x.to_double_double()), b.map(x => x.to_double_double()))
+  compare(a.map(x => x.to_float()), b.map(x => x.to_float()))
+}
+
+test "each lane gets the answer that it would alone" (seed: Int) {
+  var rng = random.new(seed)
+  a = List.filled_by(8, _ => sample(edit rng))
+  compare_each_precision(a, List.filled_by(8, _ => sample(edit rng)))
+  compare_each_precision(a, a.map(x => QuadDouble.from_words(nearby_floats(edit rng, x.words))))
+}
+
+test "a lane that's out of range doesn't disturb the others" {
+  floats = [0.0, 5e-324, 1.0, -3.0, 0.1, F64.max_value(), -F64.max_value(), F64.nan()]
+  ends = floats.map(x => QuadDouble.from_float(x))
+  compare_each_precision(ends, List.filled(8, each(ends)))
+}
+
+fn compare_convolution<T: Batched>(edit rng: Rng, narrow: fn(QuadDouble) -> T) {
+  count = rng.below(6)
+  numbers = List.filled_by(12, _ => List.filled_by(8, _ => narrow(sample(edit rng))))
+  batches = numbers.map(lanes => Batch.of(lanes))
+  totals = batches[5].add_convolution(batches[..count], batches[6..])
+  for lane in 0..8 {
+    var total = numbers[5][lane]
+    for i in 0..count {
+      total = total.add(numbers[i][lane].mul(numbers[11 - i][lane]))
+    }
+
+    expect is_same(totals.get(lane), total)
+  }
+}
+
+test "a convolution adds its products one at a time, in order" (seed: Int) {
+  var rng = random.new(seed)
+  compare_convolution(edit rng, x => x)
+  compare_convolution(edit rng, x => x.to_double_double())
+  compare_convolution(edit rng, x => x.to_float())
+}
+
+test "lanes hold what they're given, and otherwise zero" {
+  var batch = Batch.of([QuadDouble.pi])
+  batch.set(7, QuadDouble.from_int(2))
+  expect batch.get(0) == QuadDouble.pi and batch.get(7) == QuadDouble.from_int(2)
+  expect batch.get(each(1..7)) == QuadDouble.from_int(0)
+  expect Batch.filled(2.5).get(each(0..8)) == 2.5
+}

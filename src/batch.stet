@@ -61,47 +61,38 @@ pub inline fn Batch.get(self, lane: Lane) -> T { T.from_lane(@words, lane) }
 
 pub inline fn Batch.set(edit self, lane: Lane, number: T) { number.to_lane(edit @words, lane) }
 
-pub simd fn Batch.add(self, other: Batch<T>) -> Batch<T> {
-  var trust = rows.full_trust<batch_size>()
-  words = @words.sum(other.words, edit trust)
-  if rows.is_sure(trust) { return Batch { words } }
-  mended<T>(words, trust, lane => @get(lane).add(other.get(lane)))
+pub fn Batch.add(self, other: Batch<T>) -> Batch<T> {
+  claim never allocates
+
+  sum(self, other).mended(lane => @get(lane).add(other.get(lane)))
 }
 
-pub simd fn Batch.sub(self, other: Batch<T>) -> Batch<T> {
-  var trust = rows.full_trust<batch_size>()
-  words = @words.sum(other.words.negated(), edit trust)
-  if rows.is_sure(trust) { return Batch { words } }
-  mended<T>(words, trust, lane => @get(lane).sub(other.get(lane)))
+pub fn Batch.sub(self, other: Batch<T>) -> Batch<T> {
+  claim never allocates
+
+  sum(self, Batch<T> { words: other.words.negated() })
+    .mended(lane => @get(lane).sub(other.get(lane)))
 }
 
-pub simd fn Batch.mul(self, other: Batch<T>) -> Batch<T> {
-  var trust = rows.full_trust<batch_size>()
-  words = @words.product(other.words, edit trust)
-  if rows.is_sure(trust) { return Batch { words } }
-  mended<T>(words, trust, lane => @get(lane).mul(other.get(lane)))
+pub fn Batch.mul(self, other: Batch<T>) -> Batch<T> {
+  claim never allocates
+
+  product(self, other).mended(lane => @get(lane).mul(other.get(lane)))
 }
 
-pub simd fn Batch.div(self, other: Batch<T>) -> Batch<T> {
-  var trust = rows.full_trust<batch_size>()
-  words = @words.quotient(other.words, edit trust)
-  if rows.is_sure(trust) { return Batch { words } }
-  mended<T>(words, trust, lane => @get(lane).div(other.get(lane)))
+pub fn Batch.div(self, other: Batch<T>) -> Batch<T> {
+  claim never allocates
+
+  quotient(self, other).mended(lane => @get(lane).div(other.get(lane)))
 }
 
 // Adds the first of `a` times the last of `b`, then the second times the one before the last, and
 // so on through `a`. That's how a term of a product of power series is found.
-pub simd fn Batch.add_convolution(self, a: [Batch<T>], b: [Batch<T>]) -> Batch<T> {
+pub fn Batch.add_convolution(self, a: [Batch<T>], b: [Batch<T>]) -> Batch<T> {
   require a.size <= b.size
+  claim never allocates
 
-  var words = @words, trust = rows.full_trust<batch_size>()
-  for i in 0..a.size {
-    term = a[i].words.product(b[b.size - 1 - i].words, edit trust)
-    words = words.sum(term, edit trust)
-  }
-
-  if rows.is_sure(trust) { return Batch { words } }
-  mended<T>(words, trust, lane => {
+  convolution(self, a, b).mended(lane => {
     var total = @get(lane)
     for i, term in a {
       total = total.add(term.get(lane).mul(b[b.size - 1 - i].get(lane)))
@@ -111,12 +102,55 @@ pub simd fn Batch.add_convolution(self, a: [Batch<T>], b: [Batch<T>]) -> Batch<T
   })
 }
 
+// An answer from vector code, which only counts in the lanes that are trusted.
+type Attempt<T: Batched> { words: T.Words, trusted_lanes: u64 }
+
 // Does each lane that isn't trusted again, by itself.
-fn mended<T: Batched>(words: T.Words, trust: BatchTrust, alone: fn(Lane) -> T) -> Batch<T> {
-  var batch = Batch<T> { words }
-  for lane in 0..batch_size {
-    if trust[lane] == 0 { batch.set(lane, alone(lane)) }
+inline fn Attempt.mended(self, alone: fn(Lane) -> T) -> Batch<T> {
+  var batch = Batch<T> { words: @words }, done = @trusted_lanes
+  while done != (1 << batch_size) - 1 {
+    lane = (~done).trailing_zeros()
+    batch.set(lane, alone(lane))
+    done |= u64(1) << lane
   }
 
   batch
+}
+
+// The vector functions don't mend their own answers, since one that makes a call isn't built for
+// AVX-512.
+inline fn attempt<T: Batched>(work: fn(edit BatchTrust) -> T.Words) -> Attempt<T> {
+  var trust = rows.full_trust<batch_size>()
+  words = work(edit trust)
+  Attempt { words, trusted_lanes: rows.trusted_lanes(trust) }
+}
+
+simd fn sum<T: Batched>(a: Batch<T>, b: Batch<T>) -> Attempt<T> {
+  attempt<T>((edit trust) => a.words.sum(b.words, edit trust))
+}
+
+simd fn product<T: Batched>(a: Batch<T>, b: Batch<T>) -> Attempt<T> {
+  attempt<T>((edit trust) => a.words.product(b.words, edit trust))
+}
+
+simd fn quotient<T: Batched>(a: Batch<T>, b: Batch<T>) -> Attempt<T> {
+  attempt<T>((edit trust) => a.words.quotient(b.words, edit trust))
+}
+
+simd fn convolution<T: Batched>(start: Batch<T>, a: [Batch<T>], b: [Batch<T>]) -> Attempt<T> {
+  require a.size <= b.size
+
+  attempt<T>((edit trust) => {
+    if a.is_empty() { return start.words }
+
+    // Each product is started a pass early, so that its sum needn't wait for it.
+    var total = start.words, term = a[0].words.product(b[b.size - 1].words, edit trust)
+    for i in 1..a.size {
+      next = a[i].words.product(b[b.size - 1 - i].words, edit trust)
+      total = total.sum(term, edit trust)
+      term = next
+    }
+
+    total.sum(term, edit trust)
+  })
 }

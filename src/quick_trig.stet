@@ -90,7 +90,11 @@ inline fn turn<size>(
     edit trust,
     :larger_first,
   )
-  if rows.is_sure(trust) { (words_in(answers, 0), words_in(answers, 2)) } else { none }
+  if rows.trusted_lanes(trust) == 0b1111 {
+    (words_in(answers, 0), words_in(answers, 2))
+  } else {
+    none
+  }
 }
 
 inline fn paired<size>(for_sine: [F64; size], for_cosine: [F64; size]) -> Lanes<size> {

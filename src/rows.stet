@@ -14,7 +14,17 @@ pub type Trust<lanes> = [u64; lanes]
 
 pub inline fn full_trust<lanes>() -> Trust<lanes> { [1; lanes] }
 
-pub inline fn is_sure<lanes>(trust: Trust<lanes>) -> Bool { trust.all(lane => lane != 0) }
+// A bit for each lane, which is set if it's still trusted.
+pub inline fn trusted_lanes<lanes>(trust: Trust<lanes>) -> u64 {
+  require lanes <= 64
+
+  var bits: u64 = 0
+  for k in 0..lanes {
+    bits |= if trust[k] != 0 { u64(1) << k } else { 0 }
+  }
+
+  bits
+}
 
 pub inline fn sum<size, lanes>(
   a: Rows<size, lanes>,

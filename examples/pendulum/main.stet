@@ -1,7 +1,7 @@
 // Releases the same triple pendulum at each precision, and reports when the paths part.
 
 import cli
-import multidouble { DoubleDouble, QuadDouble, Real }
+import multidouble { Batched, DoubleDouble, QuadDouble, Real }
 import ./pendulum { Pendulum }
 
 // Swings a triple pendulum at each precision, and reports when the paths part.
@@ -30,7 +30,7 @@ const seconds_per_row = 5
 const column_width = 15
 
 // A run that's compared with the quad-double one.
-type Rival<T: Real> { name: Text, pendulum: Pendulum<T>, gap: F64 = 0.0, parted_at: F64? = none }
+type Rival<T: Batched> { name: Text, pendulum: Pendulum<T>, gap: F64 = 0.0, parted_at: F64? = none }
 
 // Moves on to the next look, which is at `time`. A run that has parted isn't followed any further.
 fn Rival.follow(edit self, leader: Pendulum<QuadDouble>, time: F64, widen: fn(T) -> QuadDouble) {
@@ -55,7 +55,7 @@ fn Rival.verdict(self, seconds: Int) -> Text {
   "{title} parts after {time} s."
 }
 
-fn released<T: Real>(options: Options, stride: F64 = pendulum.best_stride) -> Pendulum<T> {
+fn released<T: Batched>(options: Options, stride: F64 = pendulum.best_stride) -> Pendulum<T> {
   Pendulum.new([T.parse(options.top), T.parse(options.middle), T.parse(options.bottom)], stride)
 }
 

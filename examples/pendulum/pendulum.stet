@@ -9,9 +9,9 @@
 //     -c2 t1 +  2 t2 - c3 t3 = w2²               w2' =  s3 t3 - s2 t1
 //             -c3 t2 +  2 t3 = w3²               w3' = -s3 t2
 
-import multidouble { Real }
+import multidouble { Batch, Batched, Real }
 
-pub type Pendulum<T: Real> {
+pub type Pendulum<T: Batched> {
   pub readonly angles: [T; 3],
   rates: [T; 3],
   gravity: T,
@@ -36,7 +36,7 @@ pub fn Pendulum.new(degrees: [T; 3], stride: F64 = best_stride) -> Pendulum<T> {
 }
 
 // The order whose error in one step is below a rounding's: 20, 38 or 75.
-pub fn order<T: Real>() -> Int { T.precision * 100 / 288 + 2 }
+pub fn order<T: Batched>() -> Int { T.precision * 100 / 288 + 2 }
 
 pub fn Pendulum.advance(edit self, seconds: F64) {
   require seconds.is_finite()
@@ -44,15 +44,14 @@ pub fn Pendulum.advance(edit self, seconds: F64) {
   var remaining = seconds
   while remaining > 0.0 {
     series = @expand()
-    after = remaining - min(@stride * series.radius(), remaining)
+    after = remaining - min(@stride * radius(series), remaining)
     if not (after < remaining) {
       panic("a pendulum's energy limits how short a step has to be")
     }
 
     // This subtraction is exact, so the steps add up to just `seconds` at every precision.
-    step = T.from_float(remaining - after)
-    @angles = map_rods(series.angles, terms => evaluate(terms, step))
-    @rates = map_rods(series.rates, terms => evaluate(terms, step))
+    state = evaluate(series, T.from_float(remaining - after))
+    (@angles, @rates) = (first_three(state), second_three(state))
     remaining = after
   }
 }
@@ -84,39 +83,28 @@ pub fn Pendulum.energy(self) -> T {
   total
 }
 
-// Each list is a power series in time, starting from now.
-type Series<T: Real> { angles: [List<T>; 3], rates: [List<T>; 3] }
-
-// Each pass uses the terms so far in the equations above, which give the next term of the motion.
-fn Pendulum.expand(self) -> Series<T> {
-  var angles = map_rods(@angles, angle => [angle].list())
-  var rates = map_rods(@rates, rate => [rate].list())
-  var joints = map_rods(bends(@angles), bend => Joint.new(bend))
-  var tensions = [List<T>(), List<T>(), List<T>()]
+// The power series in time of the motion from now. Each term has the angles and then the rates.
+//
+// Each pass uses the terms so far in the equations above, which give the next term. Nearly all the
+// work is in 17 products of series, which Tensions and Joints fit into two batches.
+fn Pendulum.expand(self) -> List<Batch<T>> {
+  var motion = new_series<Batch<T>>(order<T>())
+  var joints = Joints.new(bends(@angles))
+  var tensions = Tensions.new(joints.cosines())
+  motion.push(six(@angles, @rates))
   for k in 0..order<T>() {
-    loads = [
-      square_term(rates[0], k).add(@gravity.mul(joints[0].cosine[k])),
-      square_term(rates[1], k),
-      square_term(rates[2], k),
-    ]
+    (rates, cosines, sines) = (second_three(motion[k]), joints.cosines(), joints.sines())
+    tensions.add_bends(cosines, sines)
 
-    extend_tensions(edit tensions, loads, joints[1].cosine, joints[2].cosine)
-    accelerations = [
-      product_term(tensions[1], joints[1].sine, k).sub(@gravity.mul(joints[0].sine[k])),
-      product_term(tensions[2], joints[2].sine, k)
-        .sub(product_term(tensions[0], joints[1].sine, k)),
-      product_term(tensions[1], joints[2].sine, k).neg(),
-    ]
-
-    bend_rates = bends([rates[0][k], rates[1][k], rates[2][k]])
-    for rod in 0..3 {
-      joints[rod].extend(bend_rates[rod])
-      angles[rod].push(integrated(rates[rod][k], k))
-      rates[rod].push(integrated(accelerations[rod], k))
-    }
+    // Term k + 1 of an integral is term k of what's integrated, divided by this.
+    divisor = Batch.filled(T.from_int(k + 1))
+    squares = joints.extend(rates, divisor)
+    pulls = tensions.extend([squares[0].add(@gravity.mul(cosines[0])), squares[1], squares[2]])
+    accelerations = [pulls[0].sub(@gravity.mul(sines[0])), pulls[1], pulls[2]]
+    motion.push(six(rates, accelerations).div(divisor))
   }
 
-  Series { angles, rates }
+  motion
 }
 
 fn map_rods<A, B: Owned>(rods: [A; 3], f: fn(A) -> B) -> [B; 3] {
@@ -124,71 +112,140 @@ fn map_rods<A, B: Owned>(rods: [A; 3], f: fn(A) -> B) -> [B; 3] {
 }
 
 // Each rod's angle, or its rate, relative to the rod above.
-fn bends<T: Real>(rods: [T; 3]) -> [T; 3] { [rods[0], rods[1].sub(rods[0]), rods[2].sub(rods[1])] }
-
-// The series of a bend's sine and cosine, which follow from that of its rate.
-type Joint<T: Real> { rate: List<T>, sine: List<T>, cosine: List<T> }
-
-fn Joint.new(bend: T) -> Joint<T> {
-  (sine, cosine) = bend.sin_cos()
-  Joint { rate: [], sine: [sine], cosine: [cosine] }
+fn bends<T: Batched>(rods: [T; 3]) -> [T; 3] {
+  [rods[0], rods[1].sub(rods[0]), rods[2].sub(rods[1])]
 }
 
-fn Joint.extend(edit self, rate_term: T) {
-  k = @rate.size
-  @rate.push(rate_term)
-  @sine.push(integrated(product_term(@rate, @cosine, k), k))
-  @cosine.push(integrated(product_term(@rate, @sine, k), k).neg())
+// The series of the bends' cosines and sines, which follow from those of their rates. That takes
+// six lanes, and the other two square the rods' rates.
+type Joints<T: Batched> {
+  // Each term has the bends' rates and their negatives, and then w1 and w2.
+  bend_rates: List<Batch<T>>,
+  // Each term has the cosines and the sines, and then w1 and w2.
+  turns: List<Batch<T>>,
+  rates: List<[T; 3]>,
 }
 
-// Solves for the tensions' next terms. What their earlier terms contribute joins the loads.
-fn extend_tensions<T: Real>(edit tensions: [List<T>; 3], loads: [T; 3], c2: [T], c3: [T]) {
-  k = tensions[0].size
-  first = loads[0].add(product_term(tensions[1], c2, k))
-  second = loads[1].add(product_term(tensions[0], c2, k)).add(product_term(tensions[2], c3, k))
-  third = loads[2].add(product_term(tensions[1], c3, k))
+const top_lane = 6
+const shared_lane = 7
 
-  // The divisor is at least a half.
+fn Joints.new(angles: [T; 3]) -> Joints<T> {
+  both = map_rods(angles, angle => angle.sin_cos())
+  var turns = new_series<Batch<T>>(order<T>())
+  turns.push(six(map_rods(both, pair => pair.1), map_rods(both, pair => pair.0)))
+  Joints { bend_rates: new_series(order<T>()), turns, rates: new_series(order<T>()) }
+}
+
+fn Joints.cosines(self) -> [T; 3] { first_three(@turns[@turns.size - 1]) }
+
+fn Joints.sines(self) -> [T; 3] { second_three(@turns[@turns.size - 1]) }
+
+// Takes the next term of the rods' rates, and returns that of their squares.
+fn Joints.extend(edit self, rates: [T; 3], divisor: Batch<T>) -> [T; 3] {
+  k = @rates.size
+  [r1, r2, r3] = bends(rates)
+  @rates.push(rates)
+  @bend_rates.push(Batch.of([r1, r2, r3, r1.neg(), r2.neg(), r3.neg(), rates[0], T.from_int(0)]))
+  @turns[k].set(top_lane, rates[0])
+  @turns[k].set(shared_lane, rates[1])
+
+  // A square's products come in equal pairs, so it's done when the other lanes are halfway. The
+  // second half of w2's lane then goes to w3.
+  half = (k + 1) / 2
+  if half > 0 { @bend_rates[half - 1].set(shared_lane, @rates[half - 1][1]) }
+  for i in 0..half {
+    @bend_rates[half + i].set(shared_lane, @rates[i][2])
+    @turns[k - half - i].set(shared_lane, @rates[k - i][2])
+  }
+
+  var totals = Batch<T>.of([]).add_convolution(@bend_rates[..half], @turns)
+  (top, middle) = (totals.get(top_lane), totals.get(shared_lane))
+  totals.set(shared_lane, T.from_int(0))
+  totals = totals.add_convolution(@bend_rates[half..], @turns[..=k - half])
+
+  integrals = totals.div(divisor)
+  @turns.push(six(second_three(integrals), first_three(integrals)))
+
+  pairs = Batch.of([top, middle, totals.get(shared_lane)])
+  if k % 2 == 1 { return first_three(pairs.add(pairs)) }
+  unpaired = Batch.of(@rates[k / 2])
+  first_three(pairs.add(pairs).add(unpaired.mul(unpaired)))
+}
+
+// The series of the tensions, and of what the equations multiply them by.
+type Tensions<T: Batched> {
+  // Each term has t2, t1, t3, t2, and then those again.
+  terms: List<Batch<T>>,
+  // Each term has c2, c2, c3, c3, s2, s2, s3, s3.
+  factors: List<Batch<T>>,
+  c2: T,
+  c3: T,
+  // This is at least a half.
+  divisor: T,
+}
+
+fn Tensions.new(cosines: [T; 3]) -> Tensions<T> {
+  [_, c2, c3] = cosines
+  divisor = T.from_int(2).sub(c2.mul(c2)).sub(c3.mul(c3).mul(T.from_float(0.5)))
+  Tensions { terms: new_series(order<T>()), factors: new_series(order<T>()), c2, c3, divisor }
+}
+
+fn Tensions.add_bends(edit self, cosines: [T; 3], sines: [T; 3]) {
+  [_, c2, c3] = cosines
+  [_, s2, s3] = sines
+  @factors.push(Batch.of([c2, c2, c3, c3, s2, s2, s3, s3]))
+}
+
+// Solves for the tensions' next terms, and returns what they add to each rod's acceleration.
+fn Tensions.extend(edit self, loads: [T; 3]) -> [T; 3] {
+  // What their earlier terms contribute joins the loads.
+  earlier = Batch<T>.of([]).add_convolution(@terms, @factors)
+  first = loads[0].add(earlier.get(0))
+  second = loads[1].add(earlier.get(1)).add(earlier.get(2))
+  third = loads[2].add(earlier.get(3))
+
   half = T.from_float(0.5)
-  divisor = T.from_int(2).sub(c2[0].mul(c2[0])).sub(c3[0].mul(c3[0]).mul(half))
-  middle = second.add(c2[0].mul(first)).add(c3[0].mul(third).mul(half)).div(divisor)
-  tensions[0].push(first.add(c2[0].mul(middle)))
-  tensions[1].push(middle)
-  tensions[2].push(third.add(c3[0].mul(middle)).mul(half))
+  t2 = second.add(@c2.mul(first)).add(@c3.mul(third).mul(half)).div(@divisor)
+  t1 = first.add(@c2.mul(t2))
+  t3 = third.add(@c3.mul(t2)).mul(half)
+  @terms.push(Batch.of([t2, t1, t3, t2, t2, t1, t3, t2]))
+
+  totals = earlier.add_convolution(@terms.last_items(1), @factors[..1])
+  [totals.get(4), totals.get(6).sub(totals.get(5)), totals.get(7).neg()]
 }
 
 // Estimates how far the series converge, from their last two terms. One isn't enough, since every
 // other term is zero at the moment of release.
-fn Series.radius(self) -> F64 {
-  var radius = F64.infinity()
-  for terms in @rates {
-    for k in terms.size - 2..terms.size {
-      radius = min(radius, terms[k].to_float().abs().pow(-1.0 / F64(k)))
+fn radius<T: Batched>(motion: [Batch<T>]) -> F64 {
+  var least = F64.infinity()
+  for k in motion.size - 2..motion.size {
+    for rate in second_three(motion[k]) {
+      least = min(least, rate.to_float().abs().pow(-1.0 / F64(k)))
     }
   }
 
-  radius
+  least
 }
 
-// Term k of a product. The first series may stop short of k, and then its other terms count as
-// zero.
-fn product_term<T: Real>(a: [T], b: [T], k: Int) -> T {
-  var total = T.from_int(0)
-  for i, term in a { total = total.add(term.mul(b[k - i])) }
+fn evaluate<T: Batched>(terms: [Batch<T>], time: T) -> Batch<T> {
+  times = Batch.filled(time)
+  var total = Batch<T>.of([])
+  for term in reverse terms { total = total.mul(times).add(term) }
   total
 }
 
-// Term k of a square, whose products come in equal pairs.
-fn square_term<T: Real>(a: [T], k: Int) -> T {
-  pairs = product_term(a[..(k + 1) / 2], a, k)
-  if k % 2 == 0 { pairs.add(pairs).add(a[k / 2].mul(a[k / 2])) } else { pairs.add(pairs) }
+fn new_series<Term: Plain>(degree: Int) -> List<Term> {
+  var terms = List<Term>()
+  terms.reserve_exact(degree + 1)
+  terms
 }
 
-// Term k + 1 of an integral, given term k of what's integrated.
-fn integrated<T: Real>(term: T, k: Int) -> T { term.div(T.from_int(k + 1)) }
+fn six<T: Batched>(first: [T; 3], second: [T; 3]) -> Batch<T> {
+  Batch.of([first[0], first[1], first[2], second[0], second[1], second[2]])
+}
 
-fn evaluate<T: Real>(terms: [T], time: T) -> T {
-  var total = T.from_int(0)
-  for term in reverse terms { total = total.mul(time).add(term) }
-  total
+fn first_three<T: Batched>(batch: Batch<T>) -> [T; 3] { [batch.get(0), batch.get(1), batch.get(2)] }
+
+fn second_three<T: Batched>(batch: Batch<T>) -> [T; 3] {
+  [batch.get(3), batch.get(4), batch.get(5)]
 }

@@ -1,13 +1,14 @@
 import math
 import multidouble { DoubleDouble, QuadDouble }
+import ./plain
 
-fn released<T: Real>(degrees: [F64; 3], stride: F64 = best_stride) -> Pendulum<T> {
+fn released<T: Batched>(degrees: [F64; 3], stride: F64 = best_stride) -> Pendulum<T> {
   Pendulum.new(map_rods(degrees, angle => T.from_float(angle)), stride)
 }
 
 const raised = [120.0, 150.0, 170.0]
 
-fn energy_drift<T: Real>(seconds: F64) -> F64 {
+fn energy_drift<T: Batched>(seconds: F64) -> F64 {
   var pendulum = released<T>(raised)
   before = pendulum.energy()
   pendulum.advance(seconds)
@@ -46,4 +47,23 @@ test "a pendulum that hangs straight down stays there" {
   var pendulum = released<DoubleDouble>([0.0, 0.0, 0.0])
   pendulum.advance(1000.0)
   expect pendulum.tip() == (DoubleDouble.from_int(0), DoubleDouble.from_int(-3))
+}
+
+fn follows_plain_path<T: Batched>(degrees: [F64; 3], seconds: F64) -> Bool {
+  var tuned = released<T>(degrees)
+  var slow = plain.Pendulum.new(map_rods(degrees, angle => T.from_float(angle)), best_stride)
+  tuned.advance(seconds)
+  slow.advance(seconds)
+  tuned.angles == slow.angles and tuned.rates == slow.rates
+}
+
+test "the path is the plain version's, to the last bit" {
+  degrees = each(raised, [180.0, 180.0, 180.0], [90.0, 90.0, -90.0], [1e-40, 0.0, 0.0])
+  expect follows_plain_path<F64>(degrees, 2.0)
+  expect follows_plain_path<DoubleDouble>(degrees, 0.5)
+  expect follows_plain_path<QuadDouble>(degrees, 0.125)
+}
+
+test "so is that from any release" (top: i8, middle: i8, bottom: i8) {
+  expect follows_plain_path<F64>(map_rods([top, middle, bottom], angle => 2.5 * F64(angle)), 0.25)
 }

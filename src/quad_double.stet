@@ -40,7 +40,7 @@ pub QuadDouble is Real {
   }
 
   // Exactly this integer.
-  fn from_int(n: Int) -> QuadDouble {
+  inline fn from_int(n: Int) -> QuadDouble {
     claim never allocates
 
     QuadDouble.from_double_double(DoubleDouble.from_int(n))
@@ -175,7 +175,7 @@ pub inline fn QuadDouble.from_words(words: [F64; 4]) -> QuadDouble {
   normalized(words)
 }
 
-pub fn QuadDouble.from_double_double(x: DoubleDouble) -> QuadDouble {
+pub inline fn QuadDouble.from_double_double(x: DoubleDouble) -> QuadDouble {
   claim never allocates
 
   normalized([x.words[0], x.words[1], 0.0, 0.0])

@@ -2,6 +2,7 @@
 
 import cli
 import multidouble { Batched, DoubleDouble, QuadDouble, Real }
+import parallel
 import ./pendulum { Pendulum }
 
 // Swings a triple pendulum at each precision, and reports when the paths part.
@@ -32,11 +33,14 @@ const column_width = 15
 // A run that's compared with the quad-double one.
 type Rival<T: Batched> { name: Text, pendulum: Pendulum<T>, gap: F64 = 0.0, parted_at: F64? = none }
 
-// Moves on to the next look, which is at `time`. A run that has parted isn't followed any further.
-fn Rival.follow(edit self, leader: Pendulum<QuadDouble>, time: F64, widen: fn(T) -> QuadDouble) {
+// Moves on to the next look. A run that has parted isn't followed any further.
+fn Rival.advance(edit self) {
+  if not @has_parted() { @pendulum.advance(1.0 / looks_per_second) }
+}
+
+fn Rival.look(edit self, leader: Pendulum<QuadDouble>, time: F64, widen: fn(T) -> QuadDouble) {
   if @has_parted() { return }
 
-  @pendulum.advance(1.0 / looks_per_second)
   (x, y) = @pendulum.tip()
   (leader_x, leader_y) = leader.tip()
   @gap = widen(x).sub(leader_x).to_float().hypot(widen(y).sub(leader_y).to_float())
@@ -80,10 +84,20 @@ fn race(options: Options) {
   for second in 1..=options.seconds {
     for look in 1..=looks_per_second {
       time = F64(second - 1) + F64(look) / looks_per_second
-      leader.advance(1.0 / looks_per_second)
-      double.follow(leader, time, x => QuadDouble.from_float(x))
-      double_double.follow(leader, time, x => QuadDouble.from_double_double(x))
-      twin.follow(leader, time, x => x)
+
+      // The twin takes the most steps, so it gets a core to itself.
+      _ = parallel.both_complete(
+        () => twin.advance(),
+        () => {
+          leader.advance(1.0 / looks_per_second)
+          double.advance()
+          double_double.advance()
+        },
+      )
+
+      double.look(leader, time, x => QuadDouble.from_float(x))
+      double_double.look(leader, time, x => QuadDouble.from_double_double(x))
+      twin.look(leader, time, x => x)
     }
 
     is_over = twin.has_parted() and double_double.has_parted() and double.has_parted()

@@ -32,8 +32,10 @@ test "a run parts at the first look that finds it over 10 cm away" {
   }
 
   for time in [0.25, 0.5] {
-    near.follow(leader, time, x => QuadDouble.from_float(x))
-    far.follow(leader, time, x => QuadDouble.from_float(x))
+    near.advance()
+    far.advance()
+    near.look(leader, time, x => QuadDouble.from_float(x))
+    far.look(leader, time, x => QuadDouble.from_float(x))
   }
 
   expect not near.has_parted()

@@ -5,21 +5,24 @@ import ./double_words { Words, is_normal, settled }
 import ./error_free { is_tiny, lift }
 import ./parsing { ParseError }
 import ./printing { DigitCount }
-import ./real { Real }
 import ./quick_reduction
 import ./quick_trig
+import ./real { Real }
 import ./trig { Series }
 
 // A number with 106 bits, or about 31 digits. Its value is the exact sum of its words. Equal
 // numbers have equal words, so `==` and `<` are exact.
-pub type DoubleDouble { pub readonly words: [F64; 2] } where is_normal(words) or words[0].is_nan()
+pub type DoubleDouble { pub readonly words: [F64; 2] }
+  claim is_valid(@words[0], @words[1])
+
+inline fn is_valid(w0: F64, w1: F64) -> Bool { is_normal([w0, w1]) or w0.is_nan() }
 
 DoubleDouble is Ordered
 
 // The short operations are inline, since a call would pass its numbers through memory.
 pub DoubleDouble is Real {
   precision = 106
-  pi = DoubleDouble { words: circle.pi_words<2>() }
+  pi = number_of(circle.pi_words<2>())
 
   // Exactly this double, or NaN for an infinity. The double 0.1 isn't a tenth, so parse that
   // instead.
@@ -37,9 +40,7 @@ pub DoubleDouble is Real {
   }
 
   // Reads text such as "-12.5" or ".3e-7". Each word is the double that's nearest to what's left.
-  fn parse(text: Str) -> DoubleDouble fails ParseError {
-    DoubleDouble { words: parsing.parse<2>(text) }
-  }
+  fn parse(text: Str) -> DoubleDouble fails ParseError { number_of(parsing.parse<2>(text)) }
 
   // The nearest double.
   fn to_float(self) -> F64 { @words[0] }
@@ -47,7 +48,7 @@ pub DoubleDouble is Real {
   inline fn neg(self) -> DoubleDouble {
     claim never allocates
 
-    DoubleDouble { words: [-@words[0], -@words[1]] }
+    number_of([-@words[0], -@words[1]])
   }
 
   inline fn abs(self) -> DoubleDouble {
@@ -55,7 +56,7 @@ pub DoubleDouble is Real {
 
     // Choosing between two whole numbers would take a branch, which is often mispredicted.
     sign = if @words[0] < 0.0 { -1.0 } else { 1.0 }
-    DoubleDouble { words: [sign * @words[0], sign * @words[1]] }
+    number_of([sign * @words[0], sign * @words[1]])
   }
 
   // The error is about 3u² at most, however much cancels.
@@ -82,19 +83,26 @@ pub DoubleDouble is Real {
   inline fn div(self, other: DoubleDouble) -> DoubleDouble {
     claim never allocates
 
-    if not is_tiny(@words[0]) {
-      return normalized(double_words.quotient(@words, other.words))
+    (w0, w1) = if is_tiny(@words[0]) {
+      apart(double_words.quotient(lifted(@words), other.words, 1.0 / lift))
+    } else {
+      apart(double_words.quotient(@words, other.words))
     }
 
-    normalized(double_words.quotient(lifted(@words), other.words, 1.0 / lift))
+    normalized([w0, w1])
   }
 
   // The error is at most 5u². The root of a negative number is NaN.
   inline fn sqrt(self) -> DoubleDouble {
     claim never allocates
 
-    if not is_tiny(@words[0]) { return normalized(double_words.root(@words)) }
-    normalized(double_words.root(lifted(@words), 1.0 / lift.sqrt()))
+    (w0, w1) = if is_tiny(@words[0]) {
+      apart(double_words.root(lifted(@words), 1.0 / lift.sqrt()))
+    } else {
+      apart(double_words.root(@words))
+    }
+
+    normalized([w0, w1])
   }
 
   // The error is under 32u², for any angle.
@@ -111,12 +119,12 @@ pub DoubleDouble is Real {
 
     (sine, cosine) = trig.at_steps(sines, steps)
     quick = quick_trig.short_sin_cos(rest.words, sine, cosine) else return trig.sin_cos(
-      DoubleDouble { words: sine },
-      DoubleDouble { words: cosine },
+      number_of(sine),
+      number_of(cosine),
       rest,
       square => series.sum(square),
     )
-    (DoubleDouble { words: quick.0 }, DoubleDouble { words: quick.1 })
+    (number_of(quick.0), number_of(quick.1))
   }
 }
 
@@ -127,13 +135,24 @@ DoubleDouble is Shown {
 
 // Every operation ends here. The words have to suit ordered_two_sum.
 inline fn normalized(words: Words) -> DoubleDouble {
-  [high, low] = words
-  if is_normal([high, low]) { return DoubleDouble { words: [high, low] } }
+  // Choosing between two arrays would put them in memory, so the words stay apart until the end.
+  var high = words[0], low = words[1]
+  if not is_normal([high, low]) {
+    [sum, error] = settled(high, low)
+    (high, low) = if sum.is_finite() { (sum, error) } else { (F64.nan(), F64.nan()) }
+  }
 
-  [sum, error] = settled(high, low)
-  first = if sum.is_finite() { sum } else { F64.nan() }
-  DoubleDouble { words: [first, if sum.is_finite() { error } else { first }] }
+  number_of([high, low])
 }
+
+// Words that should already be in normal form.
+inline fn number_of(words: Words) -> DoubleDouble {
+  [w0, w1] = words
+  if not is_valid(w0, w1) { panic("a number's words overlap") }
+  DoubleDouble { words: [w0, w1] }
+}
+
+inline fn apart(words: Words) -> (F64, F64) { (words[0], words[1]) }
 
 inline fn lifted(words: Words) -> Words { [words[0] * lift, words[1] * lift] }
 
@@ -160,6 +179,5 @@ const step = circle.step_words<2>()
 const sines = trig.sine_table<2>()
 
 // Within half a step, the next term is under 2^-117.
-const series = Series<DoubleDouble, 5>.from(2, degree => DoubleDouble {
-  words: circle.coefficient_words<2>(degree),
-})
+const series =
+  Series<DoubleDouble, 5>.from(2, degree => number_of(circle.coefficient_words<2>(degree)))

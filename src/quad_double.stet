@@ -10,15 +10,15 @@ import ./parsing { ParseError }
 import ./printing { DigitCount }
 import ./quad_rounding
 import ./quad_words { Words }
-import ./real { Real }
 import ./quick_reduction
 import ./quick_trig
+import ./real { Real }
 import ./trig { Series }
 
 // A number with 212 bits, or about 63 digits. Its value is the exact sum of its words. Equal
 // numbers have equal words, so `==` and `<` are exact.
 pub type QuadDouble { pub readonly words: [F64; 4] }
-  where is_valid(words[0], words[1], words[2], words[3])
+  claim is_valid(@words[0], @words[1], @words[2], @words[3])
 
 inline fn is_valid(w0: F64, w1: F64, w2: F64, w3: F64) -> Bool {
   is_clearly_normal([w0, w1, w2, w3]) or expansion.is_normal([w0, w1, w2, w3]) or w0.is_nan()
@@ -29,7 +29,7 @@ QuadDouble is Ordered
 // The short operations are inline, since a call would pass its numbers through memory.
 pub QuadDouble is Real {
   precision = 212
-  pi = QuadDouble { words: circle.pi_words<4>() }
+  pi = number_of(circle.pi_words<4>())
 
   // Exactly this double, or NaN for an infinity. The double 0.1 isn't a tenth, so parse that
   // instead.
@@ -47,9 +47,7 @@ pub QuadDouble is Real {
   }
 
   // Reads text such as "-12.5" or ".3e-7". Each word is the double that's nearest to what's left.
-  fn parse(text: Str) -> QuadDouble fails ParseError {
-    QuadDouble { words: parsing.parse<4>(text) }
-  }
+  fn parse(text: Str) -> QuadDouble fails ParseError { number_of(parsing.parse<4>(text)) }
 
   // The nearest double.
   fn to_float(self) -> F64 { @words[0] }
@@ -102,6 +100,7 @@ pub QuadDouble is Real {
   inline fn sqrt(self) -> QuadDouble {
     claim never allocates
 
+    if @words[0] == 0.0 { return self }
     if is_tiny(@words[0]) { return tiny_root(self) }
     normalized(quad_words.root(@words))
   }
@@ -119,13 +118,9 @@ pub QuadDouble is Real {
     }
 
     (sine, cosine) = trig.at_steps(sines, steps)
-    quick = quick_trig.long_sin_cos(rest.words, sine, cosine) else return trig.sin_cos(
-      QuadDouble { words: sine },
-      QuadDouble { words: cosine },
-      rest,
-      sum_series,
-    )
-    (QuadDouble { words: quick.0 }, QuadDouble { words: quick.1 })
+    quick = quick_trig.long_sin_cos(rest.words, sine, cosine)
+      else return trig.sin_cos(number_of(sine), number_of(cosine), rest, sum_series)
+    (number_of(quick.0), number_of(quick.1))
   }
 }
 
@@ -136,11 +131,10 @@ QuadDouble is Shown {
 
 // These very words if they're in normal form, and otherwise their rounded sum.
 inline fn normalized(words: Words) -> QuadDouble {
-  // Choosing between two arrays would put them in memory, so the words are kept apart until the
-  // end.
+  // Choosing between two arrays would put them in memory, so the words stay apart until the end.
   var w0 = words[0], w1 = words[1], w2 = words[2], w3 = words[3]
   if not is_clearly_normal([w0, w1, w2, w3]) {
-    (w0, w1, w2, w3) = apart(quad_rounding.normalize(w0, w1, w2, w3))
+    (w0, w1, w2, w3) = checked(quad_rounding.normalize(w0, w1, w2, w3))
   }
 
   QuadDouble { words: [w0, w1, w2, w3] }
@@ -152,12 +146,12 @@ inline fn sum(a: Words, b: Words) -> QuadDouble {
   (w0, w1, w2, w3) = if quad_words.cancels_little(a0, b0) {
     words = quad_words.sum([a0, a1, a2, a3], [b0, b1, b2, b3])
     if is_clearly_normal(words) {
-      apart(words)
+      (words[0], words[1], words[2], words[3])
     } else {
-      apart(quad_rounding.unsettled_sum([a0, a1, a2, a3], [b0, b1, b2, b3]))
+      checked(quad_rounding.unsettled_sum([a0, a1, a2, a3], [b0, b1, b2, b3]))
     }
   } else {
-    apart(
+    checked(
       quad_rounding.canceling_sum([a0, a1, a2, a3, 0.0, 0.0, 0.0], [b0, b1, b2, b3, 0.0, 0.0, 0.0])
     )
   }
@@ -165,7 +159,17 @@ inline fn sum(a: Words, b: Words) -> QuadDouble {
   QuadDouble { words: [w0, w1, w2, w3] }
 }
 
-inline fn apart(words: Words) -> (F64, F64, F64, F64) { (words[0], words[1], words[2], words[3]) }
+// Words that should already be in normal form.
+inline fn checked(words: Words) -> (F64, F64, F64, F64) {
+  [w0, w1, w2, w3] = words
+  if not is_valid(w0, w1, w2, w3) { panic("a number's words overlap") }
+  (w0, w1, w2, w3)
+}
+
+inline fn number_of(words: Words) -> QuadDouble {
+  (w0, w1, w2, w3) = checked(words)
+  QuadDouble { words: [w0, w1, w2, w3] }
+}
 
 // The sum of four doubles, which may overlap or come in any order. It's exact if it fits four
 // words, and NaN if the total overflows on the way.
@@ -219,7 +223,7 @@ const sines = trig.sine_table<4>()
 // Within half a step, the late terms are under 2^-117, so two words are enough for them. The term
 // after them is under 2^-231.
 const early_terms =
-  Series<QuadDouble, 5>.from(2, degree => QuadDouble { words: circle.coefficient_words<4>(degree) })
+  Series<QuadDouble, 5>.from(2, degree => number_of(circle.coefficient_words<4>(degree)))
 
 const late_terms = Series<DoubleDouble, 5>.from(
   12,

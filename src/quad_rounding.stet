@@ -46,6 +46,8 @@ inline fn rounded_sum(a: Words, b: Words) -> Words {
   }
 
   (s0, e1) = two_sum(a[0], b[0])
+  if s0.is_nan() { return [F64.nan(); 4] }
+
   (s1, e2) = two_sum(a[1], b[1])
   (s2, e3) = two_sum(a[2], b[2])
   expansion.round_sum<4, 8>([s0, s1, e1, s2, e2, a[3] + b[3], e3, e4])

@@ -6,7 +6,7 @@ import ./error_free { Order, is_tiny }
 import ./expansion { is_clearly_normal }
 import ./quad_words
 
-// Row i holds word i of each number. A number has one word, two or four.
+// Row i holds word i of each number. There are formulas for one word, two and four.
 pub type Rows<size, lanes> = [[F64; lanes]; size]
 
 // A lane's answers can be used as long as its item here isn't zero.
@@ -32,8 +32,6 @@ pub inline fn sum<size, lanes>(
   edit trust: Trust<lanes>,
   order: Order = :either,
 ) -> Rows<size, lanes> {
-  require size == 1 or size == 2 or size == 4
-
   var out = [[0.0; lanes]; size]
   for k in 0..lanes {
     if size == 1 {
@@ -42,7 +40,7 @@ pub inline fn sum<size, lanes>(
       [w0, w1] = double_words.sum([a[0][k], a[1][k]], [b[0][k], b[1][k]], order)
       (out[0][k], out[1][k]) = (w0, w1)
       trust[k] = kept_if(trust[k], double_words.is_normal([w0, w1]))
-    } else {
+    } else if size == 4 {
       [w0, w1, w2, w3] = quad_words.sum(
         [a[0][k], a[1][k], a[2][k], a[3][k]],
         [b[0][k], b[1][k], b[2][k], b[3][k]],
@@ -51,6 +49,8 @@ pub inline fn sum<size, lanes>(
       (out[0][k], out[1][k], out[2][k], out[3][k]) = (w0, w1, w2, w3)
       is_accurate = order is :larger_first or quad_words.cancels_little(a[0][k], b[0][k])
       trust[k] = kept_if(trust[k], is_accurate & is_clearly_normal([w0, w1, w2, w3]))
+    } else {
+      trust[k] = 0
     }
   }
 
@@ -62,8 +62,6 @@ pub inline fn product<size, lanes>(
   b: Rows<size, lanes>,
   edit trust: Trust<lanes>,
 ) -> Rows<size, lanes> {
-  require size == 1 or size == 2 or size == 4
-
   var out = [[0.0; lanes]; size]
   for k in 0..lanes {
     if size == 1 {
@@ -74,13 +72,15 @@ pub inline fn product<size, lanes>(
 
       // A product of two words is normal unless it overflows.
       trust[k] = kept_if(trust[k], w0.is_finite())
-    } else {
+    } else if size == 4 {
       [w0, w1, w2, w3] = quad_words.product(
         [a[0][k], a[1][k], a[2][k], a[3][k]],
         [b[0][k], b[1][k], b[2][k], b[3][k]],
       )
       (out[0][k], out[1][k], out[2][k], out[3][k]) = (w0, w1, w2, w3)
       trust[k] = kept_if(trust[k], is_clearly_normal([w0, w1, w2, w3]))
+    } else {
+      trust[k] = 0
     }
   }
 
@@ -92,8 +92,6 @@ pub inline fn quotient<size, lanes>(
   b: Rows<size, lanes>,
   edit trust: Trust<lanes>,
 ) -> Rows<size, lanes> {
-  require size == 1 or size == 2 or size == 4
-
   var out = [[0.0; lanes]; size]
   for k in 0..lanes {
     if size == 1 {
@@ -102,13 +100,15 @@ pub inline fn quotient<size, lanes>(
       [w0, w1] = double_words.quotient([a[0][k], a[1][k]], [b[0][k], b[1][k]])
       (out[0][k], out[1][k]) = (w0, w1)
       trust[k] = kept_if(trust[k], double_words.is_normal([w0, w1]) and not is_tiny(a[0][k]))
-    } else {
+    } else if size == 4 {
       [w0, w1, w2, w3] = quad_words.quotient(
         [a[0][k], a[1][k], a[2][k], a[3][k]],
         [b[0][k], b[1][k], b[2][k], b[3][k]],
       )
       (out[0][k], out[1][k], out[2][k], out[3][k]) = (w0, w1, w2, w3)
       trust[k] = kept_if(trust[k], is_clearly_normal([w0, w1, w2, w3]) and not is_tiny(a[0][k]))
+    } else {
+      trust[k] = 0
     }
   }
 

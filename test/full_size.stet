@@ -1,6 +1,8 @@
 // Runs millions of quad-double operations, and the longest text that's likely, in a built program.
+// Only a built program runs real vector instructions, so it tries those too.
 
-import multidouble { QuadDouble, Real }
+import multidouble { Batch, Batched, DoubleDouble, QuadDouble, Real }
+import random
 
 const term_count = 1_000_000
 
@@ -18,6 +20,37 @@ fn telescoping_error() -> F64 {
   total.sub(k.sub(one).div(k)).abs().to_float()
 }
 
+fn check_vectors<T: Batched>() {
+  var rng = random.new(1)
+  batches = List.filled_by(
+    2000,
+    _ => Batch.of(List.filled_by(8, _ => T.from_float(rng.normal()).div(T.from_float(0.03)))),
+  )
+  totals = Batch<T>.of([]).add_convolution(batches, batches)
+  for lane in 0..8 {
+    var total = T.from_int(0)
+    for i, left in batches {
+      right = batches[batches.size - 1 - i]
+      (a, b) = (left.get(lane), right.get(lane))
+      total = total.add(a.mul(b))
+      if left.add(right).mul(left).div(right).sub(left).get(lane) != a.add(b).mul(a).div(b).sub(a) {
+        panic("a lane's answer isn't the one that it gets alone")
+      }
+
+      // The bounds on the sine, the cosine and their squares come to under 2^11 last places.
+      (sine, cosine) = a.sin_cos()
+      error = sine.mul(sine).add(cosine.mul(cosine)).sub(T.from_int(1)).abs().to_float()
+      if not (error <= 1.0.ldexp(11 - T.precision)) {
+        panic("a sine and cosine are off the circle")
+      }
+    }
+
+    if totals.get(lane) != total {
+      panic("a lane's convolution isn't the one that it gets alone")
+    }
+  }
+}
+
 fn main() {
   start = Clock.monotonic()
   error = telescoping_error()
@@ -30,4 +63,8 @@ fn main() {
 
   third = QuadDouble.parse("0." + "3".repeat(10_000_000))
   if "{third}" != "0." + "3".repeat(63) { panic("ten million digits were misread") }
+
+  check_vectors<F64>()
+  check_vectors<DoubleDouble>()
+  check_vectors<QuadDouble>()
 }

@@ -13,6 +13,7 @@
 4. An overflow, a division by zero or the root of a negative number never passes for a number.
 5. Decimal conversion rounds correctly, and a number that I save as exact text reads back the same.
 6. Arithmetic allocates nothing, and gets through millions of quad-double operations in seconds.
+7. A number in a batch gets the same answers as it would alone.
 
 ## Other rules
 - `parse` takes an optional sign, digits with an optional point, and an optional exponent, at any
@@ -24,5 +25,7 @@
 - NaN is neither equal to, less than nor greater than any number, even itself.
 - An `F64` that's used as a `Real` keeps a double's own rules, so it overflows to an infinity.
 - `two_product` is exact down to a product of 2^-968. `two_sum` is exact whenever its sum is finite.
+- A batch's lanes are numbered 0 to 7. `Batch.of` fills those that it isn't given with zero, and
+  panics if it's given more than eight numbers. `add_convolution` panics if `a` is longer than `b`.
 - The pendulum has three equal masses on rods of one meter, with g = 9.81 m/s². It starts at rest,
   at angles from -360 to 360 degrees, and the paths are compared four times a second.

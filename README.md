@@ -24,12 +24,17 @@ fn main() {
 | Any `Real`: `F64`, `DoubleDouble` or `QuadDouble` | `add`, `sub`, `mul`, `div`, `neg`, `abs`, `sqrt`, `sin`, `cos`, `sin_cos`, `from_float`, `from_int`, `parse`, `to_float`, `pi`, `precision`, `==`, `<` and `"{x}"` |
 | `DoubleDouble` and `QuadDouble` | `words`, `from_words`, `is_nan`, `to_scientific(digits)` and `to_exact_text` |
 | `QuadDouble` | `from_double_double` and `to_double_double` |
+| `Batch<T>`, for any of the three | `of`, `filled`, `get`, `set`, `add`, `sub`, `mul`, `div` and `add_convolution` |
 | The package | `two_sum(a, b)` and `two_product(a, b)`, which return a double's result and its exact error |
 
 - Write `parse("0.1")` for a tenth. `from_float(0.1)` is exactly that double, which isn't one.
 - `"{x}"` rounds to 31 or 63 digits. To save a number and get the same words back, use `to_exact_text`.
 - Each word is the double that's nearest to what the earlier ones leave. So a word is at most half a
   unit in the last place of the one before, and equal numbers have equal words.
+- A `Batch` holds eight numbers and works on them at once, which is several times faster. Each gets
+  the answer that it would alone. Generic code asks for `T: Batched` in place of `T: Real`.
+  `total.add_convolution(a, b)` adds the first of `a` times the last of `b`, and so on through `a`,
+  as in a product of power series.
 
 ## Error and speed
 The bounds are relative to the true answer. They hold when nearly equal values cancel, and for an
@@ -38,12 +43,15 @@ a Xeon with fused multiply-add.
 
 | | Double-double | | Quad-double | |
 |-|-|-:|-|-:|
-| `add`, `sub` | 2^-104 | 5 ns | 2^-211 | 15 ns, or 100 if over 40 bits cancel |
-| `mul` | 2^-103 | 3 ns | 2^-204 | 14 ns |
-| `div` | 2^-102 | 6 ns | 2^-203 | 18 ns |
-| `sqrt` | 2^-103 | 8 ns | 2^-204 | 20 ns |
-| `sin`, `cos`, `sin_cos` | 2^-101 | 290 ns | 2^-203 | 870 ns |
+| `add`, `sub` | 2^-104 | 2.5 ns | 2^-211 | 13 ns, or 30 if over 40 bits cancel |
+| `mul` | 2^-103 | 2 ns | 2^-204 | 13 ns |
+| `div` | 2^-102 | 3 ns | 2^-203 | 20 ns |
+| `sqrt` | 2^-103 | 5 ns | 2^-204 | 19 ns |
+| `sin`, `cos`, `sin_cos` | 2^-101 | 150 ns | 2^-203 | 430 ns |
 | `parse` | 2^-106 | | 2^-212 | |
+
+bench/load.stet times a whole mix of work. There, printing a number exactly and reading it back takes
+about 0.3 µs for a double-double, and 0.5 µs for a quad-double.
 
 ## Out of range
 The range is that of a double.
@@ -56,7 +64,8 @@ The range is that of a double.
 
 ## The triple pendulum
 examples/pendulum releases the same pendulum at each precision, and moves it by a Taylor series
-whose order suits that precision. It takes about 20 seconds, and `--help` lists its options.
+whose order suits that precision. It takes under 2 seconds on two cores with AVX-512, and `--help`
+lists its options.
 
     stet build examples/pendulum/main.stet -o tmp/pendulum && tmp/pendulum
 
@@ -74,13 +83,18 @@ quad-double column is a second run, with shorter steps. Some of its rows are lef
     Quad-double (order 75) parts after 64.5 s.
 
 ## What's proved, checked and tested
-- **Proved:** the four operations, square root, sine and cosine never allocate. Nor do `two_sum` and
-  `two_product`, which also never panic. Decimal conversion does allocate.
+- **Proved:** the four operations, square root, sine and cosine never allocate. Nor do a batch's four
+  operations and its convolution, or `two_sum` and `two_product`. Those last two also never panic.
+  Printing does allocate.
 - **Checked on every call:** a number's words descend and don't overlap, unless it's NaN. One that
-  broke this rule would panic instead of being returned.
+  broke this rule would panic instead of being returned. It's proved that no number gets past this
+  check. A batch's numbers are checked as they're read.
 - **Only tested,** against exact big-integer arithmetic, on inputs that tie, cancel, underflow and
   overflow: that `two_sum` and `two_product` are exact, every bound above, NaN for what's out of
   range, and decimal conversion. The bounds come from error analysis by hand. Those for sine and
   cosine also assume that no number comes within 2^-200 of a nonzero multiple of pi/2 (2^-400 for a
   quad-double), which is far closer than chance would allow.
+- **Only tested,** against the plain versions in tests/plain and examples/pendulum/plain.tests: that
+  the tuned code gives the same words and text, apart from a zero's sign. It's also only tested that
+  a batch's numbers get the answers that they would alone.
 - The pendulum is tested by its energy, by the period of a small swing, and by changing its steps.

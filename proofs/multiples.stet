@@ -98,6 +98,14 @@ pub proof fn product_of_powers(p: Int, q: Int) {
   }
 }
 
+pub proof fn quotient_of_powers(p: Int, q: Int) {
+  require is_power(p), is_power(q), q <= p
+  decreases q
+  claim is_power(p / q)
+
+  if q > 1 { quotient_of_powers(p / 2, q / 2) }
+}
+
 pub proof fn powers_double(p: Int, q: Int) {
   require is_power(p), is_power(q)
   decreases p

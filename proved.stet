@@ -2,8 +2,11 @@
 // processor rounds as IEEE 754 requires, and `value` is a double's exact value.
 
 import ./multidouble { DoubleDouble, QuadDouble, Real, two_product, two_sum }
+import ./src/expansion
 import ./proofs/error_free { product_is_exact, sorted_sum_is_exact, splits }
-import ./proofs/ieee { compares, is_ieee, signs, true_product, value }
+import ./proofs/form_tests { long_test_is_right, quick_test_is_sound, short_test_is_right }
+import ./proofs/ieee { compares, is_ieee, signs, true_product, units, value }
+import ./proofs/normal_form { descend_without_overlap, is_normal_form, normal_words_descend }
 
 // Each operation claims that it never allocates, apart from these, which are shared by the
 // precisions or built into the language.
@@ -32,9 +35,26 @@ pub proof fn two_product_loses_nothing(a: F64, b: F64) {
 
   signs(a * b)
   compares((a * b).abs(), least_exact_product)
-  prove value(least_exact_product) == 1 << (2148 - 968) by {
-    unfold ieee.units(least_exact_product)
-  }
+  prove value(least_exact_product) == 1 << (2148 - 968) by { unfold units(least_exact_product) }
 
   product_is_exact(a, b)
+}
+
+// Unless a number is NaN, each of its words is the double that's nearest to what the earlier ones
+// leave. So they descend in size, and don't overlap.
+pub proof fn short_words_never_overlap(x: DoubleDouble) {
+  require is_ieee(), not x.is_nan()
+  claim is_normal_form(x.words) and descend_without_overlap(x.words)
+
+  short_test_is_right(x.words)
+  normal_words_descend(x.words)
+}
+
+pub proof fn long_words_never_overlap(x: QuadDouble) {
+  require is_ieee(), not x.is_nan()
+  claim is_normal_form(x.words) and descend_without_overlap(x.words)
+
+  if expansion.is_clearly_normal(x.words) { quick_test_is_sound(x.words) }
+  long_test_is_right(x.words)
+  normal_words_descend(x.words)
 }

@@ -6,8 +6,8 @@
 
 import ./error_free { ordered_two_sum, two_sum }
 
-const just_over_one = 1.0000000000000002
-const just_under_one = 0.9999999999999999
+pub const just_over_one = 1.0000000000000002
+pub const just_under_one = 0.9999999999999999
 
 // Whether the words are finite and in normal form.
 pub inline fn is_normal<n>(words: [F64; n]) -> Bool {
@@ -35,7 +35,7 @@ pub inline fn is_short_of_halfway(word: F64, next: F64) -> Bool {
 
 // Whether `word` is the double that's nearest to `word + next + after`, where `after` is too small
 // to change `next`. So `after` only matters if `next` reaches just halfway to another double.
-inline fn is_nearest(word: F64, next: F64, after: F64) -> Bool {
+pub inline fn is_nearest(word: F64, next: F64, after: F64) -> Bool {
   if is_short_of_halfway(word, next) { return true }
   if after == 0.0 { return word + next == word }
   if (after < 0.0) != (next < 0.0) { return next.mul_add(just_under_one, word) == word }
@@ -43,7 +43,9 @@ inline fn is_nearest(word: F64, next: F64, after: F64) -> Bool {
 }
 
 // Whether `error`, which rounding to `word` left out, is exactly half the way to the next double.
-inline fn is_halfway(word: F64, error: F64) -> Bool { (word + 2.0 * error) - word == 2.0 * error }
+pub inline fn is_halfway(word: F64, error: F64) -> Bool {
+  (word + 2.0 * error) - word == 2.0 * error
+}
 
 // Adds up the terms exactly, and returns the first n words of the sum's normal form. The terms may
 // overlap or cancel. If one isn't finite, or a running total overflows, all the words are NaN.

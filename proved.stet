@@ -3,9 +3,9 @@
 
 import ./multidouble { DoubleDouble, QuadDouble, Real, two_product, two_sum }
 import ./src/expansion
-import ./proofs/error_free { product_is_exact, sorted_sum_is_exact, splits }
 import ./proofs/form_tests { long_test_is_right, quick_test_is_sound, short_test_is_right }
 import ./proofs/ieee { compares, is_ieee, signs, true_product, units, value }
+import ./proofs/lossless { product_is_exact, sorted_sum_is_exact, splits }
 import ./proofs/normal_form { descend_without_overlap, is_normal_form, normal_words_descend }
 
 // Each operation claims that it never allocates, apart from these, which are shared by the

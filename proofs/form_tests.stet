@@ -5,7 +5,6 @@ import ../src/expansion {
   is_clearly_normal, is_halfway, is_nearest, is_normal, is_short_of_halfway, just_over_one,
   just_under_one,
 }
-import ./error_free { sizes_keep_order }
 import ./gaps {
   gap, neighbor, power_is_double, rounds_closely, rounds_within_gap, tie_is_finite, toward,
 }
@@ -13,6 +12,7 @@ import ./ieee {
   adds, compares, fuses, has_a_value, is_ieee, limit, multiplies, signs, subtracts, true_product,
   units, value,
 }
+import ./lossless { sizes_keep_order }
 import ./multiples {
   apart, divides, divides_itself, divides_negative, divides_product, is_power, multiple,
   powers_double, product_of_powers, shifted_power, size, twice_a_power,

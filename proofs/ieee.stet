@@ -3,7 +3,7 @@
 // Stet's floats are IEEE 754's, but its prover only knows a bound on their rounding. So the proofs
 // here start from `is_ieee()`, which says just how they round. ieee.tests tries that on real runs.
 
-import ./multiples { divides, is_power, multiple, shifted_power, size }
+import ./multiples { multiple, shifted_power, size }
 import ./rounding { fits, is_double, least, rounded, stays }
 
 // A finite double, as a count of 2^-1074.

@@ -1,8 +1,8 @@
 // What it means for words to be in normal form, in exact arithmetic and apart from any test of it.
 
-import ./error_free { sizes_keep_order }
-import ./gaps { gap, half_gap, neighbor, rounds_closely, rounds_within_gap }
+import ./gaps { gap, half_gap, neighbor, rounds_closely }
 import ./ieee { compares, has_a_value, signs, value }
+import ./lossless { sizes_keep_order }
 import ./multiples { apart, divides, divides_itself, divides_sum, size }
 import ./rounding { is_double, last_place, least, rounded, whole_leasts }
 
@@ -29,6 +29,11 @@ pub spec fn descend_without_overlap(words: [F64]) -> Bool {
       or (words[i].abs() < words[i - 1].abs()
         and 2 * size(value(words[i])) <= last_place(value(words[i - 1])))
   }
+}
+
+// Whether an answer's error is at most 2^-bits of the true answer.
+pub spec fn is_within(answer: Int, exact: Int, bits: Size) -> Bool {
+  (1 << bits) * size(answer - exact) <= size(exact)
 }
 
 pub proof fn total_is_whole(words: [F64], from: Int) {

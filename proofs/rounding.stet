@@ -2,8 +2,8 @@
 // since every double is a whole number of those, and so is the product of any two.
 
 import ./multiples {
-  apart, divides, divides_itself, divides_negative, divides_sum, finer, is_power, multiple,
-  powers_double, product_of_powers, shifted_power, size,
+  apart, divides, divides_itself, divides_negative, finer, is_power, multiple, powers_double,
+  product_of_powers, shifted_power, size,
 }
 
 // The smallest double, 2^-1074.

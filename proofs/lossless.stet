@@ -3,8 +3,8 @@
 
 import ../src/error_free { ordered_two_sum, two_product, two_sum }
 import ./ieee {
-  adds, compares, fuses, has_a_value, is_ieee, limit, multiplies, signs, subtracts, true_product,
-  units, value,
+  adds, compares, fuses, has_a_value, is_ieee, multiplies, signs, subtracts, true_product, units,
+  value,
 }
 import ./multiples {
   apart, divides, divides_itself, divides_negative, divides_product, divides_sum, finer, is_power,
@@ -12,9 +12,8 @@ import ./multiples {
   twice_a_power, whole_count,
 }
 import ./rounding {
-  fits, is_double, keeps_multiples, keeps_order, last_place, least, nearest, on_grid_of,
-  places_rise, rounded, rounds_by_half_a_place, rounds_evenly, rounds_to_a_double, stays,
-  whole_leasts,
+  fits, is_double, keeps_multiples, last_place, least, nearest, on_grid_of, rounded,
+  rounds_by_half_a_place, rounds_evenly, rounds_to_a_double, stays, whole_leasts,
 }
 
 // Whether the pair is `exact` rounded to a double, and just what that leaves out.

@@ -3,10 +3,15 @@
 
 import ./multidouble { DoubleDouble, QuadDouble, Real, two_product, two_sum }
 import ./src/expansion
-import ./proofs/form_tests { long_test_is_right, quick_test_is_sound, short_test_is_right }
+import ./proofs/form_tests {
+  either_sign_is_normal, long_test_is_right, quick_test_is_sound, short_test_is_right,
+}
 import ./proofs/ieee { compares, is_ieee, signs, true_product, units, value }
 import ./proofs/lossless { product_is_exact, sorted_sum_is_exact, splits }
-import ./proofs/normal_form { descend_without_overlap, is_normal_form, normal_words_descend }
+import ./proofs/normal_form {
+  descend_without_overlap, is_normal_form, is_within, normal_words_descend, total, two_words,
+}
+import ./proofs/short_words { short_difference_is_close, short_sum_is_close }
 
 // Each operation claims that it never allocates, apart from these, which are shared by the
 // precisions or built into the language.
@@ -57,4 +62,57 @@ pub proof fn long_words_never_overlap(x: QuadDouble) {
   if expansion.is_clearly_normal(x.words) { quick_test_is_sound(x.words) }
   long_test_is_right(x.words)
   normal_words_descend(x.words)
+}
+
+// No arithmetic panics, whatever its operands. In particular, every result passes the check that a
+// number is made with.
+pub fn short_arithmetic(a: DoubleDouble, b: DoubleDouble) {
+  proved require is_ieee()
+  claim never panics
+
+  proof short_sum_is_close(a.words, b.words)
+  proof short_difference_is_close(a.words, b.words)
+  _ = [a.add(b), a.sub(b), a.mul(b), a.div(b), a.sqrt()]
+}
+
+pub fn short_signs(a: DoubleDouble) {
+  proved require is_ieee()
+  claim never panics
+
+  proof either_sign_is_normal(a.words, if a.words[0] < 0.0 { -1.0 } else { 1.0 })
+  _ = [a.neg(), a.abs()]
+}
+
+pub fn long_arithmetic(a: QuadDouble, b: QuadDouble) {
+  proved require is_ieee()
+  claim never panics
+
+  _ = [a.add(b), a.sub(b), a.mul(b), a.div(b), a.sqrt(), a.neg(), a.abs()]
+}
+
+// Nor does making a number from any doubles or integer.
+pub fn conversions(words: [F64; 4], n: Int) {
+  proved require is_ieee()
+  claim never panics
+
+  _ = DoubleDouble.from_float(words[0])
+  _ = DoubleDouble.from_int(n)
+  _ = QuadDouble.from_double_double(DoubleDouble.from_words([words[0], words[1]]))
+  _ = QuadDouble.from_float(words[0])
+  _ = QuadDouble.from_int(n)
+  _ = QuadDouble.from_words(words).to_double_double()
+}
+
+// A sum or a difference that isn't NaN is within its bound, however much cancels.
+pub proof fn short_sums_are_within_bound(a: DoubleDouble, b: DoubleDouble) {
+  require is_ieee()
+
+  spec (x, y) = (total(a.words, 0), total(b.words, 0))
+  claim a.add(b).is_nan() or is_within(total(a.add(b).words, 0), x + y, 104)
+  claim a.sub(b).is_nan() or is_within(total(a.sub(b).words, 0), x - y, 104)
+
+  short_sum_is_close(a.words, b.words)
+  two_words(a.add(b).words)
+  short_difference_is_close(a.words, b.words)
+  two_words(a.sub(b).words)
 }

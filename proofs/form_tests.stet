@@ -19,7 +19,8 @@ import ./multiples {
 }
 import ./normal_form { four_words, is_normal_form, total, total_is_whole }
 import ./rounding {
-  fits, is_double, last_place, least, on_grid_of, rounded, rounds_to_a_double, stays, whole_leasts,
+  fits, is_double, last_place, least, on_grid_of, rounded, rounds_evenly, rounds_to_a_double, stays,
+  whole_leasts,
 }
 
 proof fn factors(x: F64) {
@@ -200,6 +201,39 @@ pub proof fn short_test_is_right(words: [F64; 2]) {
   prove total(words, 1) == value(w1) and total(words, 0) == value(w0) + value(w1)
   if w0.is_finite() { sum_is_unchanged(w0, w1) }
   if w1.is_finite() { has_a_value(w1) }
+}
+
+proof fn times_sign(sign: F64, x: F64) {
+  require is_ieee(), x.is_finite(), sign.abs() == 1.0
+  claim (sign * x).is_finite() and value(sign * x) == if sign < 0.0 { -value(x) } else { value(x) }
+
+  signs(sign)
+  compares(sign.abs(), 1.0)
+  prove units(1.0) == 1 << 1074 by { unfold units(1.0) }
+  prove true_product(sign, x) == if sign < 0.0 { -value(x) } else { value(x) }
+  has_a_value(x)
+  rounds_evenly(value(x))
+  multiplies(sign, x)
+}
+
+pub proof fn either_sign_is_normal(words: [F64; 2], sign: F64) {
+  require is_ieee(), sign.abs() == 1.0
+
+  spec (w0, w1) = (words[0], words[1])
+  claim if double_words.is_normal(words) {
+    double_words.is_normal([-w0, -w1]) and double_words.is_normal([sign * w0, sign * w1])
+  }
+
+  if double_words.is_normal(words) {
+    sum_is_unchanged(w0, w1)
+    rounds_evenly(value(w0) + value(w1))
+    signs(w0)
+    signs(w1)
+    sum_is_unchanged(-w0, -w1)
+    times_sign(sign, w0)
+    times_sign(sign, w1)
+    sum_is_unchanged(sign * w0, sign * w1)
+  }
 }
 
 pub proof fn long_test_is_right(words: [F64; 4]) {

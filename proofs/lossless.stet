@@ -38,7 +38,7 @@ pub proof fn negative_is_double(n: Int) {
 }
 
 // The error is no larger than b, and is on the grid of b's last place.
-proof fn dekker(a: Int, b: Int) {
+pub proof fn dekker(a: Int, b: Int) {
   require is_double(a), is_double(b), divides(last_place(b), a)
   claim is_double(a + b - rounded(a + b)) and is_double(rounded(a + b) - a)
 

@@ -107,3 +107,7 @@ pub proof fn four_words(words: [F64; 4]) {
       and words[3].is_finite()
       and value(words[3]) == rounded(total(words, 3)))
 }
+
+pub proof fn two_words(words: [F64; 2]) {
+  claim total(words, 1) == value(words[1]) and total(words, 0) == value(words[0]) + value(words[1])
+}

@@ -1,5 +1,7 @@
 // Numbers of two words. In the comments, u is 2^-53, and an error is relative to the true answer.
 
+import ../proofs/ieee { value }
+import ../proofs/short_words { can_settle }
 import ./circle
 import ./double_words { Words, is_normal, settled }
 import ./error_free { is_tiny, lift }
@@ -135,6 +137,11 @@ DoubleDouble is Shown {
 
 // Every operation ends here. The words have to suit ordered_two_sum.
 inline fn normalized(words: Words) -> DoubleDouble {
+  claim if can_settle(words) and not result.is_nan() {
+    (words[0] + words[1]).is_finite()
+      and value(result.words[0]) + value(result.words[1]) == value(words[0]) + value(words[1])
+  }
+
   // Choosing between two arrays would put them in memory, so the words stay apart until the end.
   var high = words[0], low = words[1]
   if not is_normal([high, low]) {

@@ -2,6 +2,8 @@
 // counts if it `is_normal`, as nearly all are. The sum and product are from Joldes, Muller and
 // Popescu, "Tight and rigorous error bounds for basic building blocks of double-word arithmetic".
 
+import ../proofs/ieee { is_ieee }
+import ../proofs/short_words { can_settle, settled_words_settle }
 import ./error_free {
   Order, ordered_two_sum, quotient_and_remainder, root_and_remainder, root_divisor, two_product,
   two_sum, two_sum_in,
@@ -39,6 +41,9 @@ pub inline fn root(a: Words, scale: F64 = 1.0) -> Words {
 
 // `high` and `low` have to suit ordered_two_sum.
 pub inline fn settled(high: F64, low: F64) -> Words {
+  claim if is_ieee() { can_settle(result) }
+
+  proof if is_ieee() { settled_words_settle(high, low) }
   (total, error) = ordered_two_sum(high, low)
   [total, error]
 }

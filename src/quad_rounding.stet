@@ -1,6 +1,8 @@
 // What a quad-double operation does when its formula's answer cancels or isn't in normal form. It
 // returns the first four words of the exact sum, as expansion.round_sum does, but usually sooner.
 
+import ../proofs/form_tests
+import ../proofs/ieee { is_ieee }
 import ./error_free { two_sum }
 import ./expansion { is_clearly_normal, is_normal }
 import ./quad_words { Words }
@@ -8,15 +10,24 @@ import ./quad_words { Words }
 // From here up, whether a sum overflows depends on the order of its terms, so round_sum decides.
 const huge = 1.0.ldexp(1023)
 
+// Whether the words will pass the check that a QuadDouble is made with.
+spec fn pass(words: Words) -> Bool {
+  not is_ieee() or words[0].is_nan() or is_clearly_normal(words) or is_normal(words)
+}
+
 // These very words if they're in normal form, and otherwise their rounded sum.
 pub fn normalize(w0: F64, w1: F64, w2: F64, w3: F64) -> Words {
+  claim pass(result)
+
   if is_normal([w0, w1, w2, w3]) { return [w0, w1, w2, w3] }
   if w1.is_nan() { return [F64.nan(); 4] }
-  by_passes([w0, w1, w2, w3, 0.0]) else expansion.round_sum<4, 4>([w0, w1, w2, w3])
+  by_passes([w0, w1, w2, w3, 0.0]) else exactly([w0, w1, w2, w3])
 }
 
 // The sum of two numbers that cancel little.
 pub fn unsettled_sum(a: Words, b: Words) -> Words {
+  claim pass(result)
+
   words = quad_words.sum(a, b)
   if is_normal(words) { words } else { rounded_sum(a, b) }
 }
@@ -26,6 +37,8 @@ pub type Padded = [F64; 7]
 
 // It skips the words that cancel completely, without branches that would be hard to predict.
 pub fn canceling_sum(a: Padded, b: Padded) -> Words {
+  claim pass(result)
+
   one = a[0] == -b[0]
   two = one & (a[1] == -b[1])
   three = two & (a[2] == -b[2])
@@ -34,6 +47,8 @@ pub fn canceling_sum(a: Padded, b: Padded) -> Words {
 }
 
 inline fn rounded_sum(a: Words, b: Words) -> Words {
+  claim pass(result)
+
   [w0, w1, w2, rest, e4, f4, g4, h4] = quad_words.exact_sum(a, b)
   (left, left_error) = two_sum(e4, f4)
   (right, right_error) = two_sum(g4, h4)
@@ -50,12 +65,14 @@ inline fn rounded_sum(a: Words, b: Words) -> Words {
 
   (s1, e2) = two_sum(a[1], b[1])
   (s2, e3) = two_sum(a[2], b[2])
-  expansion.round_sum<4, 8>([s0, s1, e1, s2, e2, a[3] + b[3], e3, e4])
+  exactly([s0, s1, e1, s2, e2, a[3] + b[3], e3, e4])
 }
 
 // Each pass keeps the exact sum, and closes a gap or mends an overlap. A few are nearly always
 // enough.
 fn by_passes(start: [F64; 5]) -> Words? {
+  claim if result is some(words) { pass(words) }
+
   if start.sum(term => term.abs()) >= huge { return none }
 
   var terms = start
@@ -70,4 +87,12 @@ fn by_passes(start: [F64; 5]) -> Words? {
   }
 
   none
+}
+
+inline fn exactly<count>(terms: [F64; count]) -> Words {
+  claim pass(result)
+
+  words = expansion.round_sum<4, count>(terms)
+  proof if is_ieee() { form_tests.long_test_is_right(words) }
+  words
 }

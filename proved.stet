@@ -2,14 +2,13 @@
 // processor rounds as IEEE 754 requires, and `value` is a double's exact value.
 
 import ./multidouble { DoubleDouble, QuadDouble, Real, two_product, two_sum }
-import ./src/expansion
-import ./proofs/form_tests {
-  either_sign_is_normal, long_test_is_right, quick_test_is_sound, short_test_is_right,
-}
+import ./proofs/form_tests { either_sign_is_normal, either_test_is_sound, short_test_is_right }
 import ./proofs/ieee { compares, is_ieee, signs, true_product, units, value }
+import ./proofs/long_rounding { adds_up }
 import ./proofs/lossless { product_is_exact, sorted_sum_is_exact, splits }
 import ./proofs/normal_form {
-  descend_without_overlap, is_normal_form, is_within, normal_words_descend, total, two_words,
+  descend_without_overlap, is_normal_form, is_within, negated_words, normal_words_descend, total,
+  two_words,
 }
 import ./proofs/short_words { short_difference_is_close, short_sum_is_close }
 
@@ -59,8 +58,7 @@ pub proof fn long_words_never_overlap(x: QuadDouble) {
   require is_ieee(), not x.is_nan()
   claim is_normal_form(x.words) and descend_without_overlap(x.words)
 
-  if expansion.is_clearly_normal(x.words) { quick_test_is_sound(x.words) }
-  long_test_is_right(x.words)
+  either_test_is_sound(x.words)
   normal_words_descend(x.words)
 }
 
@@ -115,4 +113,19 @@ pub proof fn short_sums_are_within_bound(a: DoubleDouble, b: DoubleDouble) {
   two_words(a.add(b).words)
   short_difference_is_close(a.words, b.words)
   two_words(a.sub(b).words)
+}
+
+pub proof fn long_sums_are_within_bound(a: QuadDouble, b: QuadDouble) {
+  require is_ieee(), not a.is_nan(), not b.is_nan()
+
+  spec (x, y) = (total(a.words, 0), total(b.words, 0))
+  claim a.add(b).is_nan() or is_within(total(a.add(b).words, 0), x + y, 211)
+  claim a.sub(b).is_nan() or is_within(total(a.sub(b).words, 0), x - y, 211)
+
+  negative = [-b.words[0], -b.words[1], -b.words[2], -b.words[3]]
+  either_test_is_sound(a.words)
+  either_test_is_sound(b.words)
+  negated_words(b.words)
+  unfold adds_up(a.add(b).words, a.words, b.words)
+  unfold adds_up(a.sub(b).words, a.words, negative)
 }

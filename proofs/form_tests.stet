@@ -279,3 +279,10 @@ pub proof fn quick_test_is_sound(words: [F64; 4]) {
   short_test_is_sound(w1, w2, total(words, 2))
   short_test_is_sound(w0, w1, total(words, 1))
 }
+
+pub proof fn either_test_is_sound(words: [F64; 4]) {
+  require is_ieee(), is_clearly_normal(words) or is_normal(words)
+  claim is_normal_form(words)
+
+  if is_clearly_normal(words) { quick_test_is_sound(words) } else { long_test_is_right(words) }
+}

@@ -4,7 +4,7 @@ import ./gaps { gap, half_gap, neighbor, rounds_closely }
 import ./ieee { compares, has_a_value, signs, value }
 import ./lossless { sizes_keep_order }
 import ./multiples { apart, divides, divides_itself, divides_sum, size }
-import ./rounding { is_double, last_place, least, rounded, whole_leasts }
+import ./rounding { is_double, last_place, least, rounded, rounds_evenly, whole_leasts }
 
 // The exact sum of the words from this one on.
 pub spec fn total(words: [F64], from: Int) -> Int {
@@ -110,4 +110,22 @@ pub proof fn four_words(words: [F64; 4]) {
 
 pub proof fn two_words(words: [F64; 2]) {
   claim total(words, 1) == value(words[1]) and total(words, 0) == value(words[0]) + value(words[1])
+}
+
+pub proof fn negated_words(words: [F64; 4]) {
+  require is_normal_form(words)
+
+  spec negative = [-words[0], -words[1], -words[2], -words[3]]
+  claim is_normal_form(negative) and total(negative, 0) == -total(words, 0)
+
+  four_words(words)
+  four_words(negative)
+  signs(words[0])
+  signs(words[1])
+  signs(words[2])
+  signs(words[3])
+  rounds_evenly(total(words, 0))
+  rounds_evenly(total(words, 1))
+  rounds_evenly(total(words, 2))
+  rounds_evenly(total(words, 3))
 }

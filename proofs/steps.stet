@@ -2,11 +2,12 @@
 
 import ../src/error_free { ordered_two_sum, two_sum }
 import ./gaps { rounds_closely }
-import ./ieee { adds, has_a_value, is_ieee, value }
+import ./ieee { adds, has_a_value, is_ieee, limit, subtracts, value }
 import ./lossless {
   are_ordered, larger_is_ordered, ordered_sum_is_exact, sizes_keep_order, splits, sum_is_exact,
 }
 import ./multiples { apart, divides_itself, divides_sum, size }
+import ./normal_form { four_words, is_normal_form, total, word_follows }
 import ./rounding {
   keeps_multiples, last_place, least, nearest, on_grid_of, rounded, rounds_by_half_a_place, stays,
   whole_leasts,
@@ -95,4 +96,131 @@ pub proof fn rounds_slightly(n: Int) {
   rounds_by_half_a_place(n)
   divides_itself(last_place(0))
   nearest(n, 0)
+}
+
+// A double's size. In a long formula, the prover does better if it can't split these by sign.
+pub spec fn sized(x: F64) -> Int {
+  opaque
+
+  claim result >= 0
+
+  size(value(x))
+}
+
+pub proof fn sum_sizes(x: F64, y: F64) {
+  require is_ieee(), two_sum(x, y).1.is_finite()
+
+  spec (sum, error) = (x + y, two_sum(x, y).1)
+  claim x.is_finite() and y.is_finite() and sum.is_finite()
+  claim value(sum) + value(error) == value(x) + value(y)
+  claim (1 << 53) * sized(error) <= sized(sum) <= sized(x) + sized(y) + sized(error)
+  claim sized(error) <= sized(x) <= sized(sum) + sized(error) + sized(y)
+  claim sized(error) <= sized(y) <= sized(sum) + sized(error) + sized(x)
+
+  split_sum(x, y)
+}
+
+pub proof fn word_sizes(words: [F64; 4]) {
+  require is_normal_form(words)
+  claim words[0].is_finite() and words[1].is_finite()
+  claim words[2].is_finite() and words[3].is_finite()
+  claim total(words, 0) == value(words[0]) + value(words[1]) + value(words[2]) + value(words[3])
+  claim (1 << 53) * sized(words[1]) <= sized(words[0])
+  claim (1 << 53) * sized(words[2]) <= sized(words[1])
+  claim (1 << 53) * sized(words[3]) <= sized(words[2])
+
+  four_words(words)
+  word_follows(words, 1)
+  word_follows(words, 2)
+  word_follows(words, 3)
+}
+
+// On the grid of `next`'s last place lie the sum and error of two terms that are on it, and any of
+// the four that's as large as `next`.
+pub proof fn on_grid(x: F64, y: F64, next: F64) {
+  require is_ieee(), two_sum(x, y).1.is_finite()
+
+  spec (sum, error) = (x + y, two_sum(x, y).1)
+  claim if are_ordered(x, next) and are_ordered(y, next) {
+    are_ordered(sum, next) and are_ordered(error, next)
+  }
+
+  claim sized(x) < sized(next) or are_ordered(x, next)
+  claim sized(y) < sized(next) or are_ordered(y, next)
+  claim sized(sum) < sized(next) or are_ordered(sum, next)
+  claim sized(error) < sized(next) or are_ordered(error, next)
+
+  sum_is_exact(x, y)
+  if are_ordered(x, next) and are_ordered(y, next) { pair_is_ordered(x, y, (sum, error), next) }
+  smaller_or_ordered(x, next)
+  smaller_or_ordered(y, next)
+  smaller_or_ordered(sum, next)
+  smaller_or_ordered(error, next)
+}
+
+pub proof fn smaller_or_ordered(x: F64, next: F64) {
+  require x.is_finite()
+  claim sized(x) < sized(next) or are_ordered(x, next)
+
+  has_a_value(x)
+  if size(value(x)) >= size(value(next)) { on_grid_of(value(next), value(x)) }
+}
+
+pub proof fn pair_is_ordered(x: F64, y: F64, pair: (F64, F64), next: F64) {
+  require are_ordered(x, next), are_ordered(y, next), splits(pair, value(x) + value(y))
+  claim are_ordered(pair.0, next) and are_ordered(pair.1, next)
+
+  step = last_place(value(next))
+  divides_sum(step, value(x), value(y))
+  keeps_multiples(step, value(x) + value(y))
+  divides_sum(step, value(x) + value(y), value(pair.0))
+}
+
+pub proof fn rounded_sum_sizes(x: F64, y: F64) {
+  require is_ieee(), (x + y).is_finite()
+  claim x.is_finite() and y.is_finite()
+  claim (1 << 53) * size(lost(x, y)) <= sized(x + y) <= sized(x) + sized(y) + size(lost(x, y))
+  claim lost(x, y) == 0 or size(lost(x, y)) >= least()
+
+  rounded_sum(x, y)
+}
+
+// Knuth's sum only overflows on the way near the top of the range.
+pub proof fn small_sum_has_an_error(x: F64, y: F64) {
+  require is_ieee(), (x + y).is_finite(), (1 << 10) * sized(x + y) < limit()
+  claim two_sum(x, y).1.is_finite()
+
+  sum = x + y
+  from_b = sum - x
+  from_a = sum - from_b
+  rounded_sum(x, y)
+  has_a_value(x)
+  has_a_value(y)
+  if lost(x, y) == 0 {
+    subtracts(sum, x)
+    subtracts(sum, from_b)
+    divides_itself(last_place(0))
+    stays(0)
+    subtracts(x, from_a)
+    subtracts(y, from_b)
+    adds(x - from_a, y - from_b)
+  } else {
+    prove sized(x) <= 3 * sized(sum) and sized(y) <= 3 * sized(sum)
+    small_difference(sum, x)
+    small_difference(sum, from_b)
+    small_difference(x, from_a)
+    small_difference(y, from_b)
+    small_difference(x - from_a, y - from_b)
+  }
+}
+
+proof fn small_difference(x: F64, y: F64) {
+  require is_ieee(), x.is_finite(), y.is_finite(), 2 * (sized(x) + sized(y)) < limit()
+  claim (x - y).is_finite() and sized(x - y) <= 2 * (sized(x) + sized(y))
+  claim (x + y).is_finite()
+
+  adds(x, y)
+  subtracts(x, y)
+  rounds_slightly(value(x) + value(y))
+  rounds_slightly(value(x) - value(y))
 }

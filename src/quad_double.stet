@@ -2,6 +2,7 @@
 // The formulas are in quad_words.stet. When their answer isn't in normal form,
 // quad_rounding.stet takes over.
 
+import ../proofs/long_rounding { adds_up }
 import ./circle
 import ./double_double { DoubleDouble }
 import ./error_free { is_tiny, lift }
@@ -141,6 +142,9 @@ inline fn normalized(words: Words) -> QuadDouble {
 }
 
 inline fn sum(a: Words, b: Words) -> QuadDouble {
+  claim adds_up(result.words, a, b)
+
+  proof long_rounding.quick_sum_adds_up(a, b)
   [a0, a1, a2, a3] = a
   [b0, b1, b2, b3] = b
   (w0, w1, w2, w3) = if quad_words.cancels_little(a0, b0) {

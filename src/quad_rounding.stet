@@ -1,8 +1,13 @@
 // What a quad-double operation does when its formula's answer cancels or isn't in normal form. It
 // returns the first four words of the exact sum, as expansion.round_sum does, but usually sooner.
 
+import ../proofs/expansions { are_finite, sum_of_first }
 import ../proofs/form_tests
 import ../proofs/ieee { is_ieee }
+import ../proofs/long_rounding {
+  adds_up, are_all_finite, four_from, is_padded, keep_sum, sum_of_five,
+}
+import ../proofs/long_sum { is_sum }
 import ./error_free { two_sum }
 import ./expansion { is_clearly_normal, is_normal }
 import ./quad_words { Words }
@@ -27,7 +32,9 @@ pub fn normalize(w0: F64, w1: F64, w2: F64, w3: F64) -> Words {
 // The sum of two numbers that cancel little.
 pub fn unsettled_sum(a: Words, b: Words) -> Words {
   claim pass(result)
+  claim if quad_words.cancels_little(a[0], b[0]) { adds_up(result, a, b) }
 
+  proof long_rounding.quick_sum_adds_up(a, b)
   words = quad_words.sum(a, b)
   if is_normal(words) { words } else { rounded_sum(a, b) }
 }
@@ -38,16 +45,20 @@ pub type Padded = [F64; 7]
 // It skips the words that cancel completely, without branches that would be hard to predict.
 pub fn canceling_sum(a: Padded, b: Padded) -> Words {
   claim pass(result)
+  claim if is_padded(a) and is_padded(b) { adds_up(result, four_from(a, 0), four_from(b, 0)) }
 
   one = a[0] == -b[0]
   two = one & (a[1] == -b[1])
   three = two & (a[2] == -b[2])
   at = Int(one) + Int(two) + Int(three)
-  rounded_sum([a[at], a[at + 1], a[at + 2], a[at + 3]], [b[at], b[at + 1], b[at + 2], b[at + 3]])
+  words =
+    rounded_sum([a[at], a[at + 1], a[at + 2], a[at + 3]], [b[at], b[at + 1], b[at + 2], b[at + 3]])
+  proof if is_padded(a) and is_padded(b) { long_rounding.skip_words(a, b, at, words) }
+  words
 }
 
 inline fn rounded_sum(a: Words, b: Words) -> Words {
-  claim pass(result)
+  claim pass(result) and adds_up(result, a, b)
 
   [w0, w1, w2, rest, e4, f4, g4, h4] = quad_words.exact_sum(a, b)
   (left, left_error) = two_sum(e4, f4)
@@ -56,8 +67,15 @@ inline fn rounded_sum(a: Words, b: Words) -> Words {
   is_exact = left_error.abs() + right_error.abs() + error.abs() == 0.0
   if is_exact and w0.abs() < huge {
     (w3, dropped) = two_sum(rest, level4)
-    if is_clearly_normal([w0, w1, w2, w3]) { return [w0, w1, w2, w3] }
-    if by_passes([w0, w1, w2, w3, dropped]) is some(words) { return words }
+    if is_clearly_normal([w0, w1, w2, w3]) {
+      proof if is_ieee() { long_rounding.five_terms_are_exact(a, b, [w0, w1, w2, w3]) }
+      return [w0, w1, w2, w3]
+    }
+
+    if by_passes([w0, w1, w2, w3, dropped]) is some(words) {
+      proof if is_ieee() { long_rounding.five_terms_are_exact(a, b, words) }
+      return words
+    }
   }
 
   (s0, e1) = two_sum(a[0], b[0])
@@ -65,19 +83,29 @@ inline fn rounded_sum(a: Words, b: Words) -> Words {
 
   (s1, e2) = two_sum(a[1], b[1])
   (s2, e3) = two_sum(a[2], b[2])
-  exactly([s0, s1, e1, s2, e2, a[3] + b[3], e3, e4])
+  words = exactly([s0, s1, e1, s2, e2, a[3] + b[3], e3, e4])
+  proof if is_ieee() { long_rounding.eight_terms_are_exact(a, b, words) }
+  words
 }
 
 // Each pass keeps the exact sum, and closes a gap or mends an overlap. A few are nearly always
 // enough.
 fn by_passes(start: [F64; 5]) -> Words? {
   claim if result is some(words) { pass(words) }
+  claim if is_ieee() and result is some(words) {
+    are_all_finite(start) and is_sum(words, sum_of_five(start))
+  }
 
   if start.sum(term => term.abs()) >= huge { return none }
 
   var terms = start
   for _ in 0..3 {
+    invariant if is_ieee() { keep_sum(terms, start) }
+
+    spec before = terms
     for i in 0..4 { (terms[i], terms[i + 1]) = two_sum(terms[i], terms[i + 1]) }
+    prove identical(terms, long_rounding.after_pass(before))
+    proof if is_ieee() { long_rounding.one_pass(before) }
     [w0, w1, w2, w3, dropped] = terms
 
     // What's dropped only matters if it would break a tie.
@@ -91,6 +119,9 @@ fn by_passes(start: [F64; 5]) -> Words? {
 
 inline fn exactly<count>(terms: [F64; count]) -> Words {
   claim pass(result)
+  claim if is_ieee() and not result[0].is_nan() {
+    are_finite(terms, count) and is_sum(result, sum_of_first(terms, count))
+  }
 
   words = expansion.round_sum<4, count>(terms)
   proof if is_ieee() { form_tests.long_test_is_right(words) }

@@ -17,7 +17,7 @@ pub type Words = [F64; 4]
 
 // Rounding level 4 costs under 2^9 u⁵ of the larger operand. That's u⁴/16 of a sum that keeps this
 // much of it. The bound rests on this, though no test is known to fail without it.
-const least_uncanceled = 1.0.ldexp(-40)
+pub const least_uncanceled = 1.0.ldexp(-40)
 
 // Whether `sum` is accurate for numbers with these first words.
 pub inline fn cancels_little(a0: F64, b0: F64) -> Bool {

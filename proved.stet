@@ -2,14 +2,18 @@
 // processor rounds as IEEE 754 requires, and `value` is a double's exact value.
 
 import ./multidouble { DoubleDouble, QuadDouble, Real, two_product, two_sum }
+import ./src/double_words
 import ./proofs/form_tests { either_sign_is_normal, either_test_is_sound, short_test_is_right }
 import ./proofs/ieee { compares, is_ieee, signs, true_product, units, value }
+import ./proofs/long_product { long_product_is_close }
 import ./proofs/long_rounding { adds_up }
 import ./proofs/lossless { product_is_exact, sorted_sum_is_exact, splits }
 import ./proofs/normal_form {
   descend_without_overlap, is_normal_form, is_within, negated_words, normal_words_descend, total,
   two_words,
 }
+import ./proofs/products { is_within_or_underflows, total_units }
+import ./proofs/short_product { short_product_is_close }
 import ./proofs/short_words { short_difference_is_close, short_sum_is_close }
 
 // Each operation claims that it never allocates, apart from these, which are shared by the
@@ -88,17 +92,31 @@ pub fn long_arithmetic(a: QuadDouble, b: QuadDouble) {
   _ = [a.add(b), a.sub(b), a.mul(b), a.div(b), a.sqrt(), a.neg(), a.abs()]
 }
 
-// Nor does making a number from any doubles or integer.
-pub fn conversions(words: [F64; 4], n: Int) {
+pub type Source = float(F64) | whole(Int) | words([F64; 4]) | other_size(DoubleDouble, QuadDouble)
+
+// Nor does making a number from anything but text.
+pub fn short_conversions(source: Source) -> DoubleDouble {
   proved require is_ieee()
   claim never panics
 
-  _ = DoubleDouble.from_float(words[0])
-  _ = DoubleDouble.from_int(n)
-  _ = QuadDouble.from_double_double(DoubleDouble.from_words([words[0], words[1]]))
-  _ = QuadDouble.from_float(words[0])
-  _ = QuadDouble.from_int(n)
-  _ = QuadDouble.from_words(words).to_double_double()
+  match source {
+    :float(x) => DoubleDouble.from_float(x)
+    :whole(n) => DoubleDouble.from_int(n)
+    :words(words) => DoubleDouble.from_words([words[0], words[1]])
+    :other_size(_, long) => long.to_double_double()
+  }
+}
+
+pub fn long_conversions(source: Source) -> QuadDouble {
+  proved require is_ieee()
+  claim never panics
+
+  match source {
+    :float(x) => QuadDouble.from_float(x)
+    :whole(n) => QuadDouble.from_int(n)
+    :words(words) => QuadDouble.from_words(words)
+    :other_size(short, _) => QuadDouble.from_double_double(short)
+  }
 }
 
 // A sum or a difference that isn't NaN is within its bound, however much cancels.
@@ -128,4 +146,29 @@ pub proof fn long_sums_are_within_bound(a: QuadDouble, b: QuadDouble) {
   negated_words(b.words)
   unfold adds_up(a.add(b).words, a.words, b.words)
   unfold adds_up(a.sub(b).words, a.words, negative)
+}
+
+// So is a product, where underflow may add 2^-1070 to the error.
+pub proof fn short_product_is_within_bound(a: DoubleDouble, b: DoubleDouble) {
+  require is_ieee()
+
+  spec exact = total_units(a.words) * total_units(b.words)
+  claim a.mul(b).is_nan() or is_within_or_underflows(total(a.mul(b).words, 0), exact, 103)
+
+  short_product_is_close(a.words, b.words)
+  prove a.mul(b).is_nan() or double_words.product(a.words, b.words)[0].is_finite()
+  two_words(a.mul(b).words)
+}
+
+pub proof fn long_product_is_within_bound(a: QuadDouble, b: QuadDouble) {
+  require is_ieee(), not a.is_nan(), not b.is_nan()
+
+  spec exact = total_units(a.words) * total_units(b.words)
+  claim a.mul(b).is_nan() or is_within_or_underflows(total(a.mul(b).words, 0), exact, 204)
+
+  either_test_is_sound(a.words)
+  either_test_is_sound(b.words)
+  if not a.mul(b).is_nan() {
+    long_product_is_close(a.words, b.words, total(a.mul(b).words, 0))
+  }
 }

@@ -208,3 +208,28 @@ pub proof fn quick_sum_adds_up(a: Words, b: Words) {
     quick_sum_is_close(a, b)
   }
 }
+
+// Whether `words` is NaN, or else a right answer for the sum of four finite doubles.
+pub spec fn stands_for(words: Words, terms: Words) -> Bool {
+  not is_ieee()
+    or words[0].is_nan()
+    or (terms[0].is_finite()
+      and terms[1].is_finite()
+      and terms[2].is_finite()
+      and terms[3].is_finite()
+      and is_sum(words, value(terms[0]) + value(terms[1]) + value(terms[2]) + value(terms[3])))
+}
+
+pub proof fn normalizing(terms: Words) {
+  claim if is_clearly_normal(terms) or is_normal(terms) { stands_for(terms, terms) }
+  claim value(0.0) == 0
+  claim sum_of_first(terms, 4)
+    == value(terms[0]) + value(terms[1]) + value(terms[2]) + value(terms[3])
+
+  signs(0.0)
+  unfold sum_of_first(terms, 4) 5
+  if is_ieee() and (is_clearly_normal(terms) or is_normal(terms)) {
+    either_test_is_sound(terms)
+    four_words(terms)
+  }
+}

@@ -2,7 +2,7 @@
 // The formulas are in quad_words.stet. When their answer isn't in normal form,
 // quad_rounding.stet takes over.
 
-import ../proofs/long_rounding { adds_up }
+import ../proofs/long_rounding { adds_up, stands_for }
 import ./circle
 import ./double_double { DoubleDouble }
 import ./error_free { is_tiny, lift }
@@ -132,6 +132,10 @@ QuadDouble is Shown {
 
 // These very words if they're in normal form, and otherwise their rounded sum.
 inline fn normalized(words: Words) -> QuadDouble {
+  claim stands_for(result.words, words)
+
+  proof long_rounding.normalizing(words)
+
   // Choosing between two arrays would put them in memory, so the words stay apart until the end.
   var w0 = words[0], w1 = words[1], w2 = words[2], w3 = words[3]
   if not is_clearly_normal([w0, w1, w2, w3]) {

@@ -5,7 +5,7 @@ import ../proofs/expansions { are_finite, sum_of_first }
 import ../proofs/form_tests
 import ../proofs/ieee { is_ieee }
 import ../proofs/long_rounding {
-  adds_up, are_all_finite, four_from, is_padded, keep_sum, sum_of_five,
+  adds_up, are_all_finite, four_from, is_padded, keep_sum, stands_for, sum_of_five,
 }
 import ../proofs/long_sum { is_sum }
 import ./error_free { two_sum }
@@ -22,8 +22,9 @@ spec fn pass(words: Words) -> Bool {
 
 // These very words if they're in normal form, and otherwise their rounded sum.
 pub fn normalize(w0: F64, w1: F64, w2: F64, w3: F64) -> Words {
-  claim pass(result)
+  claim pass(result) and stands_for(result, [w0, w1, w2, w3])
 
+  proof long_rounding.normalizing([w0, w1, w2, w3])
   if is_normal([w0, w1, w2, w3]) { return [w0, w1, w2, w3] }
   if w1.is_nan() { return [F64.nan(); 4] }
   by_passes([w0, w1, w2, w3, 0.0]) else exactly([w0, w1, w2, w3])

@@ -124,7 +124,7 @@ inline fn three_sum(a: F64, b: F64, c: F64) -> (F64, F64, F64) {
 
 // The rounded sum, and the rounded sum of its errors. The terms go in pairs, so that few sums wait
 // for another. The error bounds count on the larger terms coming last.
-inline fn seven_sum(terms: [F64; 7]) -> (F64, F64) {
+pub inline fn seven_sum(terms: [F64; 7]) -> (F64, F64) {
   (first, e1) = two_sum(terms[0], terms[1])
   (second, e2) = two_sum(terms[2], terms[3])
   (left, e3) = two_sum(first, second)

@@ -81,7 +81,7 @@ pub fn short_signs(a: DoubleDouble) {
   proved require is_ieee()
   claim never panics
 
-  proof either_sign_is_normal(a.words, if a.words[0] < 0.0 { -1.0 } else { 1.0 })
+  proof either_sign_is_normal(a.words, 1.0)
   _ = [a.neg(), a.abs()]
 }
 

@@ -1,14 +1,16 @@
 // The ways in which src/quad_rounding.stet finishes a sum.
 
-import ../src/error_free { two_sum }
+import ../src/error_free { lift, two_sum }
 import ../src/expansion { is_clearly_normal, is_normal }
 import ../src/quad_words { Words, exact_sum }
 import ./expansions { are_finite, sum_of_first }
 import ./form_tests { either_test_is_sound }
-import ./ieee { compares, has_a_value, is_ieee, signs, value }
+import ./gaps { rounds_closely }
+import ./ieee { compares, has_a_value, is_ieee, multiplies, signs, true_product, units, value }
 import ./long_sum { exact_sum_loses_nothing, is_sum, last_word_is_small, quick_sum_is_close }
-import ./normal_form { four_words, is_normal_form, total }
-import ./steps { small_sum_has_an_error, sum_sizes, word_sizes }
+import ./multiples { size }
+import ./normal_form { four_words, is_normal_form, total, total_is_whole }
+import ./steps { rounds_slightly, sized, small_sum_has_an_error, sum_sizes, word_sizes }
 
 // Whether `words` is a right answer for `a + b`, if those are numbers.
 pub spec fn adds_up(words: Words, a: Words, b: Words) -> Bool {
@@ -231,5 +233,44 @@ pub proof fn normalizing(terms: Words) {
   if is_ieee() and (is_clearly_normal(terms) or is_normal(terms)) {
     either_test_is_sound(terms)
     four_words(terms)
+  }
+}
+
+pub spec fn times(words: Words, factor: F64) -> Words {
+  [words[0] * factor, words[1] * factor, words[2] * factor, words[3] * factor]
+}
+
+proof fn lifts(x: F64) {
+  require is_ieee(), (x * lift).is_finite()
+  claim 2 * size(value(x * lift) - (1 << 400) * value(x)) <= (1 << 400) * sized(x)
+
+  prove x.is_finite()
+  prove units(lift) == 1 << (1074 + 400) by { unfold units(lift) }
+  prove true_product(x, lift) == (1 << 400) * value(x)
+
+  multiplies(x, lift)
+  rounds_slightly(true_product(x, lift))
+  unfold sized(x)
+}
+
+pub proof fn lifting_keeps_sign(words: Words, lifted: Words) {
+  require is_ieee(), is_clearly_normal(words) or is_normal(words), words[0] < 0.0
+  require stands_for(lifted, times(words, lift))
+  claim lifted[0].is_nan() or lifted[0] < 0.0
+
+  if not lifted[0].is_nan() {
+    either_test_is_sound(words)
+    word_sizes(words)
+    signs(words[0])
+    lifts(words[0])
+    lifts(words[1])
+    lifts(words[2])
+    lifts(words[3])
+    terms = times(words, lift)
+    prove value(terms[0]) + value(terms[1]) + value(terms[2]) + value(terms[3]) < 0
+    four_words(lifted)
+    total_is_whole(lifted, 0)
+    rounds_closely(total(lifted, 0))
+    signs(lifted[0])
   }
 }

@@ -49,27 +49,29 @@ pub DoubleDouble is Real {
 
   inline fn neg(self) -> DoubleDouble {
     claim never allocates
+    claim if @is_nan() { result.is_nan() }
 
     number_of([-@words[0], -@words[1]])
   }
 
   inline fn abs(self) -> DoubleDouble {
     claim never allocates
+    claim if @is_nan() { result.is_nan() }
 
-    // Choosing between two whole numbers would take a branch, which is often mispredicted.
-    sign = if @words[0] < 0.0 { -1.0 } else { 1.0 }
-    number_of([sign * @words[0], sign * @words[1]])
+    number_of(double_words.absolute(@words))
   }
 
   // The error is about 3u² at most, however much cancels.
   inline fn add(self, other: DoubleDouble) -> DoubleDouble {
     claim never allocates
+    claim if @is_nan() or other.is_nan() { result.is_nan() }
 
     normalized(double_words.sum(@words, other.words))
   }
 
   inline fn sub(self, other: DoubleDouble) -> DoubleDouble {
     claim never allocates
+    claim if @is_nan() or other.is_nan() { result.is_nan() }
 
     normalized(double_words.sum(@words, [-other.words[0], -other.words[1]]))
   }
@@ -77,6 +79,7 @@ pub DoubleDouble is Real {
   // The error is at most 5u².
   inline fn mul(self, other: DoubleDouble) -> DoubleDouble {
     claim never allocates
+    claim if @is_nan() or other.is_nan() { result.is_nan() }
 
     normalized(double_words.product(@words, other.words))
   }
@@ -84,6 +87,7 @@ pub DoubleDouble is Real {
   // The error is about 11u² at most. Dividing by zero gives NaN.
   inline fn div(self, other: DoubleDouble) -> DoubleDouble {
     claim never allocates
+    claim if @is_nan() or other.is_nan() or other.words[0] == 0.0 { result.is_nan() }
 
     (w0, w1) = if is_tiny(@words[0]) {
       apart(double_words.quotient(lifted(@words), other.words, 1.0 / lift))
@@ -97,6 +101,7 @@ pub DoubleDouble is Real {
   // The error is at most 5u². The root of a negative number is NaN.
   inline fn sqrt(self) -> DoubleDouble {
     claim never allocates
+    claim if @is_nan() or @words[0] < 0.0 { result.is_nan() }
 
     (w0, w1) = if is_tiny(@words[0]) {
       apart(double_words.root(lifted(@words), 1.0 / lift.sqrt()))
@@ -110,6 +115,7 @@ pub DoubleDouble is Real {
   // The error is under 32u², for any angle.
   fn sin_cos(self) -> (DoubleDouble, DoubleDouble) {
     claim never allocates
+    claim if @is_nan() { result.0.is_nan() and result.1.is_nan() }
 
     if @is_nan() { return (self, self) }
     (steps, rest) = if trig.is_small(@words[0]) {
@@ -137,6 +143,7 @@ DoubleDouble is Shown {
 
 // Every operation ends here. The words have to suit ordered_two_sum.
 inline fn normalized(words: Words) -> DoubleDouble {
+  claim words[0].is_finite() or result.is_nan()
   claim if can_settle(words) and not result.is_nan() {
     (words[0] + words[1]).is_finite()
       and value(result.words[0]) + value(result.words[1]) == value(words[0]) + value(words[1])

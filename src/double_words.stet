@@ -2,6 +2,7 @@
 // counts if it `is_normal`, as nearly all are. The sum and product are from Joldes, Muller and
 // Popescu, "Tight and rigorous error bounds for basic building blocks of double-word arithmetic".
 
+import ../proofs/form_tests
 import ../proofs/ieee { is_ieee }
 import ../proofs/short_words { can_settle, settled_words_settle }
 import ./error_free {
@@ -13,6 +14,16 @@ pub type Words = [F64; 2]
 
 // Whether the words are finite and in normal form.
 pub inline fn is_normal(words: Words) -> Bool { (words[0] + words[1]) - words[0] == 0.0 }
+
+pub inline fn absolute(words: Words) -> Words {
+  claim if words[0].is_nan() { result[0].is_nan() }
+  claim if is_ieee() and is_normal(words) { is_normal(result) }
+
+  // Choosing between two whole numbers would take a branch, which is often mispredicted.
+  sign = if words[0] < 0.0 { -1.0 } else { 1.0 }
+  proof if is_ieee() { form_tests.either_sign_is_normal(words, sign) }
+  [sign * words[0], sign * words[1]]
+}
 
 // This leaves out the paper's last step, which changes nothing if the words are already normal.
 pub inline fn sum(a: Words, b: Words, order: Order = :either) -> Words {
@@ -29,6 +40,8 @@ pub inline fn product(a: Words, b: Words) -> Words {
 
 // The quotient times a power of two. It loses accuracy if `a` is tiny.
 pub inline fn quotient(a: Words, b: Words, scale: F64 = 1.0) -> Words {
+  claim if a[0].is_nan() or b[0].is_nan() or b[0] == 0.0 { not result[0].is_finite() }
+
   (high, remainder) = quotient_and_remainder(a[0], b[0])
   settled(high * scale, (-high).mul_add(b[1], a[1] + remainder) / b[0] * scale)
 }

@@ -2,6 +2,7 @@
 // The formulas are in quad_words.stet. When their answer isn't in normal form,
 // quad_rounding.stet takes over.
 
+import ../proofs/ieee { is_ieee }
 import ../proofs/long_rounding { adds_up, stands_for }
 import ./circle
 import ./double_double { DoubleDouble }
@@ -55,12 +56,14 @@ pub QuadDouble is Real {
 
   inline fn neg(self) -> QuadDouble {
     claim never allocates
+    claim if is_ieee() and @is_nan() { result.is_nan() }
 
     normalized([-@words[0], -@words[1], -@words[2], -@words[3]])
   }
 
   inline fn abs(self) -> QuadDouble {
     claim never allocates
+    claim if is_ieee() and @is_nan() { result.is_nan() }
 
     // Choosing between two whole numbers would take a branch, which is often mispredicted.
     [w0, w1, w2, w3] = @words
@@ -71,12 +74,14 @@ pub QuadDouble is Real {
   // The error is under 2u⁴, however much cancels.
   inline fn add(self, other: QuadDouble) -> QuadDouble {
     claim never allocates
+    claim if is_ieee() and (@is_nan() or other.is_nan()) { result.is_nan() }
 
     sum(@words, other.words)
   }
 
   inline fn sub(self, other: QuadDouble) -> QuadDouble {
     claim never allocates
+    claim if is_ieee() and (@is_nan() or other.is_nan()) { result.is_nan() }
 
     [b0, b1, b2, b3] = other.words
     sum(@words, [-b0, -b1, -b2, -b3])
@@ -85,6 +90,7 @@ pub QuadDouble is Real {
   // The error is about 130u⁴ at most.
   inline fn mul(self, other: QuadDouble) -> QuadDouble {
     claim never allocates
+    claim if is_ieee() and (@is_nan() or other.is_nan()) { result.is_nan() }
 
     normalized(quad_words.product(@words, other.words))
   }
@@ -92,6 +98,9 @@ pub QuadDouble is Real {
   // The error is under 512u⁴. Dividing by zero gives NaN.
   inline fn div(self, other: QuadDouble) -> QuadDouble {
     claim never allocates
+    claim if is_ieee() and (@is_nan() or other.is_nan() or other.words[0] == 0.0) {
+      result.is_nan()
+    }
 
     if is_tiny(@words[0]) { return tiny_quotient(self, other) }
     normalized(quad_words.quotient(@words, other.words))
@@ -100,6 +109,7 @@ pub QuadDouble is Real {
   // The error is under 256u⁴. The root of a negative number is NaN.
   inline fn sqrt(self) -> QuadDouble {
     claim never allocates
+    claim if is_ieee() and (@is_nan() or @words[0] < 0.0) { result.is_nan() }
 
     if @words[0] == 0.0 { return self }
     if is_tiny(@words[0]) { return tiny_root(self) }
@@ -109,6 +119,7 @@ pub QuadDouble is Real {
   // The error is under 512u⁴, for any angle. Most of that is from two products.
   fn sin_cos(self) -> (QuadDouble, QuadDouble) {
     claim never allocates
+    claim if @is_nan() { result.0.is_nan() and result.1.is_nan() }
 
     if @is_nan() { return (self, self) }
     (steps, rest) = if trig.is_small(@words[0]) {
@@ -133,6 +144,7 @@ QuadDouble is Shown {
 // These very words if they're in normal form, and otherwise their rounded sum.
 inline fn normalized(words: Words) -> QuadDouble {
   claim stands_for(result.words, words)
+  claim if is_ieee() and not words[0].is_finite() { result.is_nan() }
 
   proof long_rounding.normalizing(words)
 
@@ -147,6 +159,7 @@ inline fn normalized(words: Words) -> QuadDouble {
 
 inline fn sum(a: Words, b: Words) -> QuadDouble {
   claim adds_up(result.words, a, b)
+  claim if a[0].is_nan() or b[0].is_nan() { result.is_nan() }
 
   proof long_rounding.quick_sum_adds_up(a, b)
   [a0, a1, a2, a3] = a
@@ -212,14 +225,25 @@ pub fn QuadDouble.to_exact_text(self) -> Text { printing.exact(@words) }
 pub fn QuadDouble.is_nan(self) -> Bool { @words[0].is_nan() }
 
 fn tiny_quotient(a: QuadDouble, b: QuadDouble) -> QuadDouble {
+  claim if is_ieee() and (b.is_nan() or b.words[0] == 0.0) { result.is_nan() }
+
   normalized(quad_words.quotient(a.scaled(lift).words, b.words)).scaled(1.0 / lift)
 }
 
 fn tiny_root(a: QuadDouble) -> QuadDouble {
+  claim if is_ieee() and a.words[0] < 0.0 { result.is_nan() }
+
+  proof if is_ieee() and a.words[0] < 0.0 {
+    long_rounding.lifting_keeps_sign(a.words, a.scaled(lift).words)
+  }
+
   normalized(quad_words.root(a.scaled(lift).words)).scaled(1.0 / lift.sqrt())
 }
 
 fn QuadDouble.scaled(self, power_of_two: F64) -> QuadDouble {
+  claim stands_for(result.words, long_rounding.times(@words, power_of_two))
+  claim if is_ieee() and @is_nan() { result.is_nan() }
+
   var words = @words
   for edit word in words { word *= power_of_two }
   normalized(words)

@@ -47,6 +47,7 @@ pub type Padded = [F64; 7]
 pub fn canceling_sum(a: Padded, b: Padded) -> Words {
   claim pass(result)
   claim if is_padded(a) and is_padded(b) { adds_up(result, four_from(a, 0), four_from(b, 0)) }
+  claim if a[0].is_nan() or b[0].is_nan() { result[0].is_nan() }
 
   one = a[0] == -b[0]
   two = one & (a[1] == -b[1])
@@ -60,6 +61,7 @@ pub fn canceling_sum(a: Padded, b: Padded) -> Words {
 
 inline fn rounded_sum(a: Words, b: Words) -> Words {
   claim pass(result) and adds_up(result, a, b)
+  claim if a[0].is_nan() or b[0].is_nan() { result[0].is_nan() }
 
   [w0, w1, w2, rest, e4, f4, g4, h4] = quad_words.exact_sum(a, b)
   (left, left_error) = two_sum(e4, f4)

@@ -80,6 +80,8 @@ pub inline fn product(a: Words, b: Words) -> Words {
 // Long division. Level k is what's left of a there, and dividing it by b0 gives the next digit.
 // It loses accuracy if a is tiny.
 pub inline fn quotient(a: Words, b: Words) -> Words {
+  claim if a[0].is_nan() or b[0].is_nan() or b[0] == 0.0 { not result[0].is_finite() }
+
   [a0, a1, a2, a3] = a
   [b0, b1, b2, b3] = b
   (q0, r1) = quotient_and_remainder(a0, b0)
@@ -99,6 +101,8 @@ pub inline fn quotient(a: Words, b: Words) -> Words {
 
 // The same as long division, with the root so far as the divisor.
 pub inline fn root(a: Words) -> Words {
+  claim if a[0].is_nan() or a[0] < 0.0 { result[0].is_nan() }
+
   [a0, a1, a2, a3] = a
   (q0, r1) = root_and_remainder(a0)
   divisor = root_divisor(q0)

@@ -16,7 +16,7 @@ import ./error_free {
 pub type Words = [F64; 4]
 
 // Rounding level 4 costs under 2^9 u⁵ of the larger operand. That's u⁴/16 of a sum that keeps this
-// much of it. The bound rests on this, though no test is known to fail without it.
+// much of it.
 pub const least_uncanceled = 1.0.ldexp(-40)
 
 // Whether `sum` is accurate for numbers with these first words.
@@ -58,7 +58,7 @@ pub inline fn product(a: Words, b: Words) -> Words {
   (cross, f2) = two_sum(p01, p10)
 
   // e00 is a multiple of the product of the first words' last places, and `cross` is under 2^53 of
-  // those.
+  // those. At the edge of underflow it can just reach that, which the bound's proof allows for.
   (level1, g2) = ordered_two_sum(e00, cross)
   (w0, rest1) = ordered_two_sum(level0, level1)
 

@@ -1,6 +1,6 @@
 import multidouble { Batch, Batched, QuadDouble, Real }
 import random { Rng }
-import ./samples { any_exponent, falling_floats, nearby_floats, sometimes_short }
+import ./samples { any_exponent, falling_floats, misleading_sums, nearby_floats, sometimes_short }
 
 fn sample(edit rng: Rng) -> QuadDouble {
   exponent = if rng.chance(0.2) { any_exponent(edit rng) } else { rng.between(-60, 60) }
@@ -34,6 +34,15 @@ test "each lane gets the answer that it would alone" (seed: Int) {
   a = List.filled_by(8, _ => sample(edit rng))
   compare_each_precision(a, List.filled_by(8, _ => sample(edit rng)))
   compare_each_precision(a, a.map(x => QuadDouble.from_words(nearby_floats(edit rng, x.words))))
+}
+
+test "a sum that cancels isn't trusted, even when its words look right" {
+  (left, right) = each(misleading_sums)
+  (a, b) = (QuadDouble.from_words(left), QuadDouble.from_words(right))
+  compare([a, b, a], [b, a, b.neg()])
+
+  one = Batch.filled(QuadDouble.from_int(1))
+  expect Batch.filled(a).add_convolution([Batch.filled(b)], [one]).get(0) == a.add(b)
 }
 
 test "a lane that's out of range doesn't disturb the others" {

@@ -1,10 +1,13 @@
 // The tuned arithmetic gives the very words that the plain arithmetic does.
 
+import arrays
 import multidouble { DoubleDouble, QuadDouble, Real }
 import random { Rng }
 import ./plain/double_double as plain_short
 import ./plain/quad_double as plain_long
-import ./samples { any_exponent, falling_floats, is_same, nearby_floats, sometimes_short }
+import ./samples {
+  any_exponent, falling_floats, is_same, misleading_sums, nearby_floats, sometimes_short,
+}
 
 fn sample(edit rng: Rng, exponent: Int) -> QuadDouble {
   floats = falling_floats<4>(edit rng, exponent)
@@ -45,6 +48,44 @@ test "nearly equal numbers" (seed: Int) {
     compare(a, QuadDouble.from_words(nearby_floats(edit rng, a.words)))
     compare(a, a.add(sample(edit rng, -rng.below(230))))
   }
+}
+
+test "sums that cancel, and that the quick formula would round the wrong way" {
+  (a, b) = each(misleading_sums)
+  compare(QuadDouble.from_words(a), QuadDouble.from_words(b))
+}
+
+// In (x + y)(x - y), the cross products cancel at every level.
+test "products whose middle levels cancel" (seed: Int) {
+  var rng = random.new(seed)
+  for _ in 0..50 {
+    a = sample(edit rng, 0)
+    [first, w1, w2, w3] = a.words
+    [b1, b2, b3] = nearby_floats(edit rng, [-w1, -w2, -w3])
+    compare(a, QuadDouble.from_words([first, b1, b2, b3]))
+  }
+}
+
+test "products that need their last sum to be in either order" {
+  (a, b) = each(
+    (
+      [-1.5, 3.4305423591112704e-34, -1.3689234278263544e-50, 5.9347298410998848e-67],
+      [-1.5, 3.4305423591112704e-34, 1.3689234278263544e-50, 7.7809192204501172e-67],
+    ),
+    (
+      [-1.5258641072081318, -2.5650187910602637e-33, -8.5528470722950261e-50, 0.0],
+      [-1.5258641072081318, 2.5650187910602637e-33, 8.5528470722950261e-50, 7.1974288904298257e-66],
+    ),
+  )
+  compare(QuadDouble.from_words(a), QuadDouble.from_words(b))
+}
+
+test "a product whose cross terms just reach 2^53 of the smallest double" {
+  (ones, sign) = (9007199254740991.0, each(1.0, -1.0))
+  a = QuadDouble.from_words(arrays.map([ones, sign * 0.5, -sign * 1e-30, 0.0], x => x.ldexp(-537)))
+  expect a.words[1] == sign * 0.5.ldexp(-537)
+  compare(a, a)
+  compare(a, a.neg())
 }
 
 test "numbers from underflow to overflow" (seed: Int) {

@@ -48,6 +48,26 @@ pub fn nearby_floats<n>(edit rng: Rng, floats: [F64; n]) -> [F64; n] {
   nearby
 }
 
+// Pairs in normal form that cancel, where the quad-double formula for a sum gives words that look
+// normal but are rounded the wrong way. Even among awkward pairs, only one in thousands does that.
+pub const misleading_sums = [
+  (
+    [1.1451356485258972, 1.1102230246251562e-16, -3.0814879110251826e-33, -2.7527154975984795e-49],
+    [-1.1451356485258981, 6.1629758220391561e-33, 5.9333827361141663e-49, 1.7328807031933399e-77],
+  ),
+  (
+    [1.2439770889704216, -4.385053539743403e-34, 9.4955677457597977e-66, -3.8353330855909329e-82],
+    [
+      -1.2439770889704216, -5.5511151231283071e-17, -3.0814879110195774e-33,
+      -1.1891362597925215e-49,
+    ],
+  ),
+  (
+    [1.9324569119253689, -8.271806125530274e-25, -7.9654595556622596e-59, -4.1180460715744227e-84],
+    [-1.9324569119253698, 3.7870303573926088e-28, -1.3052721023201898e-44, -4.274699359555599e-75],
+  ),
+]
+
 // An exponent from anywhere in the range of doubles, and often from near one of its ends.
 pub fn any_exponent(edit rng: Rng) -> Int {
   match rng.below(4) {

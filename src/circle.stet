@@ -5,7 +5,7 @@ import big { Integer, Nat }
 import ./big_words
 
 // A fixed-point number here has this many bits after its point. Rounding spoils under 20 of them.
-const pi_bits = 1800
+const pi_bits = 2300
 
 // Machin's formula.
 const fixed_pi = inverse_arctangent(5).mul_int(16).sub(inverse_arctangent(239).mul_int(4))

@@ -1,6 +1,6 @@
 // Splits an angle into whole steps and a small remainder, by Payne and Hanek's method. It
 // multiplies in integers, and only by the digits of 1/pi that can affect the part that's less than
-// a turn. So it takes the same time for any angle, and is accurate even next to a multiple of pi.
+// a turn. So it takes the same time for any angle, and is accurate however near a multiple of pi.
 
 import big { Nat }
 import ./circle { quarter_turn }
@@ -22,7 +22,7 @@ type Digit = Int where 0 <= it <= digit_mask
 // The digits of the number of steps in a radian. The zeros before its units' digit are for the
 // smallest doubles, and its fraction is long enough for the largest.
 const units_at = 21
-const digit_count = 54
+const digit_count = 63
 
 const steps_per_radian =
   digits_of(circle.steps_per_radian((digit_count - 1 - units_at) * digit_bits))
@@ -37,25 +37,56 @@ fn digits_of(number: Nat) -> [Digit; digit_count] {
   digits
 }
 
-// Takes finite words. It keeps 3n + 1 digits after the point, and cutting off the rest spoils 55
-// bits. That leaves n good words even if the first 200 bits cancel (or 400, for four words). Since
-// n words have only 64n bits to choose, the closest of them should cancel about that many.
+// Cutting off the rest of the digits spoils this many bits of the last ones.
+const spoiled_bits = 55
+
+// With this many digits, what's spoiled is far below the smallest double.
+const all_digits = 23
+
+// Takes finite words. Its 3n + 1 digits after the point leave n good words even if the first 194
+// bits cancel (or 400, for four words). Since n words have only 64n bits to choose, the closest of
+// them should cancel about that many, but nothing rests on that.
 pub fn reduce<n>(words: [F64; n]) -> Reduced<n> {
   require 2 <= n <= 4
 
-  // The first digit counts whole steps.
-  var digits = [0; 3 * n + 2]
+  reduce_from<n, 3 * n + 2>(words)
+}
+
+// Tries `count` digits, and then all of them if the spoiled bits come within 8 of the last word.
+inline fn reduce_from<n, count>(words: [F64; n]) -> Reduced<n> {
+  require 2 <= n <= 4, n + 3 <= count <= all_digits
+
+  reduced = to_words<n, count>(in_steps<n, count>(words))
+  least_good = 1.0.ldexp(spoiled_bits + 8 + 53 * n - digit_bits * (count - 1))
+  if reduced.fraction[0].abs() >= least_good { reduced } else { reduce_in_full(words) }
+}
+
+fn reduce_in_full<n>(words: [F64; n]) -> Reduced<n> {
+  require 2 <= n <= 4
+
+  to_words<n, all_digits>(in_steps<n, all_digits>(words))
+}
+
+// The first digit counts whole steps.
+inline fn in_steps<n, count>(words: [F64; n]) -> [Int; count] {
+  var digits = [0; count]
   for word in words { add_steps(edit digits, word) }
 
   // Each digit is left between minus a half and a half of the one before, which rounds to nearest.
-  for i in reverse 1..digits.size {
+  for i in reverse 1..count {
     carry = (digits[i] + (1 << (digit_bits - 1))) >> digit_bits
     digits[i] -= carry << digit_bits
     digits[i - 1] += carry
   }
 
+  digits
+}
+
+inline fn to_words<n, count>(digits: [Int; count]) -> Reduced<n> {
+  require n >= 2, count >= n + 3
+
   var first = 1
-  while first + n + 2 < digits.size and digits[first] == 0 { first += 1 }
+  while first + n + 2 < count and digits[first] == 0 { first += 1 }
 
   var terms = [0.0; n + 2]
   for i in 0..n + 2 {

@@ -3,8 +3,8 @@
 import big { Integer }
 import ./exact { Exact }
 
-// Enough for the largest angle, with 900 bits to spare.
-const pi_bits = 2000
+// Enough for the largest angle, with 1,200 bits to spare.
+const pi_bits = 2300
 
 // Gauss's formula.
 pub const pi = Exact {

@@ -28,8 +28,29 @@ pub inline fn reduce<n>(words: [F64; n]) -> Reduced<n> {
 inline fn try_reduce<n>(words: [F64; n]) -> Reduced<n>? {
   require 2 <= n <= 4
 
+  if not ((words[0] * steps_per_radian[0]).abs() < most_steps) { return none }
+
+  Estimate { rounded, fraction, rest, doubt } = estimate(words)
+  last = fraction[n - 1]
+  if not (last + (rest + doubt) == last + (rest - doubt) and fraction[0].abs() < 0.4999999) {
+    return none
+  }
+
+  for i in 1..n {
+    if not is_short_of_halfway(fraction[i - 1], fraction[i]) { return none }
+  }
+
+  Reduced { steps: Int(rounded.bits() & (full_turn - 1)), fraction }
+}
+
+// The angle is `rounded - rounder` whole steps, plus `fraction` and `rest`. The last level's
+// roundings, and all that's left out here or by reduction.reduce, come to under half of `doubt`.
+type Estimate<n> { rounded: F64, fraction: [F64; n], rest: F64, doubt: F64 }
+
+inline fn estimate<n>(words: [F64; n]) -> Estimate<n> {
+  require 2 <= n <= 4
+
   (steps, first_error) = two_product(words[0], steps_per_radian[0])
-  if not (steps.abs() < most_steps) { return none }
 
   // Each level but the last starts at an anchor that's over twice all its terms. So its sums are
   // ordered, and taking the anchor away again is exact.
@@ -56,19 +77,7 @@ inline fn try_reduce<n>(words: [F64; n]) -> Reduced<n>? {
     (fraction[i], rest) = ordered_two_sum(rest, levels[i] - anchors[i])
   }
 
-  // The last level's roundings, and all that's left out here or by reduction.reduce, come to under
-  // half of `doubt`.
-  doubt = anchor * level_ratio
-  last = fraction[n - 1]
-  if not (last + (rest + doubt) == last + (rest - doubt) and fraction[0].abs() < 0.4999999) {
-    return none
-  }
-
-  for i in 1..n {
-    if not is_short_of_halfway(fraction[i - 1], fraction[i]) { return none }
-  }
-
-  Reduced { steps: Int(rounded.bits() & (full_turn - 1)), fraction }
+  Estimate { rounded, fraction, rest, doubt: anchor * level_ratio }
 }
 
 // Adds a term to a level, and each rounding error to the next. Only the last level loses anything.

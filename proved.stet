@@ -1,7 +1,7 @@
 // This file is only here for its proofs, whose reasons are in proofs/. `is_ieee()` says that the
 // processor rounds as IEEE 754 requires, and `value` is a double's exact value.
 
-import ./multidouble { DoubleDouble, QuadDouble, Real, two_product, two_sum }
+import ./multidouble { Batch, Batched, DoubleDouble, QuadDouble, Real, two_product, two_sum }
 import ./src/double_words
 import ./proofs/form_tests { either_sign_is_normal, either_test_is_sound, short_test_is_right }
 import ./proofs/ieee { compares, is_ieee, signs, true_product, units, value }
@@ -66,30 +66,37 @@ pub proof fn long_words_never_overlap(x: QuadDouble) {
   normal_words_descend(x.words)
 }
 
+pub type Operation = add | sub | mul | div | sqrt | neg | abs
+
+inline fn apply<T: Real>(operation: Operation, a: T, b: T) -> T {
+  match operation {
+    :add => a.add(b)
+    :sub => a.sub(b)
+    :mul => a.mul(b)
+    :div => a.div(b)
+    :sqrt => a.sqrt()
+    :neg => a.neg()
+    :abs => a.abs()
+  }
+}
+
 // No arithmetic panics, whatever its operands. In particular, every result passes the check that a
 // number is made with.
-pub fn short_arithmetic(a: DoubleDouble, b: DoubleDouble) {
+pub fn short_arithmetic(operation: Operation, a: DoubleDouble, b: DoubleDouble) -> DoubleDouble {
   proved require is_ieee()
   claim never panics
 
   proof short_sum_is_close(a.words, b.words)
   proof short_difference_is_close(a.words, b.words)
-  _ = [a.add(b), a.sub(b), a.mul(b), a.div(b), a.sqrt()]
-}
-
-pub fn short_signs(a: DoubleDouble) {
-  proved require is_ieee()
-  claim never panics
-
   proof either_sign_is_normal(a.words, 1.0)
-  _ = [a.neg(), a.abs()]
+  apply(operation, a, b)
 }
 
-pub fn long_arithmetic(a: QuadDouble, b: QuadDouble) {
+pub fn long_arithmetic(operation: Operation, a: QuadDouble, b: QuadDouble) -> QuadDouble {
   proved require is_ieee()
   claim never panics
 
-  _ = [a.add(b), a.sub(b), a.mul(b), a.div(b), a.sqrt(), a.neg(), a.abs()]
+  apply(operation, a, b)
 }
 
 pub type Source = float(F64) | whole(Int) | words([F64; 4]) | other_size(DoubleDouble, QuadDouble)
@@ -171,4 +178,15 @@ pub proof fn long_product_is_within_bound(a: QuadDouble, b: QuadDouble) {
   if not a.mul(b).is_nan() {
     long_product_is_close(a.words, b.words, total(a.mul(b).words, 0))
   }
+}
+
+// Has Batch's claims proved for each kind of number.
+pub fn batches(doubles: Batch<F64>, short: Batch<DoubleDouble>, long: Batch<QuadDouble>) {
+  use_batch(doubles)
+  use_batch(short)
+  use_batch(long)
+}
+
+fn use_batch<T: Batched>(a: Batch<T>) {
+  _ = a.add(a).sub(a).mul(a).div(a).add_convolution([a], [Batch.filled(a.get(0))])
 }

@@ -1,5 +1,6 @@
 // The words of a batch.
 
+import ../proofs/lanes
 import ./rows { Rows, Trust }
 
 // Eight doubles fill the widest vector.
@@ -17,6 +18,8 @@ pub type BatchTrust = Trust<batch_size>
 
 // Lets a batch call rows.stet without knowing how many words a number has.
 pub trait SideBySide: Plain {
+  spec column(self, lane: Lane) -> [F64]
+
   zero() -> Self uses nothing
   negated(self) -> Self uses nothing
   sum(self, other: Self, edit trust: BatchTrust) -> Self uses nothing
@@ -25,9 +28,17 @@ pub trait SideBySide: Plain {
 }
 
 pub BatchWords<size> is SideBySide {
+  spec fn column(self, lane: Lane) -> [F64] { lanes.column(@rows, lane) }
+
   inline fn zero() -> Self { BatchWords { rows: [[0.0; batch_size]; size] } }
 
-  inline fn negated(self) -> Self { BatchWords { rows: rows.negated(@rows) } }
+  inline fn negated(self) -> Self {
+    claim every lane in 0..batch_size {
+      identical(result.column(lane), lanes.negatives(@column(lane)))
+    }
+
+    BatchWords { rows: rows.negated(@rows) }
+  }
 
   inline fn sum(self, other: Self, edit trust: BatchTrust) -> Self {
     BatchWords { rows: rows.sum(@rows, other.rows, edit trust) }

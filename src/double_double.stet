@@ -1,6 +1,8 @@
 // Numbers of two words. In the comments, u is 2^-53, and an error is relative to the true answer.
 
-import ../proofs/ieee { value }
+import ../proofs/ieee { is_ieee, value }
+import ../proofs/lanes { takes }
+import ../proofs/short_product
 import ../proofs/short_words { can_settle }
 import ./circle
 import ./double_words { Words, is_normal, settled }
@@ -64,6 +66,7 @@ pub DoubleDouble is Real {
   // The error is about 3u² at most, however much cancels.
   inline fn add(self, other: DoubleDouble) -> DoubleDouble {
     claim never allocates
+    claim takes(result.words, lanes.quick_sum(@words, other.words, :either))
     claim if @is_nan() or other.is_nan() { result.is_nan() }
 
     normalized(double_words.sum(@words, other.words))
@@ -71,6 +74,7 @@ pub DoubleDouble is Real {
 
   inline fn sub(self, other: DoubleDouble) -> DoubleDouble {
     claim never allocates
+    claim takes(result.words, lanes.quick_sum(@words, lanes.negatives(other.words), :either))
     claim if @is_nan() or other.is_nan() { result.is_nan() }
 
     normalized(double_words.sum(@words, [-other.words[0], -other.words[1]]))
@@ -79,14 +83,20 @@ pub DoubleDouble is Real {
   // The error is at most 5u².
   inline fn mul(self, other: DoubleDouble) -> DoubleDouble {
     claim never allocates
+    claim if is_ieee() {
+      takes(result.words, lanes.quick_product(@words, other.words))
+    }
+
     claim if @is_nan() or other.is_nan() { result.is_nan() }
 
+    proof if is_ieee() { short_product.short_product_is_close(@words, other.words) }
     normalized(double_words.product(@words, other.words))
   }
 
   // The error is about 11u² at most. Dividing by zero gives NaN.
   inline fn div(self, other: DoubleDouble) -> DoubleDouble {
     claim never allocates
+    claim takes(result.words, lanes.quick_quotient(@words, other.words))
     claim if @is_nan() or other.is_nan() or other.words[0] == 0.0 { result.is_nan() }
 
     (w0, w1) = if is_tiny(@words[0]) {
@@ -173,6 +183,10 @@ inline fn lifted(words: Words) -> Words { [words[0] * lift, words[1] * lift] }
 // The exact sum of two doubles, which may overlap or come in either order.
 pub fn DoubleDouble.from_words(words: [F64; 2]) -> DoubleDouble {
   claim never allocates
+  claim if is_normal(words) { identical(result.words, words) }
+  claim if words[0].is_nan() { result.is_nan() }
+
+  if is_normal(words) { return number_of(words) }
 
   [a, b] = words
   if a.abs() >= b.abs() { normalized(settled(a, b)) } else { normalized(settled(b, a)) }

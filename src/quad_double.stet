@@ -3,6 +3,7 @@
 // quad_rounding.stet takes over.
 
 import ../proofs/ieee { is_ieee }
+import ../proofs/lanes { takes }
 import ../proofs/long_rounding { adds_up, stands_for }
 import ./circle
 import ./double_double { DoubleDouble }
@@ -74,6 +75,7 @@ pub QuadDouble is Real {
   // The error is under 2u⁴, however much cancels.
   inline fn add(self, other: QuadDouble) -> QuadDouble {
     claim never allocates
+    claim takes(result.words, lanes.quick_sum(@words, other.words, :either))
     claim if is_ieee() and (@is_nan() or other.is_nan()) { result.is_nan() }
 
     sum(@words, other.words)
@@ -81,6 +83,7 @@ pub QuadDouble is Real {
 
   inline fn sub(self, other: QuadDouble) -> QuadDouble {
     claim never allocates
+    claim takes(result.words, lanes.quick_sum(@words, lanes.negatives(other.words), :either))
     claim if is_ieee() and (@is_nan() or other.is_nan()) { result.is_nan() }
 
     [b0, b1, b2, b3] = other.words
@@ -90,6 +93,7 @@ pub QuadDouble is Real {
   // The error is about 130u⁴ at most.
   inline fn mul(self, other: QuadDouble) -> QuadDouble {
     claim never allocates
+    claim takes(result.words, lanes.quick_product(@words, other.words))
     claim if is_ieee() and (@is_nan() or other.is_nan()) { result.is_nan() }
 
     normalized(quad_words.product(@words, other.words))
@@ -98,6 +102,7 @@ pub QuadDouble is Real {
   // The error is under 512u⁴. Dividing by zero gives NaN.
   inline fn div(self, other: QuadDouble) -> QuadDouble {
     claim never allocates
+    claim takes(result.words, lanes.quick_quotient(@words, other.words))
     claim if is_ieee() and (@is_nan() or other.is_nan() or other.words[0] == 0.0) {
       result.is_nan()
     }
@@ -196,6 +201,8 @@ inline fn number_of(words: Words) -> QuadDouble {
 // words, and NaN if the total overflows on the way.
 pub inline fn QuadDouble.from_words(words: [F64; 4]) -> QuadDouble {
   claim never allocates
+  claim if is_clearly_normal(words) or expansion.is_normal(words) { identical(result.words, words) }
+  claim if is_ieee() and words[0].is_nan() { result.is_nan() }
 
   normalized(words)
 }

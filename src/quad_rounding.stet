@@ -23,6 +23,7 @@ spec fn pass(words: Words) -> Bool {
 // These very words if they're in normal form, and otherwise their rounded sum.
 pub fn normalize(w0: F64, w1: F64, w2: F64, w3: F64) -> Words {
   claim pass(result) and stands_for(result, [w0, w1, w2, w3])
+  claim if is_normal([w0, w1, w2, w3]) { identical(result, [w0, w1, w2, w3]) }
 
   proof long_rounding.normalizing([w0, w1, w2, w3])
   if is_normal([w0, w1, w2, w3]) { return [w0, w1, w2, w3] }

@@ -52,6 +52,8 @@ pub inline fn exact_sum(a: Words, b: Words, order: Order = :either) -> [F64; 8] 
 
 // Level 3 is at most 34u³. Its roundings, and level 4, which is left out, come to about 130u⁴.
 pub inline fn product(a: Words, b: Words) -> Words {
+  claim if a[0].is_nan() or b[0].is_nan() { result[0].is_nan() }
+
   (level0, e00) = two_product(a[0], b[0])
   (p01, e01) = two_product(a[0], b[1])
   (p10, e10) = two_product(a[1], b[0])

@@ -1,6 +1,7 @@
 // Lets one routine run at each precision.
 
 import math
+import ../proofs/lanes
 import ./parsing { ParseError }
 
 // F64, DoubleDouble and QuadDouble are all Real.
@@ -45,7 +46,14 @@ pub F64 is Real {
   fn neg(self) -> F64 { -self }
   fn abs(self) -> F64 { F64.abs(self) }
   fn add(self, other: F64) -> F64 { self + other }
-  fn sub(self, other: F64) -> F64 { self - other }
+
+  fn sub(self, other: F64) -> F64 {
+    claim lanes.takes([result], lanes.quick_sum([self], lanes.negatives([other]), :either))
+
+    prove identical(self - other, self + -other)
+    self - other
+  }
+
   fn mul(self, other: F64) -> F64 { self * other }
   fn div(self, other: F64) -> F64 { self / other }
   fn sqrt(self) -> F64 { F64.sqrt(self) }

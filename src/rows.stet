@@ -1,6 +1,7 @@
 // Arithmetic on several numbers side by side, for a `simd fn` to call. There's no branch for the
 // rare answer that isn't in normal form. Its lane loses its trust, and has to be done again.
 
+import ../proofs/lanes as lane_proofs { column, gives, quick_product, quick_quotient, quick_sum }
 import ./double_words
 import ./error_free { Order, is_tiny }
 import ./expansion { is_clearly_normal }
@@ -17,6 +18,8 @@ pub inline fn full_trust<lanes>() -> Trust<lanes> { [1; lanes] }
 // A bit for each lane, which is set if it's still trusted.
 pub inline fn trusted_lanes<lanes>(trust: Trust<lanes>) -> u64 {
   require lanes <= 64
+  claim result < 1 << lanes
+  claim every k in 0..lanes { ((result >> k) & 1 == 1) == (trust[k] != 0) }
 
   var bits: u64 = 0
   for k in 0..lanes {
@@ -32,8 +35,21 @@ pub inline fn sum<size, lanes>(
   edit trust: Trust<lanes>,
   order: Order = :either,
 ) -> Rows<size, lanes> {
+  claim every j in 0..lanes {
+    trust[j] == 0
+      or ((old trust)[j] != 0
+        and gives(quick_sum(column(a, j), column(b, j), order), column(result, j)))
+  }
+
   var out = [[0.0; lanes]; size]
   for k in 0..lanes {
+    invariant every j in k..lanes { trust[j] == (old trust)[j] }
+    invariant every j in 0..k {
+      trust[j] == 0
+        or ((old trust)[j] != 0
+          and gives(quick_sum(column(a, j), column(b, j), order), column(out, j)))
+    }
+
     if size == 1 {
       out[0][k] = a[0][k] + b[0][k]
     } else if size == 2 {
@@ -62,8 +78,21 @@ pub inline fn product<size, lanes>(
   b: Rows<size, lanes>,
   edit trust: Trust<lanes>,
 ) -> Rows<size, lanes> {
+  claim every j in 0..lanes {
+    trust[j] == 0
+      or ((old trust)[j] != 0
+        and gives(quick_product(column(a, j), column(b, j)), column(result, j)))
+  }
+
   var out = [[0.0; lanes]; size]
   for k in 0..lanes {
+    invariant every j in k..lanes { trust[j] == (old trust)[j] }
+    invariant every j in 0..k {
+      trust[j] == 0
+        or ((old trust)[j] != 0
+          and gives(quick_product(column(a, j), column(b, j)), column(out, j)))
+    }
+
     if size == 1 {
       out[0][k] = a[0][k] * b[0][k]
     } else if size == 2 {
@@ -92,8 +121,21 @@ pub inline fn quotient<size, lanes>(
   b: Rows<size, lanes>,
   edit trust: Trust<lanes>,
 ) -> Rows<size, lanes> {
+  claim every j in 0..lanes {
+    trust[j] == 0
+      or ((old trust)[j] != 0
+        and gives(quick_quotient(column(a, j), column(b, j)), column(result, j)))
+  }
+
   var out = [[0.0; lanes]; size]
   for k in 0..lanes {
+    invariant every j in k..lanes { trust[j] == (old trust)[j] }
+    invariant every j in 0..k {
+      trust[j] == 0
+        or ((old trust)[j] != 0
+          and gives(quick_quotient(column(a, j), column(b, j)), column(out, j)))
+    }
+
     if size == 1 {
       out[0][k] = a[0][k] / b[0][k]
     } else if size == 2 {
@@ -116,6 +158,10 @@ pub inline fn quotient<size, lanes>(
 }
 
 pub inline fn negated<size, lanes>(a: Rows<size, lanes>) -> Rows<size, lanes> {
+  claim every i in 0..size {
+    every k in 0..lanes { identical(result[i][k], -a[i][k]) }
+  }
+
   var out = [[0.0; lanes]; size]
   for i in 0..size {
     for k in 0..lanes { out[i][k] = -a[i][k] }

@@ -1,5 +1,6 @@
 // This file is only here for its proofs, whose reasons are in proofs/. `is_ieee()` says that the
-// processor rounds as IEEE 754 requires, and `value` is a double's exact value.
+// processor rounds as IEEE 754 requires, and `value` is a double's exact value. The claims
+// about NaN and about batches are in src/, on the operations themselves.
 
 import ./multidouble { Batch, Batched, DoubleDouble, QuadDouble, Real, two_product, two_sum }
 import ./src/double_words
@@ -147,12 +148,9 @@ pub proof fn long_sums_are_within_bound(a: QuadDouble, b: QuadDouble) {
   claim a.add(b).is_nan() or is_within(total(a.add(b).words, 0), x + y, 211)
   claim a.sub(b).is_nan() or is_within(total(a.sub(b).words, 0), x - y, 211)
 
-  negative = [-b.words[0], -b.words[1], -b.words[2], -b.words[3]]
   either_test_is_sound(a.words)
-  either_test_is_sound(b.words)
   negated_words(b.words)
   unfold adds_up(a.add(b).words, a.words, b.words)
-  unfold adds_up(a.sub(b).words, a.words, negative)
 }
 
 // So is a product, where underflow may add 2^-1070 to the error.
@@ -164,7 +162,6 @@ pub proof fn short_product_is_within_bound(a: DoubleDouble, b: DoubleDouble) {
 
   short_product_is_close(a.words, b.words)
   prove a.mul(b).is_nan() or double_words.product(a.words, b.words)[0].is_finite()
-  two_words(a.mul(b).words)
 }
 
 pub proof fn long_product_is_within_bound(a: QuadDouble, b: QuadDouble) {

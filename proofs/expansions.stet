@@ -7,8 +7,8 @@ import ./gaps { gap, half_gap, have_one_sign, rounds_within_gap }
 import ./ieee { compares, has_a_value, is_ieee, signs, value }
 import ./lossless { ordered_sum_is_exact, sorted_sum_is_exact, splits, sum_is_exact }
 import ./multiples {
-  apart, divides, divides_itself, divides_negative, divides_sum, finer, is_power, powers_double,
-  shifted_power, size, twice_a_power,
+  apart, divides, divides_itself, divides_negative, finer, is_power, powers_double, shifted_power,
+  size, twice_a_power,
 }
 import ./rounding {
   keeps_multiples, last_place, least, nearest, rounded, rounds_by_half_a_place, whole_leasts,
@@ -72,11 +72,8 @@ proof fn top_decides(parts: [F64], count: Int) {
   if count > 1 {
     step = ceiling(value(parts[count - 2]))
     top_decides(parts, count - 1)
-    divides_itself(step)
     apart(step, top, 0)
-    divides_itself(ceiling(top))
     finer(step, ceiling(top), ceiling(top))
-    divides_negative(step, top)
     apart(step, size(top), ceiling(top))
   }
 }
@@ -87,9 +84,7 @@ proof fn stays_under(low: F64, a: F64, b: F64, pair: (F64, F64)) {
   claim is_under(low, pair.0) and is_under(low, pair.1)
 
   step = ceiling(value(low))
-  divides_sum(step, value(a), value(b))
   keeps_multiples(step, value(a) + value(b))
-  divides_sum(step, value(a) + value(b), value(pair.0))
 }
 
 proof fn smaller_is_under(smaller: F64, low: F64, high: F64) {
@@ -105,7 +100,6 @@ proof fn under_is_smaller(low: F64, high: F64) {
   claim size(value(low)) < size(value(high))
 
   signs(high)
-  divides_itself(ceiling(value(low)))
   apart(ceiling(value(low)), value(high), 0)
 }
 
@@ -147,10 +141,7 @@ pub proof fn carry_step(carry: F64, parts: [F64], kept: Int, i: Int) {
   if is_under_next { smaller_is_under(error, parts[i], parts[i + 1]) }
   if kept > 0 and is_under(parts[kept - 1], carry) and is_under(parts[kept - 1], parts[i]) {
     stays_under(parts[kept - 1], carry, parts[i], (sum, error))
-    if is_under_next and parts[i] != 0.0 {
-      under_is_smaller(parts[kept - 1], parts[i])
-      smaller_is_under(parts[kept - 1], parts[i], parts[i + 1])
-    }
+    if is_under_next and parts[i] != 0.0 { under_is_smaller(parts[kept - 1], parts[i]) }
   }
 }
 
@@ -237,7 +228,6 @@ pub proof fn taking_step(taken: F64, parts: [F64], top: Int) {
   signs(error)
   if top > 0 {
     under_is_smaller(parts[top - 1], parts[top])
-    smaller_is_under(parts[top - 1], parts[top], taken)
     stays_under(parts[top - 1], taken, parts[top], (sum, error))
     top_decides(parts, top)
     if error != 0.0 {
@@ -250,11 +240,5 @@ pub proof fn sum_is_whole(parts: [F64], count: Int) {
   require count <= parts.size, are_finite(parts, count)
   claim divides(least(), sum_of_first(parts, count))
 
-  divides_itself(least())
-  if count > 0 {
-    sum_is_whole(parts, count - 1)
-    has_a_value(parts[count - 1])
-    whole_leasts(value(parts[count - 1]))
-    divides_sum(least(), sum_of_first(parts, count - 1), value(parts[count - 1]))
-  }
+  if count > 0 { sum_is_whole(parts, count - 1) }
 }

@@ -10,14 +10,13 @@ import ./gaps {
 }
 import ./ieee {
   adds, compares, fuses, has_a_value, is_ieee, limit, multiplies, signs, subtracts, true_product,
-  units, value,
+  value,
 }
 import ./lossless { sizes_keep_order }
 import ./multiples {
-  apart, divides, divides_itself, divides_negative, divides_product, is_power, multiple,
-  powers_double, product_of_powers, shifted_power, size, twice_a_power,
+  apart, divides, divides_itself, divides_product, is_power, powers_double, product_of_powers, size,
 }
-import ./normal_form { four_words, is_normal_form, total, total_is_whole }
+import ./normal_form { four_words, is_normal_form, total }
 import ./rounding {
   fits, is_double, last_place, least, on_grid_of, rounded, rounds_evenly, rounds_to_a_double, stays,
   whole_leasts,
@@ -27,10 +26,6 @@ proof fn factors(x: F64) {
   claim (1 << 52) * true_product(x, just_over_one) == ((1 << 52) + 1) * value(x)
   claim (1 << 53) * true_product(x, just_under_one) == ((1 << 53) - 1) * value(x)
   claim true_product(2.0, x) == 2 * value(x)
-
-  prove units(just_over_one) == (1 << 1074) + (1 << 1022) by { unfold units(just_over_one) }
-  prove units(just_under_one) == (1 << 1074) - (1 << 1021) by { unfold units(just_under_one) }
-  prove units(2.0) == 1 << 1075 by { unfold units(2.0) }
 }
 
 pub proof fn sum_is_unchanged(word: F64, next: F64) {
@@ -71,8 +66,6 @@ pub proof fn doubles_exactly(x: F64) {
   step = last_place(value(x))
   factors(x)
   has_a_value(x)
-  twice_a_power(step)
-  multiple(2, 1)
   divides_product(2, 2, step, value(x))
   fits(2 * step, 2 * value(x))
   stays(2 * value(x))
@@ -90,7 +83,6 @@ pub proof fn halfway_test_is_right(word: F64, error: F64) {
   (w, e) = (value(word), value(error))
   other = word + 2.0 * error
   has_a_value(word)
-  whole_leasts(w)
   neighbor(w, e)
   rounds_within_gap(w, e)
   doubles_exactly(error)
@@ -117,7 +109,6 @@ pub proof fn short_test_is_sound(word: F64, next: F64, rest: Int) {
   require divides(least(), rest), value(next) == rounded(rest)
   claim rounded(value(word) + rest) == value(word)
 
-  factors(next)
   fused_sum_is_unchanged(word, next, just_over_one)
   has_a_value(word)
   rounds_closely(rest)
@@ -136,21 +127,17 @@ proof fn past_halfway(word: Int, rest: Int) {
 
   width = gap(word, rest)
   rounds_within_gap(word, rest)
-  rounds_closely(rest)
   rounds_to_a_double(rest)
   whole_leasts(next)
   if width > least() {
     half = width / 2
-    prove width == 2 * half and is_power(half) by { unfold is_power(width) }
-    powers_double(width, least())
+    prove width == 2 * half and is_power(half)
     power_is_double(half)
     sizes_keep_order(rest, half)
     on_grid_of(half, next)
     apart(last_place(half), next, half)
-    divides_negative(last_place(half), half)
     apart(last_place(half), next, -half)
     prove (1 << 52) * last_place(half) >= half by {
-      shifted_power(53)
       product_of_powers(1 << 53, last_place(half))
       powers_double(half, (1 << 53) * last_place(half))
     }
@@ -189,7 +176,6 @@ proof fn next_is_finite(word: F64, next: F64, after: F64) {
   claim next.is_finite()
 
   fuses(next, just_over_one, word)
-  fuses(next, just_under_one, word)
 }
 
 pub proof fn short_test_is_right(words: [F64; 2]) {
@@ -209,7 +195,6 @@ proof fn times_sign(sign: F64, x: F64) {
 
   signs(sign)
   compares(sign.abs(), 1.0)
-  prove units(1.0) == 1 << 1074 by { unfold units(1.0) }
   prove true_product(sign, x) == if sign < 0.0 { -value(x) } else { value(x) }
   has_a_value(x)
   rounds_evenly(value(x))
@@ -252,8 +237,6 @@ pub proof fn long_test_is_right(words: [F64; 4]) {
   if w0.is_finite() and w1.is_finite() and w2.is_finite() and w3.is_finite() {
     has_a_value(w3)
     sum_is_unchanged(w2, w3)
-    total_is_whole(words, 1)
-    total_is_whole(words, 2)
     if w2 + w3 == w2 {
       nearest_test_is_right(w1, w2, w3, total(words, 2))
       if is_nearest(w1, w2, w3) { nearest_test_is_right(w0, w1, w2, total(words, 1)) }
@@ -267,14 +250,8 @@ pub proof fn quick_test_is_sound(words: [F64; 4]) {
 
   [w0, w1, w2, w3] = words
   prove w0.is_finite() and is_short_of_halfway(w0, w1)
-  next_is_finite(w0, w1, w2)
   next_is_finite(w1, w2, w3)
-  next_is_finite(w2, w3, 0.0)
-  four_words(words)
   has_a_value(w3)
-  total_is_whole(words, 1)
-  total_is_whole(words, 2)
-  total_is_whole(words, 3)
   short_test_is_sound(w2, w3, total(words, 3))
   short_test_is_sound(w1, w2, total(words, 2))
   short_test_is_sound(w0, w1, total(words, 1))

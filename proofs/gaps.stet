@@ -3,12 +3,11 @@
 
 import ./ieee { has_a_value, limit, value }
 import ./multiples {
-  apart, divides, divides_itself, divides_negative, divides_sum, finer, is_power, multiple,
-  powers_double, shifted_power, size,
+  apart, divides, divides_itself, divides_negative, divides_sum, finer, is_power, powers_double,
+  size,
 }
 import ./rounding {
-  fits, is_double, last_place, least, nearest, rounded, rounds_by_half_a_place, rounds_evenly,
-  rounds_to_a_double, stays, whole_leasts,
+  fits, is_double, last_place, least, nearest, rounded, rounds_evenly, rounds_to_a_double, stays,
 }
 
 // The distance from a double to the next one, in the direction of x.
@@ -30,19 +29,11 @@ pub proof fn neighbor(double: Int, x: Int) {
 
   step = last_place(double)
   divides_negative(step, double)
-  multiple(step, 1 << 53)
   apart(step, size(double), (1 << 53) * step)
   powers_double(width, step)
   finer(width, step, double)
 
-  divides_negative(width, double)
-  multiple(width, 1 << 52)
-  multiple(width, 1 << 53)
   apart(width, size(double), (1 << 52) * width)
-  apart(width, size(double), (1 << 53) * width)
-  divides_itself(width)
-  apart(width, double, 0)
-  divides_sum(width, double, width)
   fits(width, double + toward(x, width))
   powers_double(width, last_place(double + x))
 }
@@ -61,13 +52,7 @@ pub proof fn rounds_within_gap(double: Int, x: Int) {
   neighbor(double, x)
   nearest(double + x, double + toward(x, width))
   stays(double)
-  if 0 < size(x) < width {
-    rounds_by_half_a_place(double + x)
-    divides_itself(width)
-    divides_sum(width, double, width)
-    apart(width, rounded(double + x), double)
-    apart(width, rounded(double + x), double + toward(x, width))
-  }
+  if 0 < size(x) < width { apart(width, rounded(double + x), double) }
 }
 
 pub proof fn nothing_within_gap(double: Int, other: Int) {
@@ -82,9 +67,7 @@ pub proof fn power_is_double(p: Int) {
   require is_power(p), p >= least()
   claim is_double(p) and is_double(-p)
 
-  divides_itself(p)
   fits(p, p)
-  fits(p, -p)
 }
 
 // If a gap has room for anything to be rounded off, then half of it is a double.
@@ -97,8 +80,6 @@ pub proof fn half_gap(double: Int, x: Int) {
 
   rounds_within_gap(double, x)
   divides_itself(least())
-  apart(least(), x, 0)
-  prove gap(double, x) % 2 == 0 and is_power(half) by { unfold is_power(gap(double, x)) }
   power_is_double(half)
 }
 
@@ -108,22 +89,14 @@ pub proof fn rounds_closely(n: Int) {
   claim have_one_sign(rounded(n), n) and (1 << 53) * size(n - rounded(n)) <= size(rounded(n))
   claim divides(least(), n - rounded(n))
 
-  rounds_by_half_a_place(n)
   rounds_to_a_double(n)
-  whole_leasts(rounded(n))
   divides_sum(least(), n, rounded(n))
-  if last_place(n) == least() { stays(n) }
 }
 
 // The tie above the largest double rounds up.
 proof fn last_tie_overflows() {
   spec step = 1 << (2148 + 1024 - 53)
   claim is_power(step) and rounded(limit() - step / 2) == limit()
-
-  shifted_power(2148 + 1024 - 53)
-  powers_double(last_place(limit() - step / 2), step)
-  prove last_place(limit() - step / 2) == step
-  unfold rounded(limit() - step / 2)
 }
 
 // So the double on the other side of a tie is finite, if the one that it rounds to is.
@@ -135,7 +108,6 @@ pub proof fn tie_is_finite(word: F64, x: Int) {
   claim size(double + 2 * x) < limit()
 
   has_a_value(word)
-  shifted_power(2148 + 1024)
   power_is_double(limit())
   nothing_within_gap(double, toward(x, limit()))
   neighbor(double, x)

@@ -74,6 +74,10 @@ pub proof fn has_a_value(x: F64) {
   multiple(step, -mantissa(x))
   mul_monotonic(mantissa(x), (1 << 53) - 1, step)
   shifts_double(max(field(x) - 1, 0) + 1074, 2046 + 1074)
+
+  // These two keep the search short.
+  prove size(value(x)) == mantissa(x) * step
+  prove size(value(x)) <= ((1 << 53) - 1) * step and 2 * step <= 1 << (2046 + 1074)
   fits(step, value(x))
   stays(value(x))
 }
@@ -82,10 +86,6 @@ pub proof fn signs(x: F64) {
   require x.is_finite()
   claim units(-x) == -units(x) and units(x.abs()) == size(units(x))
   claim (x < 0.0) == (units(x) < 0) and (x == 0.0) == (units(x) == 0)
-
-  unfold units(x)
-  unfold units(-x)
-  unfold units(x.abs())
 }
 
 proof fn shifts_double(low: Int, high: Int) {
@@ -105,17 +105,9 @@ proof fn positives_rise(x: F64, y: F64) {
   claim units(x) < units(y)
 
   prove units(x) == mantissa(x) * scale(x) by { unfold units(x) }
-  prove units(y) == mantissa(y) * scale(y) by { unfold units(y) }
+  prove units(y) == mantissa(y) * scale(y)
 
   fields_rise(x, y)
-  if 0 < field(x) < field(y) { shifts_double(field(x) - 1, field(y) - 1) }
-  if field(x) == 0 and field(y) > 1 { shifts_double(0, field(y) - 1) }
-  products_rise(mantissa(x), scale(x), mantissa(y), scale(y))
-}
-
-proof fn products_rise(a: Int, p: Int, b: Int, q: Int) {
-  require 0 <= a < 1 << 53, p > 0, (p == q and a < b) or (2 * p <= q and b >= 1 << 52)
-  claim a * p < b * q
 }
 
 pub proof fn compares(x: F64, y: F64) {
@@ -135,7 +127,6 @@ pub proof fn adds(x: F64, y: F64) {
   claim is_rounding(x + y, value(x) + value(y))
 
   unfold is_ieee()
-  prove obeys_ieee(x, y, 0.0)
 }
 
 pub proof fn subtracts(x: F64, y: F64) {
@@ -162,7 +153,4 @@ pub proof fn fuses(x: F64, y: F64, z: F64) {
   } else {
     not x.mul_add(y, z).is_finite()
   }
-
-  unfold is_ieee()
-  prove obeys_ieee(x, y, z)
 }

@@ -7,7 +7,7 @@ import ./gaps {
   toward,
 }
 import ./ieee { has_a_value, is_ieee, value }
-import ./lossless { larger_is_ordered, ordered_sum_is_exact }
+import ./lossless { ordered_sum_is_exact }
 import ./multiples { divides, size }
 import ./normal_form { is_normal_form, is_within, next_is_small, total }
 import ./rounding { least, rounded, whole_leasts }
@@ -61,7 +61,6 @@ proof fn from_word(words: [F64], rests: [Int], i: Int) {
   claim i == words.size - 2 or rounded(total(words, i)) == value(words[i])
 
   if i == words.size - 2 {
-    prove total(words, i + 1) == value(words[i + 1])
     has_a_value(words[i])
     rounds_closely(rests[i + 1])
     next_is_small(value(words[i]), rests[i + 1])
@@ -95,9 +94,7 @@ proof fn words_fall(words: [F64], rests: [Int], i: Int) {
   if i > 0 {
     words_fall(words, rests, i - 1)
     has_a_value(words[i - 1])
-    rounds_closely(rests[i])
     next_is_small(value(words[i - 1]), rests[i])
-    shift_of_sum(53 * (i - 1), 53)
     mul_monotonic((1 << 53) * size(value(words[i])), size(value(words[i - 1])), 1 << (53 * (i - 1)))
   }
 }
@@ -111,7 +108,6 @@ proof fn little_is_dropped(words: [F64], rests: [Int]) {
   words_fall(words, rests, last)
   rounds_closely(rests[0])
   rounds_closely(rests[last])
-  shift_of_sum(53 * last, 52)
   mul_monotonic((1 << 53) * size(rests[last + 1]), size(value(words[last])), 1 << (53 * last))
 }
 
@@ -130,13 +126,10 @@ pub proof fn settle_last_two(words: [F64], rests: [Int], settled: [F64]) {
   claim is_normal_form(settled) and is_within(total(settled, 0), rests[0], 53 * words.size - 1)
 
   has_a_value(words[last - 1])
-  rounds_closely(rests[last])
   next_is_small(value(words[last - 1]), rests[last])
-  larger_is_ordered(words[last - 1], words[last])
   ordered_sum_is_exact(words[last - 1], words[last])
   has_a_value(settled[last])
   prove total(words, last) == value(words[last]) and total(settled, last) == value(settled[last])
-  prove total(settled, last - 1) == total(words, last - 1)
   prove every i in 0..last - 1 { value(settled[i]) == rounded(total(settled, i)) } by {
     same_total(settled, words, i, last - 1)
     from_word(words, rests, i)

@@ -8,13 +8,13 @@ import ./lossless {
   unit_place,
 }
 import ./multiples { divides_sum, is_power, multiple, powers_double, size }
-import ./normal_form { four_words, is_normal_form, is_within, word_follows }
+import ./normal_form { is_normal_form, is_within, word_follows }
 import ./products {
   added_sizes, error_is_in_order, first_product_decides, fused_sizes, grid, is_within_or_underflows,
   magnitude, product_is_on_grid, product_size, product_sizes, products_fall, tiny_is_in_order,
   total_units,
 }
-import ./rounding { fits, keeps_multiples, last_place, least, rounded, whole_leasts }
+import ./rounding { fits, keeps_multiples, last_place, least, rounded }
 import ./steps {
   lost, on_grid, pair_is_ordered, rounded_sum, rounded_sum_sizes, rounds_slightly, sized,
   smaller_or_ordered, sum_sizes, word_sizes,
@@ -132,9 +132,7 @@ proof fn cross_product_is_small(x: F64, y: F64, next: F64) {
   claim 2 * product_size(x, next) <= ((1 << 53) - 1) * grid(x, y)
 
   in_places(x)
-  in_places(y)
   product_of_sizes(units(x), ((1 << 53) - 1) * unit_place(x), 2 * units(next), unit_place(y))
-  unfold magnitude(true_product(x, next))
 }
 
 // Both bounds are doubles, so rounding doesn't pass them.
@@ -149,13 +147,9 @@ proof fn cross_is_small(step: Int, first: Int, second: Int) {
   claim size(rounded(rounded(first) + rounded(second))) <= most
 
   half = step / 2
-  whole_leasts(0)
   powers_double(step, least())
-  prove step == 2 * half and is_power(half) by { unfold is_power(step) }
-  multiple(half, (1 << 53) - 1)
   multiple(step, (1 << 53) - 1)
   fits(half, ((1 << 53) - 1) * half)
-  fits(step, most)
   sizes_keep_order(first, ((1 << 53) - 1) * half)
   sizes_keep_order(second, ((1 << 53) - 1) * half)
   sizes_keep_order(rounded(first) + rounded(second), most)
@@ -239,7 +233,6 @@ proof fn cross_is_in_order(a: Words, b: Words) {
     multiplies(a[1], b[0])
     adds(s.p01, s.p10)
     cross_is_small(grid(a[0], b[0]), true_product(a[0], b[1]), true_product(a[1], b[0]))
-    prove sized(s.cross) < (1 << 53) * grid(a[0], b[0]) by { unfold sized(s.cross) }
     error_is_in_order(a[0], b[0], s.cross)
   }
 }
@@ -290,12 +283,8 @@ proof fn levels_are_in_order(a: Words, b: Words) {
   product_sizes(a[0], b[0])
   tiny_term_loses_little(s.e00, s.cross)
   seven_sum_sizes(s.p02, s.p20, s.e01, s.e10, s.p11, s.f2, s.g2)
-  tiny_is_in_order(s.level0, s.level1)
-  tiny_is_in_order(s.level0, s.level2)
   tiny_is_in_order(s.level1, s.level2)
-  smaller_or_ordered(s.level0, s.level1)
   smaller_or_ordered(s.level0, s.level2)
-  smaller_or_ordered(s.level1, s.level2)
   if sized(s.level2) >= (1 << 53) * least() and sized(s.level1) < sized(s.level2) {
     prove 4 * sized(s.level2) <= max(sized(s.p01), sized(s.p10))
     error_is_in_order(a[0], b[0], s.level2)
@@ -336,8 +325,6 @@ proof fn whole_product(a: Words, b: Words) {
       + level3_products(a, b)
       + dropped(a, b)
 
-  four_words(a)
-  four_words(b)
   prove total_units(a) == units(a[0]) + units(a[1]) + units(a[2]) + units(a[3])
   prove total_units(b) == units(b[0]) + units(b[1]) + units(b[2]) + units(b[3])
 }
@@ -350,7 +337,6 @@ proof fn falls(a: Words, b: Words, i: Int, j: Int) {
 
   word_sizes(a)
   word_sizes(b)
-  cases i, j
   if i > 0 {
     falls(a, b, i - 1, j)
     products_fall(b[j], a[i - 1], a[i])
@@ -406,7 +392,6 @@ proof fn little_is_dropped(a: Words, b: Words) {
   falls(a, b, 2, 3)
   falls(a, b, 3, 2)
   falls(a, b, 3, 3)
-  prove (1 << 212) * size(dropped(a, b)) <= 4 * main
   falls(a, b, 0, 1)
   falls(a, b, 1, 0)
   falls(a, b, 0, 2)
@@ -450,7 +435,6 @@ proof fn levels_are_close(a: Words, b: Words) {
   prove (1 << 159) * (sized(s.errors) - least()) <= 45 * main
   level3_is_close(a, b)
   added_sizes(s.products, s.errors)
-  prove (1 << 212) * (4 * magnitude(lost(s.products, s.errors)) - least()) <= 4 * 55 * main
   little_is_dropped(a, b)
   whole_product(a, b)
   product_sizes(a[0], b[1])
@@ -474,7 +458,6 @@ proof fn words_keep_levels(a: Words, b: Words) {
   first = ordered_two_sum(s.level0, s.level1)
   second = ordered_two_sum(first.1, s.level2)
   sum_is_exact(second.1, s.products + s.errors)
-  prove first.1.is_finite() and s.products.is_finite() and s.errors.is_finite()
   levels_are_in_order(a, b)
   ordered_sum_is_exact(s.level0, s.level1)
   pair_is_ordered(s.level0, s.level1, first, s.level2)
@@ -497,16 +480,4 @@ pub proof fn long_product_is_close(a: Words, b: Words, answer: Int) {
   words_keep_levels(a, b)
   levels_are_close(a, b)
   little_is_dropped(a, b)
-  errors_add_up(
-    answer,
-    value(words[0]) + value(words[1]) + value(words[2]) + value(words[3]),
-    total_units(a) * total_units(b),
-    product_size(a[0], b[0]),
-  )
-}
-
-proof fn errors_add_up(answer: Int, formula: Int, exact: Int, main: Int) {
-  require is_within(answer, formula, 211), 99 * main <= 100 * size(exact)
-  require (1 << 212) * (size(formula - exact) - 12 * least()) <= 200 * main
-  claim is_within_or_underflows(answer, exact, 204)
 }

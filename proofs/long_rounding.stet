@@ -6,10 +6,10 @@ import ../src/quad_words { Words, exact_sum }
 import ./expansions { are_finite, sum_of_first }
 import ./form_tests { either_test_is_sound }
 import ./gaps { rounds_closely }
-import ./ieee { compares, has_a_value, is_ieee, multiplies, signs, true_product, units, value }
+import ./ieee { compares, has_a_value, is_ieee, multiplies, signs, true_product, value }
 import ./long_sum { exact_sum_loses_nothing, is_sum, last_word_is_small, quick_sum_is_close }
 import ./multiples { size }
-import ./normal_form { four_words, is_normal_form, total, total_is_whole }
+import ./normal_form { four_words, is_normal_form, total }
 import ./steps { rounds_slightly, sized, small_sum_has_an_error, sum_sizes, word_sizes }
 
 // Whether `words` is a right answer for `a + b`, if those are numbers.
@@ -115,7 +115,6 @@ pub proof fn five_terms_are_exact(a: Words, b: Words, words: Words) {
     sum_sizes(t[4], t[5])
     sum_sizes(t[6], t[7])
     exact_sum_loses_nothing(a, b)
-    prove sum_of_five(terms) == total(a, 0) + total(b, 0)
   }
 }
 
@@ -129,19 +128,12 @@ pub proof fn eight_terms_are_exact(a: Words, b: Words, words: Words) {
 
   claim adds_up(words, a, b)
 
-  unfold adds_up(words, a, b)
   if not words[0].is_nan() {
-    prove terms[2].is_finite()
-      and terms[4].is_finite()
-      and terms[6].is_finite()
-      and terms[7].is_finite()
     sum_sizes(a[0], b[0])
     sum_sizes(a[1], b[1])
     sum_sizes(a[2], b[2])
     sum_sizes(a[3], b[3])
-    four_words(a)
-    four_words(b)
-    prove sum_of_first(terms, 8) == total(a, 0) + total(b, 0) by { unfold sum_of_first(terms, 8) 9 }
+    prove sum_of_first(terms, 8) == total(a, 0) + total(b, 0)
   }
 }
 
@@ -150,8 +142,6 @@ proof fn skip_one(a: Words, b: Words, words: Words) {
   require a[0] == -b[0], adds_up(words, [a[1], a[2], a[3], 0.0], [b[1], b[2], b[3], 0.0])
   claim adds_up(words, a, b)
 
-  unfold adds_up(words, a, b)
-  unfold adds_up(words, [a[1], a[2], a[3], 0.0], [b[1], b[2], b[3], 0.0])
   if is_normal_form(a) and is_normal_form(b) {
     later_words(a)
     later_words(b)
@@ -169,7 +159,6 @@ proof fn later_words(words: Words) {
 
   four_words(words)
   four_words(later)
-  signs(0.0)
   has_a_value(0.0)
 }
 
@@ -188,6 +177,7 @@ pub proof fn skip_words(a: [F64; 7], b: [F64; 7], count: Int, words: Words) {
   require adds_up(words, four_from(a, count), four_from(b, count))
   claim adds_up(words, four_from(a, 0), four_from(b, 0))
 
+  // The words are put back one at a time.
   if count > 2 { skip_one(four_from(a, 2), four_from(b, 2), words) }
   if count > 1 { skip_one(four_from(a, 1), four_from(b, 1), words) }
   if count > 0 { skip_one(four_from(a, 0), four_from(b, 0), words) }
@@ -200,7 +190,6 @@ pub proof fn quick_sum_adds_up(a: Words, b: Words) {
     adds_up(words, a, b)
   }
 
-  unfold adds_up(words, a, b)
   if is_ieee()
       and is_normal_form(a)
       and is_normal_form(b)
@@ -228,8 +217,6 @@ pub proof fn normalizing(terms: Words) {
   claim sum_of_first(terms, 4)
     == value(terms[0]) + value(terms[1]) + value(terms[2]) + value(terms[3])
 
-  signs(0.0)
-  unfold sum_of_first(terms, 4) 5
   if is_ieee() and (is_clearly_normal(terms) or is_normal(terms)) {
     either_test_is_sound(terms)
     four_words(terms)
@@ -244,13 +231,10 @@ proof fn lifts(x: F64) {
   require is_ieee(), (x * lift).is_finite()
   claim 2 * size(value(x * lift) - (1 << 400) * value(x)) <= (1 << 400) * sized(x)
 
-  prove x.is_finite()
-  prove units(lift) == 1 << (1074 + 400) by { unfold units(lift) }
   prove true_product(x, lift) == (1 << 400) * value(x)
 
   multiplies(x, lift)
   rounds_slightly(true_product(x, lift))
-  unfold sized(x)
 }
 
 pub proof fn lifting_keeps_sign(words: Words, lifted: Words) {
@@ -269,7 +253,6 @@ pub proof fn lifting_keeps_sign(words: Words, lifted: Words) {
     terms = times(words, lift)
     prove value(terms[0]) + value(terms[1]) + value(terms[2]) + value(terms[3]) < 0
     four_words(lifted)
-    total_is_whole(lifted, 0)
     rounds_closely(total(lifted, 0))
     signs(lifted[0])
   }

@@ -2,9 +2,7 @@
 
 import ../src/error_free { ordered_two_sum, two_sum }
 import ../src/quad_words { Words, cancels_little, exact_sum, least_uncanceled, sum }
-import ./ieee {
-  compares, has_a_value, is_ieee, limit, multiplies, signs, true_product, units, value,
-}
+import ./ieee { compares, has_a_value, is_ieee, limit, multiplies, signs, true_product, value }
 import ./lossless { are_ordered, ordered_sum_is_exact }
 import ./multiples { size }
 import ./normal_form { is_normal_form, is_within, total }
@@ -235,8 +233,6 @@ pub proof fn last_word_is_small(words: Words) {
 
   word_sizes(words)
   has_a_value(words[0])
-  prove sized(words[0])
-    <= size(total(words, 0)) + sized(words[1]) + sized(words[2]) + sized(words[3])
 }
 
 proof fn little_cancels(a: Words, b: Words) {
@@ -245,23 +241,16 @@ proof fn little_cancels(a: Words, b: Words) {
   claim max(sized(a[0]), sized(b[0])) <= (1 << 42) * (size(total(a, 0) + total(b, 0)) + least())
 
   (first, floor) = (a[0] + b[0], least_uncanceled * a[0].abs())
-  word_sizes(a)
-  word_sizes(b)
   signs(a[0])
   signs(first)
-  prove units(least_uncanceled) == 1 << (1074 - 40) by { unfold units(least_uncanceled) }
   prove (1 << 40) * true_product(least_uncanceled, a[0].abs()) == sized(a[0])
   multiplies(least_uncanceled, a[0].abs())
   rounds_slightly(true_product(least_uncanceled, a[0].abs()))
   has_a_value(a[0])
-  prove floor.is_finite()
   prove (1 << 41) * value(floor) + (1 << 41) * least() >= sized(a[0])
   compares(first.abs(), floor)
   prove value(floor) <= sized(first) by { unfold sized(first) }
-  prove sized(a[0]) <= (1 << 41) * (sized(first) + least())
   rounded_sum(a[0], b[0])
-  prove sized(b[0]) <= sized(a[0]) + 2 * sized(first)
-  prove 99 * sized(first) <= 100 * size(value(a[0]) + value(b[0]))
   rest_is_small(a)
   rest_is_small(b)
 }
@@ -271,16 +260,11 @@ proof fn rest_is_small(words: Words) {
   claim (1 << 52) * size(total(words, 0) - value(words[0])) <= sized(words[0])
 
   word_sizes(words)
-  prove size(total(words, 0) - value(words[0]))
-    <= sized(words[1]) + sized(words[2]) + sized(words[3])
 }
 
 proof fn first_word_is_finite(a: Words, b: Words) {
   require sum(a, b)[0].is_finite()
   claim (a[0] + b[0]).is_finite()
-
-  l = levels(a, b)
-  prove identical(sum(a, b)[0], l.level0 + l.level1)
 }
 
 // Level 4's roundings are under 2^-258 of the larger operand, and that's under 2^42 of the sum.
@@ -295,7 +279,6 @@ pub proof fn quick_sum_is_close(a: Words, b: Words) {
   [_, _, _, rest, e4, f4, g4, h4] = exact_sum(a, b)
   level4 = ((e4 + f4) + g4) + h4
   exact = total(a, 0) + total(b, 0)
-  word_sizes(words)
   rounded_sum_sizes(rest, level4)
   rounded_sum_sizes((e4 + f4) + g4, h4)
   rounded_sum_sizes(e4 + f4, g4)
@@ -306,9 +289,8 @@ pub proof fn quick_sum_is_close(a: Words, b: Words) {
   last_word_is_small(words)
   prove total(words, 0)
     == exact - lost(e4, f4) - lost(e4 + f4, g4) - lost((e4 + f4) + g4, h4) - lost(rest, level4)
-  prove (1 << 215) * size(lost(e4, f4)) <= size(exact)
-  prove (1 << 215) * size(lost(e4 + f4, g4)) <= size(exact)
-  prove (1 << 215) * size(lost((e4 + f4) + g4, h4)) <= size(exact)
+
+  // Nearly all of the error is from rounding the last word.
   prove (1 << 212) * 99 * size(lost(rest, level4)) <= 100 * size(total(words, 0))
   losses_are_small(
     exact,

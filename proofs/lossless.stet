@@ -7,13 +7,12 @@ import ./ieee {
   value,
 }
 import ./multiples {
-  apart, divides, divides_itself, divides_negative, divides_product, divides_sum, finer, is_power,
-  multiple, powers_double, product_of_powers, quotient_of_powers, shifted_power, size,
-  twice_a_power, whole_count,
+  apart, divides, divides_itself, divides_product, divides_sum, finer, is_power, powers_double,
+  product_of_powers, quotient_of_powers, size, whole_count,
 }
 import ./rounding {
   fits, is_double, keeps_multiples, last_place, least, nearest, on_grid_of, rounded,
-  rounds_by_half_a_place, rounds_evenly, rounds_to_a_double, stays, whole_leasts,
+  rounds_by_half_a_place, rounds_to_a_double, stays,
 }
 
 // Whether the pair is `exact` rounded to a double, and just what that leaves out.
@@ -32,9 +31,6 @@ pub spec fn are_ordered(large: F64, small: F64) -> Bool {
 pub proof fn negative_is_double(n: Int) {
   require is_double(n)
   claim is_double(-n)
-
-  rounds_evenly(n)
-  divides_negative(last_place(n), n)
 }
 
 // The error is no larger than b, and is on the grid of b's last place.
@@ -44,9 +40,7 @@ pub proof fn dekker(a: Int, b: Int) {
 
   step = last_place(b)
   sum = rounded(a + b)
-  divides_sum(step, a, b)
   keeps_multiples(step, a + b)
-  divides_sum(step, a + b, sum)
   divides_sum(step, sum, a)
   nearest(a + b, a)
   fits(step, a + b - sum)
@@ -54,17 +48,18 @@ pub proof fn dekker(a: Int, b: Int) {
   rounds_by_half_a_place(a + b)
   powers_double(step, last_place(a + b))
   powers_double(step, last_place(a))
-  twice_a_power(step)
   if last_place(a + b) > step and last_place(a) > step {
     finer(2 * step, last_place(a + b), sum)
     finer(2 * step, last_place(a), a)
     divides_sum(2 * step, sum, a)
+
+    // `sum - a` is at most twice b, on a grid that's twice as coarse.
     fits(2 * step, sum - a)
   } else {
     powers_double(2 * step, last_place(a + b))
-    divides_negative(step, b)
-    multiple(step, 1 << 53)
     apart(step, size(b), (1 << 53) * step)
+
+    // The error is one step at most, and b has room for one more.
     fits(step, sum - a)
   }
 }
@@ -84,25 +79,26 @@ proof fn knuth(a: Int, b: Int) {
     dekker(a, b)
     stays(sum - a)
   } else {
-    on_grid_of(a, b)
     dekker(b, a)
     if size(a + b) <= size(a) {
       divides_sum(last_place(a), a, b)
       fits(last_place(a), a + b)
       stays(a + b)
-      stays(b)
     } else {
-      // from_b is both `sum - a` rounded and `b - error` rounded, and each of those is in order.
       error = a + b - sum
       negative_is_double(a)
       negative_is_double(error)
       sizes_keep_order(a + b, a)
       on_grid_of(-a, sum)
+
+      // from_b is `sum - a` rounded, and those terms are in order.
       dekker(sum, -a)
       negative_is_double(from_b - sum)
       negative_is_double(sum - a - from_b)
       nearest(a + b, b)
       on_grid_of(-error, b)
+
+      // It's also `b - error` rounded, and so are those.
       dekker(b, -error)
       negative_is_double(from_b - b)
     }
@@ -115,8 +111,6 @@ pub proof fn sizes_keep_order(n: Int, double: Int) {
   claim if size(n) <= size(double) { size(rounded(n)) <= size(double) }
   claim if size(n) >= size(double) { size(rounded(n)) >= size(double) }
 
-  negative_is_double(double)
-  rounds_to_a_double(n)
   nearest(n, double)
   nearest(n, -double)
 }
@@ -152,7 +146,6 @@ pub proof fn sorted_sum_is_exact(large: F64, small: F64) {
   claim splits(ordered_two_sum(large, small), value(large) + value(small))
 
   sum = large + small
-  prove large.is_finite() and small.is_finite()
   signs(large)
   signs(small)
   compares(large.abs(), small.abs())
@@ -166,15 +159,10 @@ pub proof fn sorted_sum_is_exact(large: F64, small: F64) {
   dekker(a, b)
   sizes_keep_order(a + b, a)
   nearest(a + b, a)
-  has_a_value(0.0)
-  signs(0.0)
-  nearest(a + b, 0)
   subtracts(sum, large)
   stays(value(sum) - a)
-  prove (sum - large).is_finite()
   subtracts(small, sum - large)
   stays(a + b - value(sum))
-  ordered_sum_is_exact(large, small)
 }
 
 // A step can overflow when an operand is the largest double, and then the error isn't finite.
@@ -213,16 +201,11 @@ pub proof fn in_places(x: F64) {
 
   step = last_place(value(x))
   has_a_value(x)
-  whole_leasts(value(x))
-  divides_itself(step)
   finer(least(), step, step)
   whole_count(least(), step)
   quotient_of_powers(step, least())
   whole_count(step, value(x))
-  multiple(unit_place(x), value(x) / step)
   prove units(x) == value(x) / step * unit_place(x)
-  divides_negative(unit_place(x), units(x))
-  multiple(unit_place(x), 1 << 53)
   apart(unit_place(x), size(units(x)), (1 << 53) * unit_place(x))
 }
 
@@ -238,8 +221,6 @@ pub proof fn product_is_exact(a: F64, b: F64) {
   require size(value(a * b)) >= 1 << (2148 - 968) or a == 0.0 or b == 0.0
   claim splits(two_product(a, b), true_product(a, b))
 
-  prove a.is_finite() and b.is_finite()
-
   exact = true_product(a, b)
   step = unit_place(a) * unit_place(b)
   multiplies(a, b)
@@ -249,8 +230,6 @@ pub proof fn product_is_exact(a: F64, b: F64) {
     signs(b)
     if a == 0.0 or b == 0.0 {
       prove exact == 0
-      divides_itself(last_place(0))
-      stays(0)
     } else {
       in_places(a)
       in_places(b)
@@ -262,7 +241,6 @@ pub proof fn product_is_exact(a: F64, b: F64) {
         units(b),
         ((1 << 53) - 1) * unit_place(b),
       )
-      prove size(exact) <= ((1 << 53) - 1) * ((1 << 53) - 1) * step
       product_error_fits(step, exact)
     }
   }
@@ -277,10 +255,7 @@ proof fn product_error_fits(step: Int, exact: Int) {
   require size(rounded(exact)) >= (1 << 106) * least()
   claim is_double(exact - rounded(exact))
 
-  rounds_by_half_a_place(exact)
-  shifted_power(1074)
   powers_double(step, least())
   keeps_multiples(step, exact)
-  divides_sum(step, exact, rounded(exact))
   fits(step, exact - rounded(exact))
 }

@@ -36,11 +36,6 @@ pub proof fn divides_itself(step: Int) {
 pub proof fn divides_sum(step: Int, a: Int, b: Int) {
   require divides(step, a), divides(step, b)
   claim divides(step, a + b) and divides(step, a - b)
-
-  whole_count(step, a)
-  whole_count(step, b)
-  multiple(step, a / step + b / step)
-  multiple(step, a / step - b / step)
 }
 
 pub proof fn divides_negative(step: Int, n: Int) { claim divides(step, -n) == divides(step, n) }
@@ -48,28 +43,17 @@ pub proof fn divides_negative(step: Int, n: Int) { claim divides(step, -n) == di
 pub proof fn divides_product(p: Int, a: Int, q: Int, b: Int) {
   require divides(p, a), divides(q, b)
   claim divides(p * q, a * b)
-
-  whole_count(p, a)
-  whole_count(q, b)
-  multiple(p * q, (a / p) * (b / q))
 }
 
 pub proof fn divides_through(fine: Int, coarse: Int, n: Int) {
   require divides(fine, coarse), divides(coarse, n)
   claim divides(fine, n)
-
-  whole_count(fine, coarse)
-  whole_count(coarse, n)
-  multiple(fine, (n / coarse) * (coarse / fine))
 }
 
 // Two multiples are equal, or at least a step apart.
 pub proof fn apart(step: Int, a: Int, b: Int) {
   require divides(step, a), divides(step, b)
   claim a == b or size(a - b) >= step
-
-  divides_sum(step, a, b)
-  whole_count(step, a - b)
 }
 
 pub proof fn twice_a_power(p: Int) {
@@ -81,10 +65,7 @@ pub proof fn shifted_power(n: Int) {
   require n >= 0
   claim is_power(1 << n)
 
-  if n > 0 {
-    shifted_power(n - 1)
-    twice_a_power(1 << (n - 1))
-  }
+  if n > 0 { shifted_power(n - 1) }
 }
 
 pub proof fn product_of_powers(p: Int, q: Int) {
@@ -92,10 +73,7 @@ pub proof fn product_of_powers(p: Int, q: Int) {
   decreases p
   claim is_power(p * q)
 
-  if p > 1 {
-    product_of_powers(p / 2, q)
-    twice_a_power(p / 2 * q)
-  }
+  if p > 1 { product_of_powers(p / 2, q) }
 }
 
 pub proof fn quotient_of_powers(p: Int, q: Int) {
@@ -122,8 +100,6 @@ pub proof fn finer(fine: Int, coarse: Int, n: Int) {
 
   if fine < coarse {
     powers_double(fine, coarse)
-    multiple(coarse / 2, 2)
-    divides_through(coarse / 2, coarse, n)
     finer(fine, coarse / 2, n)
   }
 }

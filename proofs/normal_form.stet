@@ -1,10 +1,10 @@
 // What it means for words to be in normal form, in exact arithmetic and apart from any test of it.
 
-import ./gaps { gap, half_gap, neighbor, rounds_closely }
+import ./gaps { gap, half_gap, neighbor }
 import ./ieee { compares, has_a_value, signs, value }
 import ./lossless { sizes_keep_order }
-import ./multiples { apart, divides, divides_itself, divides_sum, size }
-import ./rounding { is_double, last_place, least, rounded, rounds_evenly, whole_leasts }
+import ./multiples { apart, divides, size }
+import ./rounding { is_double, last_place, least, rounded, rounds_evenly }
 
 // The exact sum of the words from this one on.
 pub spec fn total(words: [F64], from: Int) -> Int {
@@ -41,13 +41,7 @@ pub proof fn total_is_whole(words: [F64], from: Int) {
   decreases words.size - from
   claim divides(least(), total(words, from))
 
-  divides_itself(least())
-  if from < words.size {
-    total_is_whole(words, from + 1)
-    has_a_value(words[from])
-    whole_leasts(value(words[from]))
-    divides_sum(least(), value(words[from]), total(words, from + 1))
-  }
+  if from < words.size { total_is_whole(words, from + 1) }
 }
 
 // What's rounded off a word is still within half a gap once it's rounded itself.
@@ -56,12 +50,10 @@ pub proof fn next_is_small(word: Int, rest: Int) {
   claim 2 * size(rounded(rest)) <= gap(word, rest) <= last_place(word)
   claim rest == 0 or (1 << 53) * size(rounded(rest)) <= size(word)
 
-  rounds_closely(rest)
   neighbor(word, rest)
   if rest != 0 {
     half_gap(word, rest)
     sizes_keep_order(rest, gap(word, rest) / 2)
-    divides_itself(least())
     apart(least(), rest, 0)
   }
 }
@@ -73,7 +65,6 @@ pub proof fn word_follows(words: [F64], i: Int) {
 
   has_a_value(words[i - 1])
   total_is_whole(words, i)
-  rounds_closely(total(words, i))
   next_is_small(value(words[i - 1]), total(words, i))
 }
 
@@ -126,6 +117,5 @@ pub proof fn negated_words(words: [F64; 4]) {
   signs(words[3])
   rounds_evenly(total(words, 0))
   rounds_evenly(total(words, 1))
-  rounds_evenly(total(words, 2))
   rounds_evenly(total(words, 3))
 }

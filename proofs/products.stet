@@ -36,18 +36,12 @@ pub proof fn products_fall(x: F64, large: F64, small: F64) {
   claim (1 << 53) * product_size(x, small) <= product_size(x, large)
   claim (1 << 53) * product_size(small, x) <= product_size(large, x)
 
-  prove (1 << 53) * size(units(small)) <= size(units(large))
-
   scaled_sizes(units(x), units(large), units(small))
 }
 
 proof fn scaled_sizes(x: Int, large: Int, small: Int) {
   require (1 << 53) * size(small) <= size(large)
   claim (1 << 53) * magnitude(x * small) <= magnitude(x * large)
-
-  mul_monotonic((1 << 53) * size(small), size(large), size(x))
-  prove magnitude(x * small) == size(x) * size(small) by { unfold magnitude(x * small) }
-  prove magnitude(x * large) == size(x) * size(large) by { unfold magnitude(x * large) }
 }
 
 // The product of the last places. A product and its error are whole numbers of it, or else of the
@@ -113,9 +107,6 @@ pub proof fn product_sizes(x: F64, y: F64) {
 
   product_error(x, y)
   rounds_slightly(true_product(x, y))
-  unfold magnitude(true_product(x, y))
-  unfold sized(product)
-  unfold sized(error)
 }
 
 // What rounding `x.mul_add(y, z)` leaves out.
@@ -132,9 +123,6 @@ pub proof fn fused_sizes(x: F64, y: F64, z: F64) {
   claim sized(x.mul_add(y, z)) <= product_size(x, y) + sized(z) + loss
 
   fuses(x, y, z)
-  rounds_slightly(true_product(x, y) + value(z))
-  unfold magnitude(fused_loss(x, y, z))
-  unfold sized(x.mul_add(y, z))
 }
 
 pub proof fn added_sizes(x: F64, y: F64) {
@@ -145,18 +133,12 @@ pub proof fn added_sizes(x: F64, y: F64) {
   claim (1 << 53) * loss <= sized(x + y) <= sized(x) + sized(y) + loss
 
   rounded_sum_sizes(x, y)
-  unfold magnitude(lost(x, y))
 }
 
 // Below 2^-1021, a sum can't round, so any order will do.
 pub proof fn tiny_is_in_order(x: F64, next: F64) {
   require x.is_finite()
   claim sized(next) >= (1 << 53) * least() or are_ordered(x, next)
-
-  has_a_value(x)
-  whole_leasts(value(x))
-  powers_double(last_place(value(next)), least())
-  unfold sized(next)
 }
 
 pub proof fn error_is_in_order(x: F64, y: F64, next: F64) {
@@ -167,7 +149,6 @@ pub proof fn error_is_in_order(x: F64, y: F64, next: F64) {
   step = max(grid(x, y), least())
   product_error(x, y)
   powers_double(last_place(value(next)), step)
-  unfold sized(next)
   if sized(next) < (1 << 53) * step {
     finer(last_place(value(next)), step, value(two_product(x, y).1))
   }
@@ -180,17 +161,11 @@ pub proof fn multiplied_sizes(x: F64, y: F64) {
   claim (1 << 53) * loss <= product_size(x, y) + (1 << 52) * least()
   claim sized(x * y) <= product_size(x, y) + loss
 
-  prove x.is_finite() and y.is_finite()
   multiplies(x, y)
-  rounds_slightly(true_product(x, y))
-  unfold magnitude(true_product(x, y) - value(x * y))
-  unfold sized(x * y)
 }
 
 // The first words' product is nearly all of the true one.
 pub proof fn first_product_decides(first: Int, exact: Int) {
   require -magnitude(first) <= (1 << 50) * (exact - first) <= magnitude(first)
   claim 99 * magnitude(first) <= 100 * size(exact)
-
-  unfold magnitude(first)
 }

@@ -2,8 +2,7 @@
 // since every double is a whole number of those, and so is the product of any two.
 
 import ./multiples {
-  apart, divides, divides_itself, divides_negative, finer, is_power, multiple, powers_double,
-  product_of_powers, shifted_power, size,
+  apart, divides, finer, is_power, multiple, powers_double, product_of_powers, shifted_power, size,
 }
 
 // The smallest double, 2^-1074.
@@ -44,27 +43,14 @@ pub spec fn is_double(n: Int) -> Bool { divides(last_place(n), n) }
 pub proof fn places_rise(small: Int, large: Int) {
   require size(small) <= size(large)
   claim last_place(small) <= last_place(large)
-
-  powers_double(last_place(small), last_place(large))
 }
 
 pub proof fn rounds_by_half_a_place(n: Int) {
   claim divides(last_place(n), rounded(n)) and 2 * size(rounded(n) - n) <= last_place(n)
-
-  unfold rounded(n)
-  step = last_place(n)
-  multiple(step, size(n) / step)
-  multiple(step, size(n) / step + 1)
-  divides_negative(step, rounded(n))
 }
 
 pub proof fn rounds_evenly(n: Int) {
   claim rounded(-n) == -rounded(n) and last_place(-n) == last_place(n)
-
-  places_rise(n, -n)
-  places_rise(-n, n)
-  unfold rounded(n)
-  unfold rounded(-n)
 }
 
 // Up to 2^53 steps fit a double.
@@ -85,7 +71,6 @@ pub proof fn stays(n: Int) {
   require is_double(n)
   claim rounded(n) == n
 
-  rounds_by_half_a_place(n)
   apart(last_place(n), rounded(n), n)
 }
 
@@ -103,8 +88,6 @@ pub proof fn whole_leasts(n: Int) {
   claim divides(least(), n) and is_power(least()) and (n == 0 or size(n) >= last_place(n))
 
   on_grid_of(0, n)
-  divides_itself(last_place(n))
-  apart(last_place(n), n, 0)
 }
 
 pub proof fn rounds_to_a_double(n: Int) {
@@ -112,10 +95,6 @@ pub proof fn rounds_to_a_double(n: Int) {
   claim last_place(n) == least() or size(rounded(n)) >= (1 << 52) * last_place(n)
 
   step = last_place(n)
-  rounds_by_half_a_place(n)
-  divides_negative(step, rounded(n))
-  multiple(step, 1 << 53)
-  multiple(step, 1 << 52)
   apart(step, size(rounded(n)), (1 << 53) * step)
   apart(step, size(rounded(n)), (1 << 52) * step)
   fits(step, rounded(n))
@@ -128,14 +107,12 @@ pub proof fn nearest(n: Int, double: Int) {
   claim size(rounded(n) - n) <= size(double - n)
 
   step = last_place(n)
-  rounds_by_half_a_place(n)
   if last_place(double) >= step {
     finer(step, last_place(double), double)
     apart(step, rounded(n), double)
   } else {
     powers_double(step, last_place(double))
     edge = if n < 0 { -(1 << 52) } else { 1 << 52 }
-    multiple(step, edge)
     apart(step, rounded(n), edge * step)
   }
 }
@@ -155,10 +132,5 @@ pub proof fn keeps_multiples(step: Int, n: Int) {
   claim divides(step, rounded(n))
 
   rounds_by_half_a_place(n)
-  if step <= last_place(n) {
-    finer(step, last_place(n), rounded(n))
-  } else {
-    finer(last_place(n), step, n)
-    stays(n)
-  }
+  if step <= last_place(n) {} else { finer(last_place(n), step, n) }
 }

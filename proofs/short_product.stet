@@ -4,7 +4,7 @@ import ../src/double_words { Words, is_normal, product }
 import ../src/error_free { ordered_two_sum, two_product }
 import ./form_tests { short_test_is_right }
 import ./ieee { is_ieee, true_product, units, value }
-import ./normal_form { is_normal_form, two_words, word_follows }
+import ./normal_form { is_normal_form, word_follows }
 import ./products {
   added_sizes, first_product_decides, fused_sizes, is_within_or_underflows, multiplied_sizes,
   product_size, product_sizes, products_fall, tiny_is_in_order, total_units,
@@ -20,8 +20,6 @@ proof fn whole_product(a: Words, b: Words) {
       + true_product(a[1], b[0])
       + true_product(a[1], b[1])
 
-  two_words(a)
-  two_words(b)
   prove total_units(a) == units(a[0]) + units(a[1]) and total_units(b) == units(b[0]) + units(b[1])
 }
 
@@ -56,8 +54,6 @@ proof fn low_word_is_close(a: Words, b: Words) {
   whole_product(a, b)
   prove (1 << 106) * (error - 8 * least()) <= 7 * main
   prove (1 << 106) * (-error - 8 * least()) <= 7 * main
-  rest = total_units(a) * total_units(b) - true_product(a[0], b[0])
-  prove -main <= (1 << 50) * rest <= main
   first_product_decides(true_product(a[0], b[0]), total_units(a) * total_units(b))
 }
 
@@ -82,8 +78,6 @@ pub proof fn short_product_is_close(a: Words, b: Words) {
     short_test_is_right(b)
     low_word_is_close(a, b)
     tiny_is_in_order(high, low)
-    unfold sized(low)
-    unfold sized(high)
     ordered_words_settle(high, low)
   }
 }

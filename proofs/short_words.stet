@@ -5,9 +5,7 @@ import ../src/error_free { ordered_two_sum, two_sum }
 import ./form_tests { either_sign_is_normal, short_test_is_right, sum_is_unchanged }
 import ./ieee { compares, has_a_value, is_ieee, limit, signs, subtracts, value }
 import ./lossless { are_ordered, dekker, ordered_sum_is_exact, sorted_sum_is_exact, splits }
-import ./multiples {
-  divides_sum, finer, powers_double, product_of_powers, shifted_power, size, twice_a_power,
-}
+import ./multiples { divides_sum, finer, powers_double, product_of_powers, size }
 import ./normal_form { is_normal_form, is_within, total, two_words, word_follows }
 import ./rounding { last_place, nearest, rounds_by_half_a_place, rounds_to_a_double, stays }
 import ./steps { lost, rounded_sum, rounds_slightly, split_ordered_sum, split_sum, sum_is_ordered }
@@ -85,14 +83,11 @@ proof fn rounded_sum_is_coarse(x: F64, y: F64) {
   rounds_to_a_double(a + b)
   if place <= min(p, q) {
     finer(place, p, a)
-    finer(place, q, b)
     divides_sum(place, a, b)
     stays(a + b)
   }
 
   powers_double(min(p, q), place)
-  powers_double(max(p, q), place)
-  twice_a_power(place)
   powers_double(max(p, q), 2 * place)
 }
 
@@ -114,10 +109,8 @@ proof fn middle_is_close(a: Words, b: Words) {
   split_sum(a[0], b[0])
   rounded_sum(a[1], b[1])
   rounded_sum_is_coarse(a[0], b[0])
-  prove size(middle) < 2 * place
   if lost(high_error, low) != 0 {
     rounded_sum_is_coarse(high_error, low)
-    shifted_power(52)
     product_of_powers(1 << 52, last_place(middle))
     powers_double((1 << 52) * last_place(middle), place)
   }
@@ -154,7 +147,6 @@ pub proof fn short_sum_is_close(a: Words, b: Words) {
     rounded_sum(high, middle)
     if value(high_error) != 0 { middle_is_close(a, b) }
     sum_is_ordered(high, middle, words[1])
-    has_a_value(first)
     has_a_value(low)
 
     exact = total(a, 0) + total(b, 0)
@@ -189,8 +181,6 @@ pub proof fn short_difference_is_close(a: Words, b: Words) {
 
   either_sign_is_normal(b, 1.0)
   short_sum_is_close(a, [-b[0], -b[1]])
-  two_words(b)
-  two_words([-b[0], -b[1]])
   if is_normal([-b[0], -b[1]]) {
     signs(b[0])
     signs(b[1])

@@ -6,12 +6,9 @@ import ./ieee { adds, has_a_value, is_ieee, limit, subtracts, value }
 import ./lossless {
   are_ordered, larger_is_ordered, ordered_sum_is_exact, sizes_keep_order, splits, sum_is_exact,
 }
-import ./multiples { apart, divides_itself, divides_sum, size }
-import ./normal_form { four_words, is_normal_form, total, word_follows }
-import ./rounding {
-  keeps_multiples, last_place, least, nearest, on_grid_of, rounded, rounds_by_half_a_place, stays,
-  whole_leasts,
-}
+import ./multiples { divides_sum, size }
+import ./normal_form { is_normal_form, total, word_follows }
+import ./rounding { keeps_multiples, last_place, least, nearest, on_grid_of, rounded, stays }
 
 // What rounding `x + y` leaves out.
 pub spec fn lost(x: F64, y: F64) -> Int { value(x) + value(y) - value(x + y) }
@@ -24,24 +21,17 @@ pub proof fn rounded_sum(x: F64, y: F64) {
   claim lost(x, y) == 0 or size(lost(x, y)) >= least()
   claim lost(x, y) == 0 or size(value(x) + value(y)) > min(size(value(x)), size(value(y)))
 
-  prove x.is_finite() and y.is_finite()
-
   (a, b) = (value(x), value(y))
   has_a_value(x)
   has_a_value(y)
   adds(x, y)
-  whole_leasts(a)
-  whole_leasts(b)
   divides_sum(least(), a, b)
   rounds_closely(a + b)
-  divides_itself(least())
-  apart(least(), lost(x, y), 0)
   nearest(a + b, a)
   nearest(a + b, b)
   if size(a + b) <= min(size(a), size(b)) {
     on_grid_of(a + b, a)
     on_grid_of(a + b, b)
-    divides_sum(last_place(a + b), a, b)
     stays(a + b)
   }
 }
@@ -80,7 +70,6 @@ pub proof fn sum_is_ordered(x: F64, y: F64, next: F64) {
   if size(value(next)) <= min(size(value(x)), size(value(y))) {
     on_grid_of(value(next), value(x))
     on_grid_of(value(next), value(y))
-    divides_sum(last_place(value(next)), value(x), value(y))
     keeps_multiples(last_place(value(next)), value(x) + value(y))
   } else {
     sizes_keep_order(value(x) + value(y), value(next))
@@ -92,10 +81,6 @@ pub proof fn sum_is_ordered(x: F64, y: F64, next: F64) {
 pub proof fn rounds_slightly(n: Int) {
   claim (1 << 53) * size(rounded(n) - n) <= max(size(n), (1 << 52) * least())
   claim size(rounded(n) - n) <= size(n)
-
-  rounds_by_half_a_place(n)
-  divides_itself(last_place(0))
-  nearest(n, 0)
 }
 
 // A double's size. In a long formula, the prover does better if it can't split these by sign.
@@ -129,7 +114,6 @@ pub proof fn word_sizes(words: [F64; 4]) {
   claim (1 << 53) * sized(words[2]) <= sized(words[1])
   claim (1 << 53) * sized(words[3]) <= sized(words[2])
 
-  four_words(words)
   word_follows(words, 1)
   word_follows(words, 2)
   word_follows(words, 3)
@@ -153,9 +137,6 @@ pub proof fn on_grid(x: F64, y: F64, next: F64) {
   sum_is_exact(x, y)
   if are_ordered(x, next) and are_ordered(y, next) { pair_is_ordered(x, y, (sum, error), next) }
   smaller_or_ordered(x, next)
-  smaller_or_ordered(y, next)
-  smaller_or_ordered(sum, next)
-  smaller_or_ordered(error, next)
 }
 
 pub proof fn smaller_or_ordered(x: F64, next: F64) {
@@ -173,7 +154,6 @@ pub proof fn pair_is_ordered(x: F64, y: F64, pair: (F64, F64), next: F64) {
   step = last_place(value(next))
   divides_sum(step, value(x), value(y))
   keeps_multiples(step, value(x) + value(y))
-  divides_sum(step, value(x) + value(y), value(pair.0))
 }
 
 pub proof fn rounded_sum_sizes(x: F64, y: F64) {
@@ -199,13 +179,11 @@ pub proof fn small_sum_has_an_error(x: F64, y: F64) {
   if lost(x, y) == 0 {
     subtracts(sum, x)
     subtracts(sum, from_b)
-    divides_itself(last_place(0))
     stays(0)
     subtracts(x, from_a)
     subtracts(y, from_b)
     adds(x - from_a, y - from_b)
   } else {
-    prove sized(x) <= 3 * sized(sum) and sized(y) <= 3 * sized(sum)
     small_difference(sum, x)
     small_difference(sum, from_b)
     small_difference(x, from_a)
@@ -221,6 +199,5 @@ proof fn small_difference(x: F64, y: F64) {
 
   adds(x, y)
   subtracts(x, y)
-  rounds_slightly(value(x) + value(y))
   rounds_slightly(value(x) - value(y))
 }

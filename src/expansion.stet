@@ -65,7 +65,6 @@ pub fn round_sum<n, count>(terms: [F64; count]) -> [F64; n] {
 
   var sum = Expansion<count> { parts: [0.0; count], size: 0 }
   for i, term in terms {
-    invariant sum.size <= i
     invariant if is_ieee() and sum.is_finite() {
       are_finite(terms, i) and sum.is_sound() and sum.total() == sum_of_first(terms, i)
     }

@@ -76,10 +76,7 @@ inline fn rounded_sum(a: Words, b: Words) -> Words {
       return [w0, w1, w2, w3]
     }
 
-    if by_passes([w0, w1, w2, w3, dropped]) is some(words) {
-      proof if is_ieee() { long_rounding.five_terms_are_exact(a, b, words) }
-      return words
-    }
+    if by_passes([w0, w1, w2, w3, dropped]) is some(words) { return words }
   }
 
   (s0, e1) = two_sum(a[0], b[0])
@@ -104,11 +101,8 @@ fn by_passes(start: [F64; 5]) -> Words? {
 
   var terms = start
   for _ in 0..3 {
-    invariant if is_ieee() { keep_sum(terms, start) }
-
     spec before = terms
     for i in 0..4 { (terms[i], terms[i + 1]) = two_sum(terms[i], terms[i + 1]) }
-    prove identical(terms, long_rounding.after_pass(before))
     proof if is_ieee() { long_rounding.one_pass(before) }
     [w0, w1, w2, w3, dropped] = terms
 

@@ -43,13 +43,6 @@ pub inline fn sum<size, lanes>(
 
   var out = [[0.0; lanes]; size]
   for k in 0..lanes {
-    invariant every j in k..lanes { trust[j] == (old trust)[j] }
-    invariant every j in 0..k {
-      trust[j] == 0
-        or ((old trust)[j] != 0
-          and gives(quick_sum(column(a, j), column(b, j), order), column(out, j)))
-    }
-
     if size == 1 {
       out[0][k] = a[0][k] + b[0][k]
     } else if size == 2 {
@@ -86,13 +79,6 @@ pub inline fn product<size, lanes>(
 
   var out = [[0.0; lanes]; size]
   for k in 0..lanes {
-    invariant every j in k..lanes { trust[j] == (old trust)[j] }
-    invariant every j in 0..k {
-      trust[j] == 0
-        or ((old trust)[j] != 0
-          and gives(quick_product(column(a, j), column(b, j)), column(out, j)))
-    }
-
     if size == 1 {
       out[0][k] = a[0][k] * b[0][k]
     } else if size == 2 {

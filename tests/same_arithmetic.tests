@@ -1,6 +1,5 @@
 // The tuned arithmetic gives the very words that the plain arithmetic does.
 
-import arrays
 import multidouble { DoubleDouble, QuadDouble, Real }
 import random { Rng }
 import ./plain/double_double as plain_short
@@ -81,9 +80,9 @@ test "products that need their last sum to be in either order" {
 }
 
 test "a product whose cross terms just reach 2^53 of the smallest double" {
-  (ones, sign) = (9007199254740991.0, each(1.0, -1.0))
-  a = QuadDouble.from_words(arrays.map([ones, sign * 0.5, -sign * 1e-30, 0.0], x => x.ldexp(-537)))
-  expect a.words[1] == sign * 0.5.ldexp(-537)
+  (place, sign) = (1.0.ldexp(-537), each(1.0, -1.0))
+  a = QuadDouble.from_words([9007199254740991.0 * place, sign * place / 2.0, -sign * 1e-200, 0.0])
+  expect a.words[1] == sign * place / 2.0
   compare(a, a)
   compare(a, a.neg())
 }

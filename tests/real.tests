@@ -36,6 +36,19 @@ test "a double reads the same text as the wider numbers do" {
   expect root_of<F64>("1e309") fails :too_large
 }
 
+fn sines_of<T: Real>(angle: F64) -> [F64; 4] {
+  x = T.from_float(angle)
+  [x.sin().to_float(), x.cos().to_float(), x.sin_cos().0.to_float(), x.sin_cos().1.to_float()]
+}
+
+test "a double's sine and cosine agree with a quad-double's, at any angle" {
+  angle = each(0.5, -3.0, 1e22, 1e300)
+  wide = sines_of<QuadDouble>(angle)
+  for i, narrow in sines_of<F64>(angle) {
+    expect (narrow - wide[i]).abs() <= 2.0 * F64.epsilon() * wide[i].abs()
+  }
+}
+
 test "any integer converts exactly" (drawn: Int) {
   for n in [drawn, Int.min_value(), Int.max_value(), -1, (1 << 53) + 1] {
     expect Exact.sum_of(DoubleDouble.from_int(n).words).equals(Exact.whole(n))

@@ -73,6 +73,14 @@ test "ties, and digits that are far below the others, read the same" (seed: Int)
   compare_parsing("{text}{"0".repeat(rng.below(1200))}1")
 }
 
+// Parsing first tries a few limbs, and has to notice when a word's last place is at their bottom.
+test "a gap of any width before the last words reads the same" (seed: Int) {
+  var rng = random.new(seed)
+  for _ in 0..4 {
+    compare_parsing("1.{"0".repeat(rng.between(15, 60))}{rng.below(1 << rng.between(1, 60))}1")
+  }
+}
+
 test "digits at each end of the range of places read the same" {
   compare_parsing(
     "{each("1", "9", "0.011", "10.01")}e{each(307, 308, 309, 310, -324, -1087, -1088, -1089)}"

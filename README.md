@@ -83,18 +83,44 @@ quad-double column is a second run, with shorter steps. Some of its rows are lef
     Quad-double (order 75) parts after 64.5 s.
 
 ## What's proved, checked and tested
-- **Proved:** the four operations, square root, sine and cosine never allocate. Nor do a batch's four
-  operations and its convolution, or `two_sum` and `two_product`. Those last two also never panic.
-  Printing does allocate.
-- **Checked on every call:** a number's words descend and don't overlap, unless it's NaN. One that
-  broke this rule would panic instead of being returned. It's proved that no number gets past this
-  check. A batch's numbers are checked as they're read.
-- **Only tested,** against exact big-integer arithmetic, on inputs that tie, cancel, underflow and
-  overflow: that `two_sum` and `two_product` are exact, every bound above, NaN for what's out of
-  range, and decimal conversion. The bounds come from error analysis by hand. Those for sine and
-  cosine also assume that no number comes within 2^-200 of a nonzero multiple of pi/2 (2^-400 for a
-  quad-double), which is far closer than chance would allow.
-- **Only tested,** against the plain versions in tests/plain and examples/pendulum/plain.tests: that
-  the tuned code gives the same words and text, apart from a zero's sign. It's also only tested that
-  a batch's numbers get the answers that they would alone.
-- The pendulum is tested by its energy, by the period of a small swing, and by changing its steps.
+Stet's prover doesn't know exactly how a double rounds. So the proofs about answers and panics have
+one condition, `is_ieee()` in proofs/ieee.stet: that `+`, `*` and `mul_add` round and overflow as
+IEEE 754 requires. That condition is only tested. The results are stated in proved.stet and beside
+the code in src/, and their reasons are in proofs/.
+
+**Proved,** for all inputs:
+- `two_sum` loses nothing unless its sum overflows. Nor does `two_product`, unless its product
+  overflows or is below 2^-968.
+- Unless a double-double or a quad-double is NaN, each of its words is finite, and is the double
+  that's nearest to what the earlier ones leave. So they descend in size and don't overlap.
+- Their four operations, square root, `neg`, `abs` and conversions from doubles, integers and each
+  other never panic. Nor do `two_sum` and `two_product`.
+- Their sums, differences and products are either NaN or within the bounds above, however much
+  cancels. Underflow adds nothing to a sum's error. It's only tested that an answer up to 2^1023
+  isn't NaN.
+- Dividing one by zero, or taking the root of a negative one, gives NaN. So do the four operations,
+  square root, `neg`, `abs` and `sin_cos`, if they're given a NaN.
+- In a batch of any of the three types, each lane gets the same words from the four operations and
+  the convolution as it would alone, or both get NaN. That these never panic is only tested.
+- The four operations, square root, sine and cosine never allocate. Nor do a batch's four operations
+  and its convolution, or `two_sum` and `two_product`. Printing does allocate.
+
+**Checked on every call:** `parse`, the sine and the cosine would panic rather than return words
+that overlap. It's only tested that they never do.
+
+**Only tested,** against exact big-integer arithmetic, on inputs that tie, cancel, underflow and
+overflow:
+- The bounds on division, square root, sine and cosine, which come from error analysis by hand. So
+  do the ordered sums that they use, in `settled` and in quick_trig.stet.
+- The reduction of an angle. Its quick way's error is measured against its margin. Its slow way
+  takes more digits if it needs them, so it doesn't matter how near an angle is to a multiple of
+  pi/2.
+- That a quotient that overflows is NaN.
+- Decimal conversion, the values that other conversions give, and `==` and `<`.
+
+**Only tested,** against the plain versions in tests/plain and examples/pendulum/plain.tests: that
+the tuned code gives the very same words and text, apart from a zero's sign.
+
+The pendulum is tested by its energy, by the period of a small swing, and by changing its steps.
+Only a built program runs real vector instructions, so test/full_size.stet tries those, and the
+speed.

@@ -8,8 +8,8 @@ fn released<T: Batched>(degrees: [F64; 3], stride: F64 = best_stride) -> Pendulu
 
 const raised = [120.0, 150.0, 170.0]
 
-fn energy_drift<T: Batched>(seconds: F64) -> F64 {
-  var pendulum = released<T>(raised)
+fn energy_drift<T: Batched>(seconds: F64, degrees: [F64; 3] = raised) -> F64 {
+  var pendulum = released<T>(degrees)
   before = pendulum.energy()
   pendulum.advance(seconds)
   pendulum.energy().sub(before).abs().to_float()
@@ -19,6 +19,13 @@ test "energy is kept to nearly every digit, so the order is high enough" {
   expect energy_drift<F64>(2.0) < 1e-12
   expect energy_drift<DoubleDouble>(2.0) < 1e-28
   expect energy_drift<QuadDouble>(0.25) < 1e-60
+}
+
+test "a pendulum that's held out level keeps its energy too" {
+  level = [90.0, 90.0, 90.0]
+  expect energy_drift<QuadDouble>(0.25, level) < 1e-60
+  expect energy_drift<DoubleDouble>(0.25, level) < 1e-28
+  expect energy_drift<F64>(0.25, level) < 1e-12
 }
 
 test "the length of the steps doesn't change the path" {

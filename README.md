@@ -73,13 +73,13 @@ It prints how far each run is from a quad-double one, and then when each was fir
 quad-double column is a second run, with shorter steps. Some of its rows are left out here.
 
     seconds         double  double-double    quad-double
-          5        1.2e-11        6.3e-28        3.2e-61
-         15         2.7e-2        1.4e-18        4.9e-52
-         30         parted         2.0e-7        7.0e-41
-         60         parted         parted         1.1e-6
+          5        7.9e-13        2.0e-28        2.5e-61
+         15         2.3e-3        3.8e-19        6.7e-52
+         30         parted         5.4e-8        9.7e-41
+         60         parted         parted         1.5e-6
 
-    Double (order 20) parts after 15.5 s.
-    Double-double (order 38) parts after 35 s.
+    Double (order 20) parts after 16.75 s.
+    Double-double (order 38) parts after 36 s.
     Quad-double (order 75) parts after 64.5 s.
 
 ## What's proved, checked and tested

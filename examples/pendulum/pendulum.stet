@@ -214,11 +214,11 @@ fn Tensions.extend(edit self, loads: [T; 3]) -> [T; 3] {
   [totals.get(4), totals.get(6).sub(totals.get(5)), totals.get(7).neg()]
 }
 
-// Estimates how far the series converge, from their last two terms. One isn't enough, since every
-// other term is zero at the moment of release.
+// Estimates how far the series converge, from their last four terms. Fewer aren't enough: every
+// other term is zero at the moment of release, and three in four are if the rods are level.
 fn radius<T: Batched>(motion: [Batch<T>]) -> F64 {
   var least = F64.infinity()
-  for k in motion.size - 2..motion.size {
+  for k in motion.size - 4..motion.size {
     for rate in second_three(motion[k]) {
       least = min(least, rate.to_float().abs().pow(-1.0 / F64(k)))
     }

@@ -114,12 +114,11 @@ fn extend_tensions<T: Real>(edit tensions: [List<T>; 3], loads: [T; 3], c2: [T],
   tensions[2].push(third.add(c3[0].mul(middle)).mul(half))
 }
 
-// Estimates how far the series converge, from their last two terms. One isn't enough, since every
-// other term is zero at the moment of release.
+// Estimates how far the series converge, from their last four terms.
 fn Series.radius(self) -> F64 {
   var radius = F64.infinity()
   for terms in @rates {
-    for k in terms.size - 2..terms.size {
+    for k in terms.size - 4..terms.size {
       radius = min(radius, terms[k].to_float().abs().pow(-1.0 / F64(k)))
     }
   }

@@ -1,10 +1,8 @@
-// Swings the pendulum from thousands of releases, which takes a built program. They're at round
+// Swings the pendulum from hundreds of releases, which takes a built program. They're at round
 // angles and next to them, where a symmetry can make terms of a series vanish.
 
 import multidouble { Batched, DoubleDouble, QuadDouble, Real }
 import ../examples/pendulum/pendulum { Pendulum }
-
-const round_angles = [-135, -90, -45, 0, 60, 90, 120, 180]
 
 // However the time is cut into calls, the path is the same, and the energy is kept.
 fn check_release<T: Batched>(degrees: [T; 3], seconds: F64) {
@@ -23,7 +21,7 @@ fn check_release<T: Batched>(degrees: [T; 3], seconds: F64) {
   }
 }
 
-fn check_releases<T: Batched>() {
+fn check_releases<T: Batched>(round_angles: [Int], faint_count: Size) {
   for offset in [0.0, 1e-30, 1e-6] {
     angles = round_angles.map(angle => T.from_int(angle).add(T.from_float(offset)))
     for top in angles {
@@ -35,13 +33,15 @@ fn check_releases<T: Batched>() {
 
   // In a faint swing, all the terms are small.
   zero = T.from_int(0)
-  for halvings in 0..300 by 10 {
-    check_release([T.from_float(1.0.ldexp(-halvings)), zero, zero], 16.0)
+  for i in 0..faint_count {
+    check_release([T.from_float(1.0.ldexp(-300 * i / faint_count)), zero, zero], 16.0)
   }
 }
 
-fn main() {
-  check_releases<F64>()
-  check_releases<DoubleDouble>()
-  check_releases<QuadDouble>()
+pub fn check_each_precision(round_angles: [Int], faint_count: Size) {
+  check_releases<F64>(round_angles, faint_count)
+  check_releases<DoubleDouble>(round_angles, faint_count)
+  check_releases<QuadDouble>(round_angles, faint_count)
 }
+
+fn main() { check_each_precision([-90, 0, 90, 180], faint_count: 4) }

@@ -19,6 +19,17 @@ test "a short run ends with every path together, and each gap the size of its ow
   expect lines[6] == "Double (order 20) is still on the path after 1 s."
 }
 
+test "the quad-double column shows that a balanced rod has started to fall" {
+  set_time_limit(120s)
+  options = Options { top: "0", middle: "0", bottom: "180", seconds: 1 }
+  shown = F64.parse(report(options).lines()[4].words().last() else panic("a row has cells"))
+
+  // The true pendulum never moves, so any distance to the side is error.
+  var leader = released<QuadDouble>(options)
+  leader.advance(1.0)
+  expect shown >= leader.tip().0.abs().to_float() / 10.0
+}
+
 test "a run parts at the first look that finds it over 10 cm away" {
   leader = released<QuadDouble>(Options { top: "0", middle: "0", bottom: "0" })
   var near = Rival {

@@ -59,8 +59,8 @@ fn Rival.verdict(self, seconds: Int) -> Text {
   "{title} parts after {time} s."
 }
 
-fn released<T: Batched>(options: Options, stride: F64 = pendulum.best_stride) -> Pendulum<T> {
-  Pendulum.new([T.parse(options.top), T.parse(options.middle), T.parse(options.bottom)], stride)
+fn released<T: Batched>(options: Options) -> Pendulum<T> {
+  Pendulum.new([T.parse(options.top), T.parse(options.middle), T.parse(options.bottom)])
 }
 
 fn two_digits(x: F64) -> Text { DoubleDouble.from_float(x).to_scientific(2) }
@@ -74,8 +74,8 @@ fn race(options: Options) {
   var double = Rival { name: "Double", pendulum: released<F64>(options) }
   var double_double = Rival { name: "Double-double", pendulum: released<DoubleDouble>(options) }
 
-  // Nothing here is more precise than the leader, so it's judged by a twin with shorter steps.
-  var twin = Rival { name: "Quad-double", pendulum: released<QuadDouble>(options, 0.125) }
+  // Nothing here is more precise than the leader, so it's judged by its twin.
+  var twin = Rival { name: "Quad-double", pendulum: leader.twin() }
   first_energy = leader.energy()
 
   Console.print("Released at {options.top}, {options.middle} and {options.bottom} degrees.")

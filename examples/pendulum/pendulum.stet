@@ -20,7 +20,7 @@ pub type Pendulum<T: Batched> {
 }
 
 // After Jorba and Zou, the least work comes from a stride of 1/e², where each order gains 2.9 bits.
-pub const best_stride = 0.135
+const best_stride = 0.135
 
 // A pendulum that's held still at these angles, in degrees. A shorter stride is just as accurate,
 // but rounds differently.
@@ -34,6 +34,9 @@ pub fn Pendulum.new(degrees: [T; 3], stride: F64 = best_stride) -> Pendulum<T> {
     stride,
   }
 }
+
+// A second run that's as accurate as this one. Their gap is an estimate of this one's error.
+pub fn Pendulum.twin(self) -> Pendulum<T> { Pendulum { ..self, stride: 0.125 } }
 
 // The order whose error in one step is below a rounding's: 20, 38 or 75.
 pub fn order<T: Batched>() -> Int { T.precision * 100 / 288 + 2 }

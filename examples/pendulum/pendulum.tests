@@ -56,6 +56,25 @@ test "a pendulum that hangs straight down stays there" {
   expect pendulum.tip() == (DoubleDouble.from_int(0), DoubleDouble.from_int(-3))
 }
 
+// Nothing can measure a quad-double's error, but a double-double can measure a double's.
+test "the gap to a twin doesn't hide a run's error, whether it's balanced, gentle or wild" {
+  angles = [0.0, 0.001, 120.0, 179.999999, 180.0]
+  degrees = [each(angles), each(angles), each(angles)]
+  var run = released<F64>(degrees), truth = released<DoubleDouble>(degrees)
+  var twin = run.twin(), error = 0.0, gap = 0.0
+  for _ in 0..2 {
+    run.advance(0.25)
+    twin.advance(0.25)
+    truth.advance(0.25)
+    for rod, angle in run.angles {
+      error = max(error, truth.angles[rod].sub(DoubleDouble.from_float(angle)).abs().to_float())
+      gap = max(gap, (twin.angles[rod] - angle).abs())
+    }
+  }
+
+  expect gap >= error / 10.0
+}
+
 fn follows_plain_path<T: Batched>(degrees: [F64; 3], seconds: F64) -> Bool {
   var tuned = released<T>(degrees)
   var slow = plain.Pendulum.new(map_rods(degrees, angle => T.from_float(angle)), best_stride)

@@ -3,7 +3,8 @@
 ## Open questions about the spec
 - SPEC.md asks when the pendulum's paths part, but nothing here is more precise than a quad-double,
   so there's no true path to judge that one by. The example compares it with a second quad-double
-  run that takes shorter steps, and so rounds differently.
+  run that starts a rounding away and takes shorter steps. So its time is an estimate, which tends
+  to be about a second early.
 
 ## Rules that must always hold
 1. The basic sum and product lose nothing: barring overflow and underflow, the result plus its error

@@ -70,17 +70,18 @@ lists its options.
     stet build examples/pendulum/main.stet -o tmp/pendulum && tmp/pendulum
 
 It prints how far each run is from a quad-double one, and then when each was first 10 cm away. The
-quad-double column is a second run, with shorter steps. Some of its rows are left out here.
+quad-double column is an estimate, from a second run that starts a rounding away and takes shorter
+steps. Some of the rows are left out here.
 
     seconds         double  double-double    quad-double
-          5        7.9e-13        2.0e-28        2.5e-61
-         15         2.3e-3        3.8e-19        6.7e-52
-         30         parted         5.4e-8        9.7e-41
-         60         parted         parted         1.5e-6
+          5        7.9e-13        2.0e-28        2.2e-60
+         15         2.3e-3        3.8e-19        3.9e-51
+         30         parted         5.4e-8        5.6e-40
+         60         parted         parted         8.5e-6
 
     Double (order 20) parts after 16.75 s.
     Double-double (order 38) parts after 36 s.
-    Quad-double (order 75) parts after 64.5 s.
+    Quad-double (order 75) parts after 64 s.
 
 ## What's proved, checked and tested
 Stet's prover doesn't know exactly how a double rounds. So the proofs about answers and panics have
@@ -122,5 +123,7 @@ overflow:
 the tuned code gives the very same words and text, apart from a zero's sign.
 
 The pendulum is tested by its energy, by the period of a small swing, and by changing its steps.
+test/releases.stet tries hundreds of releases, and slow/more_releases.stet thousands. That a second
+run shows the first one's error is tested with doubles, whose true error can be measured.
 Only a built program runs real vector instructions, so test/full_size.stet tries those, and the
 speed.

@@ -17,6 +17,8 @@ pub type Pendulum<T: Batched> {
   gravity: T,
   // A step is this share of the distance at which the series would stop converging.
   stride: F64,
+  // In seconds.
+  longest_step: F64 = F64.infinity(),
 }
 
 // After Jorba and Zou, the least work comes from a stride of 1/e², where each order gains 2.9 bits.
@@ -36,7 +38,13 @@ pub fn Pendulum.new(degrees: [T; 3], stride: F64 = best_stride) -> Pendulum<T> {
 }
 
 // A second run that's as accurate as this one. Their gap is an estimate of this one's error.
-pub fn Pendulum.twin(self) -> Pendulum<T> { Pendulum { ..self, stride: 0.125 } }
+// It can't show an error that they share, so the twin starts a rounding away, and takes shorter
+// steps even when the motion is slow.
+pub fn Pendulum.twin(self) -> Pendulum<T> {
+  rounding = T.from_float(1.0.ldexp(-T.precision))
+  angles = map_rods(@angles, angle => angle.add(angle.mul(rounding)))
+  Pendulum { ..self, angles, stride: 0.125, longest_step: 0.125 }
+}
 
 // The order whose error in one step is below a rounding's: 20, 38 or 75.
 pub fn order<T: Batched>() -> Int { T.precision * 100 / 288 + 2 }
@@ -47,7 +55,7 @@ pub fn Pendulum.advance(edit self, seconds: F64) {
   var remaining = seconds
   while remaining > 0.0 {
     series = @expand()
-    after = remaining - min(@stride * radius(series), remaining)
+    after = remaining - min(min(@stride * radius(series), @longest_step), remaining)
     if not (after < remaining) {
       panic("a pendulum's energy limits how short a step has to be")
     }

@@ -75,6 +75,14 @@ test "the gap to a twin doesn't hide a run's error, whether it's balanced, gentl
   expect gap >= error / 10.0
 }
 
+test "a twin's steps round differently, even in a swing that's gentle enough for just one" {
+  var run = released<DoubleDouble>([0.001, 0.0, 0.0])
+  var twin = Pendulum { ..run.twin(), angles: run.angles }
+  run.advance(0.25)
+  twin.advance(0.25)
+  expect twin.angles != run.angles
+}
+
 fn follows_plain_path<T: Batched>(degrees: [F64; 3], seconds: F64) -> Bool {
   var tuned = released<T>(degrees)
   var slow = plain.Pendulum.new(map_rods(degrees, angle => T.from_float(angle)), best_stride)

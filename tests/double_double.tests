@@ -19,6 +19,7 @@ fn check_operations(a: DoubleDouble, b: DoubleDouble) {
   expect is_close(a.mul(b).words, x.mul(y), 103)
   if b != number(0.0) { expect is_close_to_ratio(a.div(b).words, x, y, 102) }
   expect is_close_to_root(a.abs().sqrt().words, x.abs(), 103)
+  expect Exact.sum_of(a.neg().words).equals(x.neg()) and Exact.sum_of(a.abs().words).equals(x.abs())
   expect (a < b) == (x.compare(y) < 0) and (a == b) == x.equals(y)
 }
 

@@ -5,6 +5,11 @@
   so there's no true path to judge that one by. The example compares it with a second quad-double
   run that starts a rounding away and takes shorter steps. So its time is an estimate, which tends
   to be about a second early.
+- Should the top half of a double's range be usable? Today an answer above 2^1023 may be NaN though
+  it fits. With the largest double as `b`, `a.add(b)` can be NaN where `b.add(a)` isn't. Mending
+  that would take a second try of each sum that overflows, and new proofs.
+- Should `parse` read "NaN"? Today it fails, so a saved run that went out of range is noticed when
+  it's loaded, but can't be loaded as it was.
 
 ## Rules that must always hold
 1. The basic sum and product lose nothing: barring overflow and underflow, the result plus its error

@@ -99,8 +99,8 @@ the code in src/, and their reasons are in proofs/.
 - Their sums, differences and products are either NaN or within the bounds above, however much
   cancels. Underflow adds nothing to a sum's error. It's only tested that an answer up to 2^1023
   isn't NaN.
-- Dividing one by zero, or taking the root of a negative one, gives NaN. So do the four operations,
-  square root, `neg`, `abs` and `sin_cos`, if they're given a NaN.
+- At both sizes, a division by zero or the root of a negative number gives NaN. So do the four
+  operations, square root, `neg`, `abs` and `sin_cos`, if they're given a NaN.
 - In a batch of any of the three types, each lane gets the same words from the four operations and
   the convolution as it would alone, or both get NaN. That these never panic is only tested.
 - The four operations, square root, sine and cosine never allocate. Nor do a batch's four operations
@@ -117,7 +117,7 @@ overflow:
   takes more digits if it needs them, so it doesn't matter how near an angle is to a multiple of
   pi/2.
 - That a quotient that overflows is NaN.
-- Decimal conversion, the values that other conversions give, and `==` and `<`.
+- Decimal conversion, the values that `neg`, `abs` and the other conversions give, and `==` and `<`.
 
 **Only tested,** against the plain versions in tests/plain and examples/pendulum/plain.tests: that
 the tuned code gives the very same words and text, apart from a zero's sign.

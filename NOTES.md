@@ -1,25 +1,22 @@
 # Notes
 
 ## Open questions about the spec
-- SPEC.md asks when the pendulum's paths part, but nothing here is more precise than a quad-double,
-  so there's no true path to judge that one by. The example compares it with a second quad-double
-  run that starts a rounding away and takes shorter steps. So its time is an estimate, which tends
-  to be about a second early.
-- Should the top half of a double's range be usable? Today an answer above 2^1023 may be NaN though
-  it fits. With the largest double as `b`, `a.add(b)` can be NaN where `b.add(a)` isn't. Mending
-  that would take a second try of each sum that overflows, and new proofs.
-- Should `parse` read "NaN"? Today it fails, so a saved run that went out of range is noticed when
-  it's loaded, but can't be loaded as it was.
+None.
 
 ## Rules that must always hold
 1. The basic sum and product lose nothing: barring overflow and underflow, the result plus its error
    is exactly the true answer.
 2. Every number's words come in descending size, and never overlap.
 3. Every answer is within its stated bound of the true one, even when nearly equal values cancel.
-4. An overflow, a division by zero or the root of a negative number never passes for a number.
+4. At double-double and quad-double, an overflow or a question with no real answer never passes for
+   a number. That covers a division by zero, the root of a negative number, the logarithm of zero or
+   less, zero to a negative power, and a negative number to a power that isn't whole.
 5. Decimal conversion rounds correctly, and a number that I save as exact text reads back the same.
-6. Arithmetic allocates nothing, and gets through millions of quad-double operations in seconds.
+6. Arithmetic allocates nothing, and gets through millions of quad-double operations in seconds. So
+   do exponentials, logarithms, powers and angles, where a million take a few seconds at most.
 7. A number in a batch gets the same answers as it would alone.
+8. An angle that comes from a point or from wrapping is never beyond pi either way, as its precision
+   holds pi, and wrapping it again changes nothing.
 
 ## Other rules
 - `parse` takes an optional sign, digits with an optional point, and an optional exponent, at any
@@ -30,8 +27,18 @@
 - A zero's sign means nothing, and isn't printed.
 - NaN is neither equal to, less than nor greater than any number, even itself.
 - An `F64` that's used as a `Real` keeps a double's own rules, so it overflows to an infinity.
+  Its exponential, logarithm, power and angle of a point are its own, with their signed zeros.
+- An answer above 2^1023 may be NaN though it fits, and that can depend on the operands' order.
+- The exponential of 0 is exactly 1, and the logarithm of 1 is exactly 0.
+- Any number to the power 0 is 1, even zero, but NaN to the power 0 and 1 to the power NaN are NaN.
+  Zero to a positive power is 0. A negative number to an odd power is negative, however large that is.
+- A whole number to a positive whole power is exact below 2^100, or 2^200 for a quad-double.
+- The negative x axis has the angle pi, whatever its zero's sign. The origin has the angle 0.
+- Wrapping leaves an angle from -pi to pi as it is. From any other, it takes away true turns.
 - `two_product` is exact down to a product of 2^-968. `two_sum` is exact whenever its sum is finite.
 - A batch's lanes are numbered 0 to 7. `Batch.of` fills those that it isn't given with zero, and
   panics if it's given more than eight numbers. `add_convolution` panics if `a` is longer than `b`.
 - The pendulum has three equal masses on rods of one meter, with g = 9.81 m/s². It starts at rest,
   at angles from -360 to 360 degrees, and the paths are compared four times a second.
+- The quad-double pendulum is judged by a second quad-double run, so its parting time is an estimate,
+  which tends to be about a second early.

@@ -4,6 +4,7 @@ import ../proofs/ieee { is_ieee, value }
 import ../proofs/lanes { takes }
 import ../proofs/short_product
 import ../proofs/short_words { can_settle }
+import ./angles
 import ./circle
 import ./double_words { Words, is_normal, settled }
 import ./error_free { is_tiny, lift }
@@ -143,6 +144,15 @@ pub DoubleDouble is Real {
       square => series.sum(square),
     )
     (number_of(quick.0), number_of(quick.1))
+  }
+
+  // The error is under 16u², for any angle.
+  fn wrap_angle(self) -> DoubleDouble {
+    claim never allocates
+
+    if @is_nan() or angles.is_wrapped(self) { return self }
+    reduced = quick_reduction.reduce(@words)
+    angles.from_steps(reduced.steps, number_of(reduced.fraction))
   }
 }
 

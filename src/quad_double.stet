@@ -5,6 +5,7 @@
 import ../proofs/ieee { is_ieee }
 import ../proofs/lanes { takes }
 import ../proofs/long_rounding { adds_up, stands_for }
+import ./angles
 import ./circle
 import ./double_double { DoubleDouble }
 import ./error_free { is_tiny, lift }
@@ -138,6 +139,15 @@ pub QuadDouble is Real {
     quick = quick_trig.long_sin_cos(rest.words, sine, cosine)
       else return trig.sin_cos(number_of(sine), number_of(cosine), rest, sum_series)
     (number_of(quick.0), number_of(quick.1))
+  }
+
+  // The error is under 256u⁴, for any angle.
+  fn wrap_angle(self) -> QuadDouble {
+    claim never allocates
+
+    if @is_nan() or angles.is_wrapped(self) { return self }
+    reduced = quick_reduction.reduce(@words)
+    angles.from_steps(reduced.steps, number_of(reduced.fraction))
   }
 }
 

@@ -2,6 +2,7 @@
 
 import math
 import ../proofs/lanes
+import ./double_double { DoubleDouble }
 import ./parsing { ParseError }
 
 // F64, DoubleDouble and QuadDouble are all Real.
@@ -26,6 +27,9 @@ pub trait Real: Plain + Ordered + Shown {
   sin_cos(self) -> (Self, Self) uses nothing
   sin(self) -> Self uses nothing { @sin_cos().0 }
   cos(self) -> Self uses nothing { @sin_cos().1 }
+
+  // The same direction, from -pi to pi. An angle that's already there is left as it is.
+  wrap_angle(self) -> Self uses nothing
 }
 
 // These are a double's ordinary operations, so they overflow to an infinity.
@@ -60,4 +64,11 @@ pub F64 is Real {
   fn sin_cos(self) -> (F64, F64) { (@sin_full_range(), @cos_full_range()) }
   fn sin(self) -> F64 { @sin_full_range() }
   fn cos(self) -> F64 { @cos_full_range() }
+
+  fn wrap_angle(self) -> F64 {
+    claim never allocates
+
+    if F64.abs(self) <= math.pi { return self }
+    DoubleDouble.from_float(self).wrap_angle().to_float()
+  }
 }

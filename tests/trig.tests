@@ -1,6 +1,7 @@
 import multidouble { DoubleDouble, QuadDouble, Real }
 import random
 import ./bounds { is_close }
+import ./cases { nearest }
 import ./exact { Exact }
 import ./exact_circle { nearest_right_angle, pi, sin_cos }
 import ./samples { any_exponent, awkward_float, falling_floats }
@@ -14,11 +15,6 @@ fn check_angle(long: QuadDouble) {
   (short_sine, short_cosine) = sin_cos(Exact.sum_of(short.words))
   expect is_close(short.sin().words, short_sine, 101)
     and is_close(short.cos().words, short_cosine, 101)
-}
-
-fn nearest(x: Exact) -> QuadDouble {
-  [a, b, c, d] = x.leading_words(4) else panic("there are four words")
-  QuadDouble.from_words([a, b, c, d])
 }
 
 test "ordinary angles are within the bound" (seed: Int) {

@@ -1,5 +1,5 @@
-// Exact conversions between a number's words and big integers. These are slow, so only constants
-// use them.
+// Exact conversions between a number's words and big integers, and fixed-point arithmetic on those.
+// These are slow, so only constants use them.
 
 import big { Integer }
 import ./expansion
@@ -36,4 +36,39 @@ pub fn from_ratio<n>(numerator: Integer, denominator: Integer) -> [F64; n]? {
   // What's left over broke a tie, and now that it's dropped, the tie has to go to even.
   normal = expansion.round_sum<n, n>(words)
   if normal[0].is_nan() { none } else { normal }
+}
+
+// The first n words of a number that has this many bits after its point.
+pub fn to_words<n>(fixed: Integer, bits: Size) -> [F64; n] {
+  require n >= 2
+
+  from_ratio<n>(fixed, power_of_two(bits)) else panic("no constant here is large")
+}
+
+// The arctangent of a fraction that's well below 1, with this many bits after its point.
+pub fn arctangent(numerator: Int, denominator: Int, bits: Size) -> Integer {
+  odd_series(numerator, denominator, -1, bits)
+}
+
+pub fn hyperbolic_arctangent(numerator: Int, denominator: Int, bits: Size) -> Integer {
+  odd_series(numerator, denominator, 1, bits)
+}
+
+// x + sign x³/3 + x⁵/5 + sign x⁷/7 + …
+fn odd_series(numerator: Int, denominator: Int, sign: Int, bits: Size) -> Integer {
+  var power = divided(power_of_two(bits).mul_int(numerator), denominator)
+  var total = Integer.from_int(0), odd = 1
+  while not power.is_zero() {
+    total = total.add(divided(power, odd))
+    power = divided(power.mul_int(sign * numerator * numerator), denominator * denominator)
+    odd += 2
+  }
+
+  total
+}
+
+pub fn power_of_two(exponent: Size) -> Integer { Integer.from_int(1).shl(exponent) }
+
+pub fn divided(x: Integer, divisor: Int) -> Integer {
+  x.div_rem_truncated(Integer.from_int(divisor))?.quotient else panic("no divisor here is zero")
 }

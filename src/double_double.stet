@@ -9,11 +9,13 @@ import ./circle
 import ./double_words { Words, is_normal, settled }
 import ./error_free { is_tiny, lift }
 import ./parsing { ParseError }
+import ./powers
 import ./printing { DigitCount }
 import ./quick_reduction
 import ./quick_trig
 import ./real { Real }
 import ./trig { Series }
+import ./wide { Wide }
 
 // A number with 106 bits, or about 31 digits. Its value is the exact sum of its words. Equal
 // numbers have equal words, so `==` and `<` are exact.
@@ -123,6 +125,13 @@ pub DoubleDouble is Real {
     normalized([w0, w1])
   }
 
+  // The error is under 8u².
+  fn exp(self) -> DoubleDouble {
+    claim never allocates
+
+    powers.exp(self)
+  }
+
   // The error is under 32u², for any angle.
   fn sin_cos(self) -> (DoubleDouble, DoubleDouble) {
     claim never allocates
@@ -154,6 +163,14 @@ pub DoubleDouble is Real {
     reduced = quick_reduction.reduce(@words)
     angles.from_steps(reduced.steps, number_of(reduced.fraction))
   }
+}
+
+DoubleDouble is Wide {
+  inline fn from_four(words: [F64; 4]) -> DoubleDouble {
+    DoubleDouble.from_words([words[0], words[1]])
+  }
+
+  inline fn four_words(self) -> [F64; 4] { [@words[0], @words[1], 0.0, 0.0] }
 }
 
 // It prints up to 31 digits, which is as many as always survive being parsed.

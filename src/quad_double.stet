@@ -11,6 +11,7 @@ import ./double_double { DoubleDouble }
 import ./error_free { is_tiny, lift }
 import ./expansion { is_clearly_normal }
 import ./parsing { ParseError }
+import ./powers
 import ./printing { DigitCount }
 import ./quad_rounding
 import ./quad_words { Words }
@@ -18,6 +19,7 @@ import ./quick_reduction
 import ./quick_trig
 import ./real { Real }
 import ./trig { Series }
+import ./wide { Wide }
 
 // A number with 212 bits, or about 63 digits. Its value is the exact sum of its words. Equal
 // numbers have equal words, so `==` and `<` are exact.
@@ -122,6 +124,13 @@ pub QuadDouble is Real {
     normalized(quad_words.root(@words))
   }
 
+  // The error is under 8u⁴.
+  fn exp(self) -> QuadDouble {
+    claim never allocates
+
+    powers.exp(self)
+  }
+
   // The error is under 512u⁴, for any angle. Most of that is from two products.
   fn sin_cos(self) -> (QuadDouble, QuadDouble) {
     claim never allocates
@@ -149,6 +158,11 @@ pub QuadDouble is Real {
     reduced = quick_reduction.reduce(@words)
     angles.from_steps(reduced.steps, number_of(reduced.fraction))
   }
+}
+
+QuadDouble is Wide {
+  inline fn from_four(words: [F64; 4]) -> QuadDouble { QuadDouble.from_words(words) }
+  inline fn four_words(self) -> [F64; 4] { @words }
 }
 
 // It prints up to 63 digits, which is as many as always survive being parsed.

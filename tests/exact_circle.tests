@@ -27,7 +27,7 @@ fn arccotangent(x: Int) -> Integer {
   total
 }
 
-fn over(a: Integer, b: Int) -> Integer {
+pub fn over(a: Integer, b: Int) -> Integer {
   a.div_rounded(Integer.from_int(b), :half_even) else panic("no divisor here is zero")
 }
 

@@ -1,0 +1,31 @@
+// Exponentials, logarithms and powers, for a double-double or a quad-double.
+
+import ./error_free { two_product }
+import ./power_tables { doubling, exponentials, step }
+import ./wide { Polynomial, Wide, scaled }
+
+// Beyond these, an exponential is over the largest double, or under half of the smallest.
+const greatest_exponent = 710.0
+const least_exponent = -746.0
+
+// (e^x - 1) / x. Within half a step, the late terms add under 2^-116 to e^x, and those after them
+// under 2^-223.
+const growth = Polynomial<9, 8>.from(i => power_tables.inverse_factorial(i + 1))
+
+// x is some whole steps, whose exponential is in a table, plus a rest of at most half a step.
+pub fn exp<T: Wide>(x: T) -> T {
+  rough = x.to_float()
+  if rough < least_exponent { return T.from_int(0) }
+  if not (rough <= greatest_exponent) { return T.from_float(F64.nan()) }
+
+  // The product with the step's first word is exact, so all that's rounded is far smaller than x.
+  steps = (rough / step[0]).round()
+  (high, low) = two_product(steps, step[0])
+  later = T.from_float(steps).mul(T.from_four([step[1], step[2], step[3], step[4]]))
+  rest = x.sub(T.from_four([high, low, 0.0, 0.0])).sub(later)
+
+  // The table's value is added last, so that the other roundings are of something smaller.
+  count = steps.to_int() else panic("the exponent is in range")
+  start = T.from_four(exponentials[count.floor_mod(doubling)])
+  scaled(start.add(start.mul(rest).mul(growth.at(rest))), count.floor_div(doubling))
+}

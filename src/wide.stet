@@ -1,0 +1,47 @@
+// Lets the exponential and its kin be written once, for both a double-double and a quad-double.
+// Their constants have four words, of which a double-double takes the first two.
+
+import ./double_double { DoubleDouble }
+import ./quad_words { Words }
+import ./real { Real }
+
+pub trait Wide: Real {
+  from_four(words: Words) -> Self uses nothing
+  four_words(self) -> Words uses nothing
+}
+
+// x * 2^power. It's exact unless a word underflows, and NaN if it overflows.
+pub fn scaled<T: Wide>(x: T, power: Int) -> T {
+  var words = x.four_words()
+  for edit word in words { word = word.ldexp(power) }
+  T.from_four(words)
+}
+
+// The coefficients of a power series, from its constant up. The late terms have to come to under
+// 2^-110 of the answer that the series is for. Then a double-double can leave them out, and two
+// words of them are enough for a quad-double.
+pub data Polynomial<early_count, late_count> {
+  early: [Words; early_count],
+  late: [Words; late_count],
+}
+
+pub fn Polynomial.from(coefficient: fn(Int) -> Words) -> Polynomial<early_count, late_count> {
+  var early = [[0.0; 4]; early_count], late = [[0.0; 4]; late_count]
+  for i in 0..early_count { early[i] = coefficient(i) }
+  for i in 0..late_count { late[i] = coefficient(early_count + i) }
+  Polynomial { early, late }
+}
+
+pub fn Polynomial.at<early_count, late_count, T: Wide>(self, x: T) -> T {
+  var tail = DoubleDouble.from_int(0)
+  if T.precision > DoubleDouble.precision {
+    short = leading(x.four_words())
+    for term in reverse @late { tail = tail.mul(short).add(leading(term)) }
+  }
+
+  var total = T.from_four([tail.words[0], tail.words[1], 0.0, 0.0])
+  for term in reverse @early { total = total.mul(x).add(T.from_four(term)) }
+  total
+}
+
+inline fn leading(words: Words) -> DoubleDouble { DoubleDouble.from_words([words[0], words[1]]) }

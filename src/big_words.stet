@@ -45,6 +45,13 @@ pub fn to_words<n>(fixed: Integer, bits: Size) -> [F64; n] {
   from_ratio<n>(fixed, power_of_two(bits)) else panic("no constant here is large")
 }
 
+// The first n words of 1 / x.
+pub fn reciprocal<n>(x: Int) -> [F64; n] {
+  require n >= 2
+
+  from_ratio<n>(Integer.from_int(1), Integer.from_int(x)) else panic("no constant here is large")
+}
+
 // The arctangent of a fraction that's well below 1, with this many bits after its point.
 pub fn arctangent(numerator: Int, denominator: Int, bits: Size) -> Integer {
   odd_series(numerator, denominator, -1, bits)

@@ -132,6 +132,13 @@ pub DoubleDouble is Real {
     powers.exp(self)
   }
 
+  // The error is under 48u², even next to 1. The logarithm of zero or less is NaN.
+  fn ln(self) -> DoubleDouble {
+    claim never allocates
+
+    powers.ln(self)
+  }
+
   // The error is under 32u², for any angle.
   fn sin_cos(self) -> (DoubleDouble, DoubleDouble) {
     claim never allocates

@@ -32,6 +32,25 @@ fn exponential_table() -> [Words; doubling] {
   table
 }
 
+pub const ln_2 = to_words<4>(fixed_ln_2, bits)
+
+// Logarithms are tabled from 3/4 to 3/2, at marks that divide each unit into this many parts.
+pub const marks_per_unit = 256
+pub const first_mark = marks_per_unit * 3 / 4
+
+pub const logarithms = logarithm_table()
+
+fn logarithm_table() -> [Words; first_mark + 1] {
+  var table = [[0.0; 4]; first_mark + 1]
+  for i in 0..=first_mark {
+    mark = first_mark + i
+    half = hyperbolic_arctangent(mark - marks_per_unit, mark + marks_per_unit, bits)
+    table[i] = to_words<4>(half.mul_int(2), bits)
+  }
+
+  table
+}
+
 // 1 / n!
 pub fn inverse_factorial(n: Int) -> Words {
   var value = power_of_two(bits)

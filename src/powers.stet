@@ -1,7 +1,7 @@
 // Exponentials, logarithms and powers, for a double-double or a quad-double.
 
 import ./error_free { two_product }
-import ./power_tables { doubling, exponentials, step }
+import ./power_tables { doubling, exponentials, first_mark, ln_2, logarithms, marks_per_unit, step }
 import ./wide { Polynomial, Wide, scaled }
 
 // Beyond these, an exponential is over the largest double, or under half of the smallest.
@@ -28,4 +28,29 @@ pub fn exp<T: Wide>(x: T) -> T {
   count = steps.to_int() else panic("the exponent is in range")
   start = T.from_four(exponentials[count.floor_mod(doubling)])
   scaled(start.add(start.mul(rest).mul(growth.at(rest))), count.floor_div(doubling))
+}
+
+// This near 1, ln x is x - 1 to more bits than a number has.
+const negligible = 1.0.ldexp(-240)
+
+// x is a power of two, times a mark whose logarithm is in a table, times a ratio that's nearly 1.
+// Next to 1 the first two are exactly 1, so nothing cancels.
+pub fn ln<T: Wide>(x: T) -> T {
+  if not (x.to_float() > 0.0) { return T.from_float(F64.nan()) }
+
+  (fraction, exponent) = x.to_float().frexp()
+  doublings = if fraction < 0.75 { exponent - 1 } else { exponent }
+  mantissa = scaled(x, -doublings)
+  marks = (mantissa.to_float() * marks_per_unit).round()
+  mark = T.from_float(marks / marks_per_unit)
+  gap = mantissa.sub(mark)
+
+  // Halving a tiny gap could lose bits to underflow, which a huge power would then magnify.
+  if x.to_float() == 1.0 and gap.to_float().abs() < negligible { return gap }
+
+  // The logarithm of a / b is twice the hyperbolic arctangent of (a - b) / (a + b).
+  half = wide.small_hyperbolic_arctangent(gap.div(mantissa.add(mark)))
+  count = marks.to_int() else panic("the mantissa is from 3/4 to 3/2")
+  of_mantissa = T.from_four(logarithms[count - first_mark]).add(half.add(half))
+  T.from_int(doublings).mul(T.from_four(ln_2)).add(of_mantissa)
 }

@@ -131,6 +131,13 @@ pub QuadDouble is Real {
     powers.exp(self)
   }
 
+  // The error is under 640u⁴, even next to 1. The logarithm of zero or less is NaN.
+  fn ln(self) -> QuadDouble {
+    claim never allocates
+
+    powers.ln(self)
+  }
+
   // The error is under 512u⁴, for any angle. Most of that is from two products.
   fn sin_cos(self) -> (QuadDouble, QuadDouble) {
     claim never allocates

@@ -1,6 +1,7 @@
 // Lets the exponential and its kin be written once, for both a double-double and a quad-double.
 // Their constants have four words, of which a double-double takes the first two.
 
+import ./big_words
 import ./double_double { DoubleDouble }
 import ./quad_words { Words }
 import ./real { Real }
@@ -45,3 +46,13 @@ pub fn Polynomial.at<early_count, late_count, T: Wide>(self, x: T) -> T {
 }
 
 inline fn leading(words: Words) -> DoubleDouble { DoubleDouble.from_words([words[0], words[1]]) }
+
+// Up to 2^-9, the late terms are under 2^-111 of the answer, and those after them under 2^-220.
+const odd_terms = Polynomial<5, 6>.from(i => big_words.reciprocal<4>(2 * i + 3))
+
+// The hyperbolic arctangent of an x that's at most about 2^-9 in size.
+pub fn small_hyperbolic_arctangent<T: Wide>(x: T) -> T { odd_series(x, x.mul(x)) }
+
+inline fn odd_series<T: Wide>(x: T, square: T) -> T {
+  x.add(x.mul(square).mul(odd_terms.at(square)))
+}

@@ -139,6 +139,13 @@ pub DoubleDouble is Real {
     powers.ln(self)
   }
 
+  // The error is under 2^16 u². A power that has no real answer is NaN.
+  fn pow(self, exponent: DoubleDouble) -> DoubleDouble {
+    claim never allocates
+
+    powers.pow(self, exponent)
+  }
+
   // The error is under 32u², for any angle.
   fn sin_cos(self) -> (DoubleDouble, DoubleDouble) {
     claim never allocates

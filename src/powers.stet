@@ -2,6 +2,7 @@
 
 import ./error_free { two_product }
 import ./power_tables { doubling, exponentials, first_mark, ln_2, logarithms, marks_per_unit, step }
+import ./quad_words { Words }
 import ./wide { Polynomial, Wide, scaled }
 
 // Beyond these, an exponential is over the largest double, or under half of the smallest.
@@ -53,4 +54,62 @@ pub fn ln<T: Wide>(x: T) -> T {
   count = marks.to_int() else panic("the mantissa is from 3/4 to 3/2")
   of_mantissa = T.from_four(logarithms[count - first_mark]).add(half.add(half))
   T.from_int(doublings).mul(T.from_four(ln_2)).add(of_mantissa)
+}
+
+// A higher power of a whole number is either 0, 1, -1 or too large to have to be exact.
+const most_factors = 200.0
+
+pub fn pow<T: Wide>(x: T, y: T) -> T {
+  (base, exponent) = (x.to_float(), y.to_float())
+  nan = T.from_float(F64.nan())
+  if base.is_nan() or exponent.is_nan() { return nan }
+  if exponent == 0.0 { return T.from_int(1) }
+  if base == 0.0 {
+    return if exponent > 0.0 { T.from_int(0) } else { nan }
+  }
+
+  parity = parity_of(y.four_words())
+  if base < 0.0 and parity is :not_whole { return nan }
+  if parity is not :not_whole and 0.0 < exponent <= most_factors {
+    return by_squaring(x, exponent.to_int() else panic("the exponent is small"))
+  }
+
+  // An answer that's in range magnifies the error of this logarithm and product up to 710 times. A
+  // product that overflows has lost its sign, so the doubles say whether the answer vanishes.
+  logarithm = ln(x.abs())
+  if exponent * logarithm.to_float() < least_exponent { return T.from_int(0) }
+  size = exp(y.mul(logarithm))
+  if base < 0.0 and parity is :odd { size.neg() } else { size }
+}
+
+type Parity = even | odd | not_whole
+
+// The words don't overlap, so the last one that isn't zero has the number's lowest bit.
+fn parity_of(words: Words) -> Parity {
+  var last = 0.0
+  for word in words {
+    if word != 0.0 { last = word }
+  }
+
+  if last.floor() != last {
+    :not_whole
+  } else if (last / 2.0).floor() != last / 2.0 {
+    :odd
+  } else {
+    :even
+  }
+}
+
+// It's exact for a whole x, while the answer is below 2^100 or 2^200. A product of whole numbers
+// has whole words, and at that size its bound keeps it well within 1 of the truth.
+fn by_squaring<T: Wide>(x: T, factors: Int) -> T {
+  require factors >= 1
+
+  var power = x
+  for bit in reverse 0..u64(factors).bit_width() - 1 {
+    power = power.mul(power)
+    if (factors >> bit) & 1 == 1 { power = power.mul(x) }
+  }
+
+  power
 }

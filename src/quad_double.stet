@@ -138,6 +138,13 @@ pub QuadDouble is Real {
     powers.ln(self)
   }
 
+  // The error is under 2^20 u⁴. A power that has no real answer is NaN.
+  fn pow(self, exponent: QuadDouble) -> QuadDouble {
+    claim never allocates
+
+    powers.pow(self, exponent)
+  }
+
   // The error is under 512u⁴, for any angle. Most of that is from two products.
   fn sin_cos(self) -> (QuadDouble, QuadDouble) {
     claim never allocates

@@ -23,9 +23,10 @@ pub trait Real: Plain + Ordered + Shown {
   div(self, other: Self) -> Self uses nothing
   sqrt(self) -> Self uses nothing
 
-  // e to this power, and the natural logarithm.
+  // e to this power, the natural logarithm, and this number to a power.
   exp(self) -> Self uses nothing
   ln(self) -> Self uses nothing
+  pow(self, exponent: Self) -> Self uses nothing
 
   // Angles are in radians. If you need both, `sin_cos` shares most of the work.
   sin_cos(self) -> (Self, Self) uses nothing
@@ -67,6 +68,7 @@ pub F64 is Real {
   fn sqrt(self) -> F64 { F64.sqrt(self) }
   fn exp(self) -> F64 { F64.exp(self) }
   fn ln(self) -> F64 { F64.ln(self) }
+  fn pow(self, exponent: F64) -> F64 { F64.pow(self, exponent) }
   fn sin_cos(self) -> (F64, F64) { (@sin_full_range(), @cos_full_range()) }
   fn sin(self) -> F64 { @sin_full_range() }
   fn cos(self) -> F64 { @cos_full_range() }

@@ -1,0 +1,167 @@
+import big { Integer }
+import multidouble { DoubleDouble, QuadDouble, Real }
+import random { Rng }
+import ./bounds { is_close }
+import ./cases { expect_exactly, expect_figure, expect_nan, nearest, sum_of, two_to }
+import ./exact { Exact }
+import ./exact_circle { modulo }
+import ./exact_powers { exp, ln }
+import ./samples { any_exponent, falling_floats, next_to_one, sometimes_short }
+
+// The ticket's rules, for numbers that aren't NaN. It's none where there's no real answer.
+fn true_power(x: Exact, y: Exact) -> Exact? {
+  if y.mantissa.is_zero() { return Exact.whole(1) }
+  if x.mantissa.is_zero() {
+    return if y.mantissa.sign() > 0 { Exact.whole(0) } else { none }
+  }
+
+  size = exp(y.mul(ln(x.abs())))
+  if x.mantissa.sign() > 0 { return size }
+
+  whole = y.in_units(0)
+  if not y.equals(Exact { mantissa: whole, exponent: 0 }) { return none }
+  if modulo(whole, 2) == 1 { size.neg() } else { size }
+}
+
+fn is_power(answer: [F64], x: [F64], y: [F64], bits: Int) -> Bool {
+  truth = true_power(Exact.sum_of(x), Exact.sum_of(y)) else return answer[0].is_nan()
+  is_close(answer, truth, bits)
+}
+
+// The bounds are those in README.md.
+fn check_pow(x: QuadDouble, y: QuadDouble) {
+  expect is_power(x.pow(y).words, x.words, y.words, 192)
+  (short_x, short_y) = (x.to_double_double(), y.to_double_double())
+  expect is_power(short_x.pow(short_y).words, short_x.words, short_y.words, 90)
+}
+
+fn sample(edit rng: Rng, exponent: Int) -> QuadDouble {
+  floats = falling_floats<4>(edit rng, exponent)
+  QuadDouble.from_words(sometimes_short(edit rng, floats))
+}
+
+test "a power of numbers of any size and sign is within the bound, or has no answer" (seed: Int) {
+  var rng = random.new(seed)
+  check_pow(sample(edit rng, rng.between(-5, 5)), sample(edit rng, rng.between(-5, 8)))
+  check_pow(sample(edit rng, any_exponent(edit rng)), sample(edit rng, any_exponent(edit rng)))
+}
+
+// Raises x to the power that gives about e^logarithm, if there's such a number.
+fn check_aimed(x: QuadDouble, logarithm: F64) {
+  y = QuadDouble.from_float(logarithm).div(x.abs().ln())
+  if not y.is_nan() { check_pow(x, y) }
+}
+
+test "so is one at each end of the range, where errors are magnified most" (seed: Int) {
+  var rng = random.new(seed)
+  x = sample(edit rng, rng.between(-2, 2)).abs()
+  check_aimed(x, 700.0 + 11.0 * rng.float())
+  check_aimed(x, -750.0 + 200.0 * rng.float())
+}
+
+test "so is a huge power of a number next to 1 or -1" (seed: Int) {
+  var rng = random.new(seed)
+  for exponent in [rng.between(-12, -2), rng.between(-260, -2), rng.between(-1030, -760)] {
+    x = QuadDouble.from_words(next_to_one(edit rng, exponent))
+    check_aimed(if rng.chance(0.7) { x } else { x.neg() }, 709.0 * (2.0 * rng.float() - 1.0))
+  }
+}
+
+test "the last bit of a tiny gap from 1 counts" {
+  x = QuadDouble.from_words([1.0, each(5e-324, -1.5e-323, two_to(-1022) + 5e-324), 0.0, 0.0])
+  check_pow(x, QuadDouble.from_float(F64.max_value()))
+}
+
+test "so is a whole power of any number, even as it underflows or overflows" (seed: Int) {
+  var rng = random.new(seed)
+  y = rng.between(1, 210)
+  for exponent in [0, -1050 / y, 1023 / y] {
+    check_pow(sample(edit rng, exponent), QuadDouble.from_int(if rng.chance(0.8) { y } else { -y }))
+  }
+}
+
+// The largest whole number whose power is below 2^bits.
+fn largest_base(power: Int, bits: Int) -> Integer {
+  var base = Integer.from_int(0)
+  for bit in reverse 0..=bits / power {
+    larger = base.add(Integer.from_int(1).shl(bit))
+    if larger.pow(power).magnitude.bit_length() <= bits { base = larger }
+  }
+
+  base
+}
+
+test "a whole number's whole power is exact, right up to the limit" (seed: Int) {
+  var rng = random.new(seed)
+  for power in [rng.between(1, 5), rng.between(1, 40), rng.between(1, 205)] {
+    for bits in [100, 200] {
+      size = largest_base(power, bits).sub_int(rng.below(3))
+      base = Exact { mantissa: if rng.chance(0.5) { size } else { size.neg() }, exponent: 0 }
+      truth = Exact { mantissa: base.mantissa.pow(power), exponent: 0 }
+      x = nearest(base)
+      expect Exact.sum_of(x.pow(QuadDouble.from_int(power)).words).equals(truth)
+      if bits == 100 {
+        short = x.to_double_double().pow(DoubleDouble.from_int(power))
+        expect Exact.sum_of(short.words).equals(truth)
+      }
+    }
+  }
+}
+
+fn pow_of(x: [F64], y: [F64]) -> (DoubleDouble, QuadDouble) {
+  (
+    sum_of<DoubleDouble>(x).pow(sum_of<DoubleDouble>(y)),
+    sum_of<QuadDouble>(x).pow(sum_of<QuadDouble>(y)),
+  )
+}
+
+test "worked cases of powers" {
+  expect_figure(
+    pow_of([7.0], [-1.5]),
+    "5.399492471560388960207379089059715154510733026698877919e-2",
+  )
+  expect_figure(
+    pow_of([1.0, two_to(-70)], [two_to(70)]),
+    "2.718281828459045235359136234218348760984661023691093287e0",
+  )
+  expect_exactly(pow_of([-3.0], [61.0]), "-127173474825648610542883299603")
+  expect pow_of([7.0], [71.0]).1.to_exact_text()
+    == QuadDouble.parse("1004525211269079039999221534496697502180541686174722466474743")
+      .to_exact_text()
+  expect pow_of([2.0], [199.0]).1 == QuadDouble.from_float(two_to(199))
+}
+
+test "any word of a huge power can make it odd, or not whole" {
+  expect_exactly(pow_of([-1.0], [two_to(each(60, 1023)), each(1.0, -1.0)]), "-1")
+  expect_exactly(pow_of([each(-1.0, 1.0)], [each(two_to(60), -F64.max_value())]), "1")
+
+  minus_one = QuadDouble.from_int(-1)
+  expect minus_one.pow(sum_of<QuadDouble>([two_to(900), two_to(600), two_to(300), 3.0]))
+    == minus_one
+  expect minus_one.pow(sum_of<QuadDouble>([two_to(900), two_to(600), 3.0, 5e-324])).is_nan()
+}
+
+test "powers at the edges" {
+  expect_exactly(pow_of([each(0.0, -7.0, 5e-324, F64.max_value())], [0.0]), "1")
+  expect_exactly(pow_of([0.0], [each(2.5, 3.0, 5e-324)]), "0")
+  expect_exactly(pow_of([each(10.0, -10.0)], [each(-400.0, -F64.max_value())]), "0")
+  expect_exactly(pow_of([1e-300], [each(2.0, 200.0, 201.0, F64.max_value())]), "0")
+}
+
+test "a power that overflows or has no real answer is NaN" {
+  expect_nan(pow_of([0.0], [-1.0]))
+  expect_nan(pow_of([-4.0], [0.5]))
+  expect_nan(pow_of([-2.0], [3.0, two_to(-80)]))
+  expect_nan(pow_of([-1e-300], [1000.5]))
+  expect_nan(pow_of([each(10.0, -1e300)], [each(400.0, F64.max_value())]))
+  expect_nan(pow_of([1e300], [each(2.0, 200.0)]))
+  expect_nan(pow_of([F64.nan()], [0.0]))
+  expect_nan(pow_of([1.0], [F64.nan()]))
+}
+
+fn generic_pow<T: Real>(x: F64, y: F64) -> T { T.from_float(x).pow(T.from_float(y)) }
+
+test "a double keeps its own powers" {
+  expect generic_pow<F64>(2.0, 10.0) == 1024.0 and generic_pow<F64>(F64.nan(), 0.0) == 1.0
+  expect generic_pow<F64>(-0.0, -1.0) == -F64.infinity()
+}

@@ -1,8 +1,9 @@
 // Angles from -pi to pi, at any precision.
 
-import ./circle { quarter_turn }
+import ./circle { mark_count, quarter_turn }
 import ./real { Real }
 import ./reduction { Step, full_turn }
+import ./wide { Wide, scaled }
 
 const half_turn = 2 * quarter_turn
 
@@ -15,6 +16,44 @@ pub fn from_steps<T: Real>(steps: Step, fraction: T) -> T {
   is_past_half = steps > half_turn or (steps == half_turn and fraction.to_float() > 0.0)
   signed_steps = T.from_int(if is_past_half { steps - full_turn } else { steps }).add(fraction)
   within_pi(signed_steps.mul(T.from_float(1.0 / half_turn)).mul(T.pi))
+}
+
+// The angle from the positive x axis to a point. It's found in the first eighth of a turn, and then
+// reflected, which cancels one bit at most.
+pub fn of_point<T: Wide>(x: T, y: T) -> T {
+  (rough_x, rough_y) = (x.to_float(), y.to_float())
+  if rough_x.is_nan() or rough_y.is_nan() { return T.from_float(F64.nan()) }
+  if rough_y == 0.0 {
+    return if rough_x < 0.0 { T.pi } else { T.from_int(0) }
+  }
+
+  var angle = if rough_y.abs() <= rough_x.abs() {
+    of_gentle_slope(y.abs(), x.abs())
+  } else {
+    scaled(T.pi, -1).sub(of_gentle_slope(x.abs(), y.abs()))
+  }
+
+  if rough_x < 0.0 { angle = T.pi.sub(angle) }
+  within_pi(if rough_y < 0.0 { angle.neg() } else { angle })
+}
+
+const arctangents = circle.arctangent_table()
+
+// With a run of about 2^500 nothing overflows, and a rise only underflows if its slope is far below
+// any double.
+const run_exponent = 500
+
+// The arctangent of a slope from 0 to about 1. The point is turned back by the angle of the nearest
+// mark, which is in a table, and that leaves a slope of at most half a mark.
+fn of_gentle_slope<T: Wide>(rise: T, run: T) -> T {
+  lift = run_exponent - run.to_float().frexp().1
+  (x, y) = (scaled(run, lift), scaled(rise, lift))
+  marks = (y.to_float() / x.to_float() * mark_count).round()
+  mark = T.from_float(marks / mark_count)
+  rest = y.sub(mark.mul(x)).div(x.add(mark.mul(y)))
+
+  count = marks.to_int() else panic("the slope is from 0 to 1")
+  T.from_four(arctangents[count]).add(wide.small_arctangent(rest))
 }
 
 // Rounding can take an angle that's next to pi just past it, and then pi itself is nearer the

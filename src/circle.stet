@@ -71,6 +71,23 @@ fn fixed_sine(steps: Int) -> Integer {
   total.shr(spare_bits)
 }
 
+// Arctangents are tabled from 0 to 1, at marks that divide that into this many parts.
+pub const mark_count = 256
+
+const arctangent_bits = 320
+
+pub fn arctangent_table() -> [[F64; 4]; mark_count + 1] {
+  var table = [[0.0; 4]; mark_count + 1], angle = Integer.from_int(0)
+  for mark in 1..=mark_count {
+    // The angle between two marks has a small tangent, so its series is short.
+    denominator = mark_count * mark_count + mark * (mark - 1)
+    angle = angle.add(big_words.arctangent(mark_count, denominator, arctangent_bits))
+    table[mark] = to_words<4>(angle, arctangent_bits)
+  }
+
+  table
+}
+
 // The coefficient of x^degree in the series for the sine if that's odd, or else for the cosine.
 pub fn coefficient_words<n>(degree: Size) -> [F64; n] {
   require n >= 2

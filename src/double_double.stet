@@ -169,6 +169,13 @@ pub DoubleDouble is Real {
     (number_of(quick.0), number_of(quick.1))
   }
 
+  // The error is under 48u², for coordinates of any size.
+  fn atan2(self, x: DoubleDouble) -> DoubleDouble {
+    claim never allocates
+
+    angles.of_point(x, self)
+  }
+
   // The error is under 16u², for any angle.
   fn wrap_angle(self) -> DoubleDouble {
     claim never allocates

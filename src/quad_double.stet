@@ -164,6 +164,13 @@ pub QuadDouble is Real {
     (number_of(quick.0), number_of(quick.1))
   }
 
+  // The error is under 640u⁴, for coordinates of any size.
+  fn atan2(self, x: QuadDouble) -> QuadDouble {
+    claim never allocates
+
+    angles.of_point(x, self)
+  }
+
   // The error is under 256u⁴, for any angle.
   fn wrap_angle(self) -> QuadDouble {
     claim never allocates

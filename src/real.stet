@@ -33,6 +33,9 @@ pub trait Real: Plain + Ordered + Shown {
   sin(self) -> Self uses nothing { @sin_cos().0 }
   cos(self) -> Self uses nothing { @sin_cos().1 }
 
+  // `y.atan2(x)` is the angle of the point (x, y), from -pi to pi.
+  atan2(self, x: Self) -> Self uses nothing
+
   // The same direction, from -pi to pi. An angle that's already there is left as it is.
   wrap_angle(self) -> Self uses nothing
 }
@@ -72,6 +75,7 @@ pub F64 is Real {
   fn sin_cos(self) -> (F64, F64) { (@sin_full_range(), @cos_full_range()) }
   fn sin(self) -> F64 { @sin_full_range() }
   fn cos(self) -> F64 { @cos_full_range() }
+  fn atan2(self, x: F64) -> F64 { F64.atan2(self, x) }
 
   fn wrap_angle(self) -> F64 {
     claim never allocates

@@ -50,7 +50,8 @@ inline fn leading(words: Words) -> DoubleDouble { DoubleDouble.from_words([words
 // Up to 2^-9, the late terms are under 2^-111 of the answer, and those after them under 2^-220.
 const odd_terms = Polynomial<5, 6>.from(i => big_words.reciprocal<4>(2 * i + 3))
 
-// The hyperbolic arctangent of an x that's at most about 2^-9 in size.
+// These take an x that's at most about 2^-9 in size.
+pub fn small_arctangent<T: Wide>(x: T) -> T { odd_series(x, x.mul(x).neg()) }
 pub fn small_hyperbolic_arctangent<T: Wide>(x: T) -> T { odd_series(x, x.mul(x)) }
 
 inline fn odd_series<T: Wide>(x: T, square: T) -> T {

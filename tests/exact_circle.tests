@@ -78,3 +78,15 @@ fn series(x: Exact, first_degree: Int) -> Exact {
 
   Exact { mantissa: total, exponent: -series_bits }
 }
+
+// The angle of a point other than the origin, from a guess that's within 2^-100 of it. The guess is
+// mended by the tangent of its error, so a worse one still ends up far from where it was. It's none
+// if the guess is a right angle or more away.
+pub fn angle_near(guess: Exact, x: Exact, y: Exact) -> Exact? {
+  (sine, cosine) = sin_cos(guess)
+  along = x.mul(cosine).add(y.mul(sine))
+  across = y.mul(cosine).sub(x.mul(sine))
+  if along.mantissa.sign() <= 0 { return none }
+
+  guess.add(Exact { mantissa: nearest_quotient(across.scaled(1400), along), exponent: -1400 })
+}

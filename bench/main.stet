@@ -40,6 +40,12 @@ fn time_all<T: Real>(title: Str) {
     (sine, cosine) = a.sin_cos()
     sine.add(cosine)
   })
+
+  time<T>("exp", (a, _) => a.exp())
+  time<T>("ln", (a, _) => a.abs().ln())
+  time<T>("pow", (a, b) => a.abs().pow(b))
+  time<T>("atan2", (a, b) => a.atan2(b))
+  time<T>("wrap_angle", (a, _) => a.add(T.from_int(100)).wrap_angle())
 }
 
 fn main() {

@@ -51,6 +51,43 @@ fn check_vectors<T: Batched>() {
   }
 }
 
+const call_count = 1_000_000
+
+// Times a million calls on ordinary numbers, from 4 to 104. `error` says how far off an answer is.
+fn time_calls(
+  name: Str,
+  operation: fn(QuadDouble) -> QuadDouble,
+  error: fn(QuadDouble, QuadDouble) -> QuadDouble,
+) {
+  stride = QuadDouble.from_int(100).div(QuadDouble.from_int(call_count))
+  var x = QuadDouble.from_int(4)
+  start = Clock.monotonic()
+  for call in 0..call_count {
+    answer = operation(x)
+    if call % 100 == 0 and not (error(x, answer).abs().to_float() <= 1.0.ldexp(-185)) {
+      panic("an answer doesn't lead back to its input")
+    }
+
+    x = x.add(stride)
+  }
+
+  elapsed = Clock.monotonic() - start
+  Console.print("{call_count} calls of {name} took {elapsed}")
+
+  // A script isn't optimized, so this is over three times what a built program would take.
+  if elapsed > 20s { panic("that's too slow") }
+}
+
+fn time_powers_and_angles() {
+  (one, three) = (QuadDouble.from_int(1), QuadDouble.from_int(3))
+  third = one.div(three)
+  time_calls("exp", x => x.exp(), (x, answer) => answer.ln().sub(x))
+  time_calls("ln", x => x.ln(), (x, answer) => answer.exp().sub(x))
+  time_calls("pow", x => x.pow(third), (x, answer) => answer.pow(three).sub(x))
+  time_calls("atan2", x => one.atan2(x), (x, answer) => answer.cos().div(answer.sin()).sub(x))
+  time_calls("wrap_angle", x => x.wrap_angle(), (x, answer) => answer.sin().sub(x.sin()))
+}
+
 fn main() {
   start = Clock.monotonic()
   error = telescoping_error()
@@ -64,6 +101,7 @@ fn main() {
   third = QuadDouble.parse("0." + "3".repeat(10_000_000))
   if "{third}" != "0." + "3".repeat(63) { panic("ten million digits were misread") }
 
+  time_powers_and_angles()
   check_vectors<F64>()
   check_vectors<DoubleDouble>()
   check_vectors<QuadDouble>()

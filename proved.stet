@@ -25,6 +25,12 @@ pub fn shared_operations(short: DoubleDouble, long: QuadDouble) -> Bool {
   short.sin() < short.cos() or long.sin() < long.cos() or short.to_float() == long.to_float()
 }
 
+pub fn a_doubles_own_operations(x: F64, y: F64) -> F64 {
+  claim never allocates
+
+  Real.atan2(Real.pow(Real.exp(x), y), Real.ln(x))
+}
+
 // Unless it overflows, a sum and its error add up to exactly the true sum.
 pub proof fn two_sum_loses_nothing(a: F64, b: F64) {
   require is_ieee(), (a + b).is_finite()
@@ -175,6 +181,34 @@ pub proof fn long_product_is_within_bound(a: QuadDouble, b: QuadDouble) {
   if not a.mul(b).is_nan() {
     long_product_is_close(a.words, b.words, total(a.mul(b).words, 0))
   }
+}
+
+// The angles from -pi to pi, as a precision holds pi.
+spec fn is_within_pi<T: Real>(angle: T) -> Bool { T.pi.neg() <= angle and angle <= T.pi }
+
+// An angle that comes from a point or from wrapping is never beyond pi. Wrapping leaves any such
+// angle as it is, so doing it again changes nothing.
+pub proof fn short_angles_stay_within_pi(x: DoubleDouble, y: DoubleDouble) {
+  require is_ieee()
+  claim if y.atan2(x) returns angle { angle.is_nan() or is_within_pi(angle) }
+  claim if x.wrap_angle() returns angle { angle.is_nan() or is_within_pi(angle) }
+  claim if x.wrap_angle() returns angle {
+    identical(angle, x) or not (x.is_nan() or is_within_pi(x))
+  }
+}
+
+pub proof fn long_angles_stay_within_pi(x: QuadDouble, y: QuadDouble) {
+  require is_ieee()
+  claim if y.atan2(x) returns angle { angle.is_nan() or is_within_pi(angle) }
+  claim if x.wrap_angle() returns angle { angle.is_nan() or is_within_pi(angle) }
+  claim if x.wrap_angle() returns angle {
+    identical(angle, x) or not (x.is_nan() or is_within_pi(x))
+  }
+}
+
+pub proof fn a_wrapped_double_stays_within_pi(x: F64) {
+  claim x.wrap_angle().is_nan() or is_within_pi(x.wrap_angle())
+  claim x.wrap_angle().is_nan() or identical(x.wrap_angle().wrap_angle(), x.wrap_angle())
 }
 
 // Has Batch's claims proved for each kind of number.

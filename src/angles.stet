@@ -59,6 +59,8 @@ fn of_gentle_slope<T: Wide>(rise: T, run: T) -> T {
 // Rounding can take an angle that's next to pi just past it, and then pi itself is nearer the
 // truth.
 fn within_pi<T: Real>(angle: T) -> T {
+  claim result.to_float().is_nan() or is_wrapped(result)
+
   if is_wrapped(angle) or angle.to_float().is_nan() { return angle }
   if angle.to_float() > 0.0 { T.pi } else { T.pi.neg() }
 }

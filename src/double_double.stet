@@ -128,6 +128,7 @@ pub DoubleDouble is Real {
   // The error is under 8u².
   fn exp(self) -> DoubleDouble {
     claim never allocates
+    claim if @is_nan() or @words[0] >= 710.0 { result.is_nan() }
 
     powers.exp(self)
   }
@@ -135,6 +136,7 @@ pub DoubleDouble is Real {
   // The error is under 48u², even next to 1. The logarithm of zero or less is NaN.
   fn ln(self) -> DoubleDouble {
     claim never allocates
+    claim if @is_nan() or @words[0] <= 0.0 { result.is_nan() }
 
     powers.ln(self)
   }
@@ -142,6 +144,11 @@ pub DoubleDouble is Real {
   // The error is under 2^16 u². A power that has no real answer is NaN.
   fn pow(self, exponent: DoubleDouble) -> DoubleDouble {
     claim never allocates
+    claim if @is_nan() or exponent.is_nan() { result.is_nan() }
+    claim if @words[0] == 0.0 and exponent.words[0] < 0.0 { result.is_nan() }
+    claim if @words[0] < 0.0 and exponent.words.any(word => word.floor() != word) {
+      result.is_nan()
+    }
 
     powers.pow(self, exponent)
   }
@@ -172,6 +179,8 @@ pub DoubleDouble is Real {
   // The error is under 48u², for coordinates of any size.
   fn atan2(self, x: DoubleDouble) -> DoubleDouble {
     claim never allocates
+    claim if @is_nan() or x.is_nan() { result.is_nan() }
+    claim result.is_nan() or angles.is_wrapped(result)
 
     angles.of_point(x, self)
   }
@@ -179,6 +188,8 @@ pub DoubleDouble is Real {
   // The error is under 16u², for any angle.
   fn wrap_angle(self) -> DoubleDouble {
     claim never allocates
+    claim result.is_nan() or angles.is_wrapped(result)
+    claim if @is_nan() or angles.is_wrapped(self) { identical(result, self) }
 
     if @is_nan() or angles.is_wrapped(self) { return self }
     reduced = quick_reduction.reduce(@words)

@@ -5,7 +5,7 @@ import ./power_tables { doubling, exponentials, first_mark, ln_2, logarithms, ma
 import ./quad_words { Words }
 import ./wide { Polynomial, Wide, scaled }
 
-// Beyond these, an exponential is over the largest double, or under half of the smallest.
+// From these on, an exponential is over the largest double, or under half of the smallest.
 const greatest_exponent = 710.0
 const least_exponent = -746.0
 
@@ -17,7 +17,7 @@ const growth = Polynomial<9, 8>.from(i => power_tables.inverse_factorial(i + 1))
 pub fn exp<T: Wide>(x: T) -> T {
   rough = x.to_float()
   if rough < least_exponent { return T.from_int(0) }
-  if not (rough <= greatest_exponent) { return T.from_float(F64.nan()) }
+  if not (rough < greatest_exponent) { return T.from_float(F64.nan()) }
 
   // The product with the step's first word is exact, so all that's rounded is far smaller than x.
   steps = (rough / step[0]).round()
@@ -63,13 +63,14 @@ pub fn pow<T: Wide>(x: T, y: T) -> T {
   (base, exponent) = (x.to_float(), y.to_float())
   nan = T.from_float(F64.nan())
   if base.is_nan() or exponent.is_nan() { return nan }
+
+  parity = parity_of(y.four_words())
+  if base < 0.0 and parity is :not_whole { return nan }
   if exponent == 0.0 { return T.from_int(1) }
   if base == 0.0 {
     return if exponent > 0.0 { T.from_int(0) } else { nan }
   }
 
-  parity = parity_of(y.four_words())
-  if base < 0.0 and parity is :not_whole { return nan }
   if parity is not :not_whole and 0.0 < exponent <= most_factors {
     return by_squaring(x, exponent.to_int() else panic("the exponent is small"))
   }
@@ -84,20 +85,11 @@ pub fn pow<T: Wide>(x: T, y: T) -> T {
 
 type Parity = even | odd | not_whole
 
-// The words don't overlap, so the last one that isn't zero has the number's lowest bit.
+// The words don't overlap, so one word's fraction can't make up for another's, and at most one is
+// odd.
 fn parity_of(words: Words) -> Parity {
-  var last = 0.0
-  for word in words {
-    if word != 0.0 { last = word }
-  }
-
-  if last.floor() != last {
-    :not_whole
-  } else if (last / 2.0).floor() != last / 2.0 {
-    :odd
-  } else {
-    :even
-  }
+  if words.any(word => word.floor() != word) { return :not_whole }
+  if words.any(word => (word / 2.0).floor() != word / 2.0) { :odd } else { :even }
 }
 
 // It's exact for a whole x, while the answer is below 2^100 or 2^200. A product of whole numbers

@@ -127,6 +127,7 @@ pub QuadDouble is Real {
   // The error is under 8u⁴.
   fn exp(self) -> QuadDouble {
     claim never allocates
+    claim if is_ieee() and (@is_nan() or @words[0] >= 710.0) { result.is_nan() }
 
     powers.exp(self)
   }
@@ -134,6 +135,7 @@ pub QuadDouble is Real {
   // The error is under 640u⁴, even next to 1. The logarithm of zero or less is NaN.
   fn ln(self) -> QuadDouble {
     claim never allocates
+    claim if is_ieee() and (@is_nan() or @words[0] <= 0.0) { result.is_nan() }
 
     powers.ln(self)
   }
@@ -141,6 +143,11 @@ pub QuadDouble is Real {
   // The error is under 2^20 u⁴. A power that has no real answer is NaN.
   fn pow(self, exponent: QuadDouble) -> QuadDouble {
     claim never allocates
+    claim if is_ieee() and (@is_nan() or exponent.is_nan()) { result.is_nan() }
+    claim if is_ieee() and @words[0] == 0.0 and exponent.words[0] < 0.0 { result.is_nan() }
+    claim if is_ieee() and @words[0] < 0.0 and exponent.words.any(word => word.floor() != word) {
+      result.is_nan()
+    }
 
     powers.pow(self, exponent)
   }
@@ -167,6 +174,8 @@ pub QuadDouble is Real {
   // The error is under 640u⁴, for coordinates of any size.
   fn atan2(self, x: QuadDouble) -> QuadDouble {
     claim never allocates
+    claim if is_ieee() and (@is_nan() or x.is_nan()) { result.is_nan() }
+    claim if is_ieee() { result.is_nan() or angles.is_wrapped(result) }
 
     angles.of_point(x, self)
   }
@@ -174,6 +183,8 @@ pub QuadDouble is Real {
   // The error is under 256u⁴, for any angle.
   fn wrap_angle(self) -> QuadDouble {
     claim never allocates
+    claim result.is_nan() or angles.is_wrapped(result)
+    claim if @is_nan() or angles.is_wrapped(self) { identical(result, self) }
 
     if @is_nan() or angles.is_wrapped(self) { return self }
     reduced = quick_reduction.reduce(@words)

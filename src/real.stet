@@ -79,6 +79,9 @@ pub F64 is Real {
 
   fn wrap_angle(self) -> F64 {
     claim never allocates
+    claim result.is_nan() or F64.abs(result) <= math.pi
+    claim if F64.abs(self) <= math.pi { identical(result, self) }
+    claim if not @is_finite() { result.is_nan() }
 
     if F64.abs(self) <= math.pi { return self }
     DoubleDouble.from_float(self).wrap_angle().to_float()

@@ -21,7 +21,7 @@ fn main() {
 
 | On | Calls |
 |-|-|
-| Any `Real`: `F64`, `DoubleDouble` or `QuadDouble` | `add`, `sub`, `mul`, `div`, `neg`, `abs`, `sqrt`, `sin`, `cos`, `sin_cos`, `from_float`, `from_int`, `parse`, `to_float`, `pi`, `precision`, `==`, `<` and `"{x}"` |
+| Any `Real`: `F64`, `DoubleDouble` or `QuadDouble` | `add`, `sub`, `mul`, `div`, `neg`, `abs`, `sqrt`, `exp`, `ln`, `pow`, `sin`, `cos`, `sin_cos`, `atan2`, `wrap_angle`, `from_float`, `from_int`, `parse`, `to_float`, `pi`, `precision`, `==`, `<` and `"{x}"` |
 | `DoubleDouble` and `QuadDouble` | `words`, `from_words`, `is_nan`, `to_scientific(digits)` and `to_exact_text` |
 | `QuadDouble` | `from_double_double` and `to_double_double` |
 | `Batch<T>`, for any of the three | `of`, `filled`, `get`, `set`, `add`, `sub`, `mul`, `div` and `add_convolution` |
@@ -31,15 +31,25 @@ fn main() {
 - `"{x}"` rounds to 31 or 63 digits. To save a number and get the same words back, use `to_exact_text`.
 - Each word is the double that's nearest to what the earlier ones leave. So a word is at most half a
   unit in the last place of the one before, and equal numbers have equal words.
+- `x.pow(y)` is x to the power y. Any number to the power 0 is 1, even zero, and a negative x needs
+  a y that's exactly whole. A whole x to a positive whole y is exact if the answer's size is below
+  2^100 for a double-double, or 2^200 for a quad-double.
+- `y.atan2(x)` is the angle of the point (x, y), from `-pi` to `pi`. The negative x axis gives `pi`,
+  and the origin 0.
+- `wrap_angle` leaves an angle from `-pi` to `pi` as it is. From any other, it takes away the whole
+  turns that leave it nearest zero. Those are true turns, so `pi + pi` doesn't quite wrap to zero.
+- An `F64` keeps a double's own `exp`, `ln`, `pow` and `atan2`, with their infinities and signed
+  zeros. Its `wrap_angle` is within 2^-50, and gives NaN for an infinity.
 - A `Batch` holds eight numbers and works on them at once, which is several times faster. Each gets
   the answer that it would alone. Generic code asks for `T: Batched` in place of `T: Real`.
   `total.add_convolution(a, b)` adds the first of `a` times the last of `b`, and so on through `a`,
   as in a product of power series.
 
 ## Error and speed
-The bounds are relative to the true answer. They hold when nearly equal values cancel, and for an
-angle of any size, even next to a multiple of pi. The times are from bench/main.stet, on one core of
-a Xeon with fused multiply-add.
+The bounds are relative to the true answer. They hold when nearly equal values cancel, for a
+logarithm next to 1, for a huge power, and for an angle of any size, even next to a multiple of pi.
+The times are from bench/main.stet, on one core of a Xeon with fused multiply-add. Those from `exp`
+to `wrap_angle` are from one that's about a fifth slower.
 
 | | Double-double | | Quad-double | |
 |-|-|-:|-|-:|
@@ -48,6 +58,11 @@ a Xeon with fused multiply-add.
 | `div` | 2^-102 | 3 ns | 2^-203 | 20 ns |
 | `sqrt` | 2^-103 | 5 ns | 2^-204 | 19 ns |
 | `sin`, `cos`, `sin_cos` | 2^-101 | 150 ns | 2^-203 | 430 ns |
+| `exp` | 2^-100 | 170 ns | 2^-202 | 540 ns |
+| `ln` | 2^-100 | 190 ns | 2^-202 | 500 ns |
+| `pow` | 2^-90 | 400 ns | 2^-192 | 1,100 ns |
+| `atan2` | 2^-100 | 210 ns | 2^-202 | 520 ns |
+| `wrap_angle` | 2^-100 | 35 ns | 2^-202 | 130 ns |
 | `parse` | 2^-106 | | 2^-212 | |
 
 bench/load.stet times a whole mix of work. There, printing a number exactly and reading it back takes
@@ -55,11 +70,14 @@ about 0.3 µs for a double-double, and 0.5 µs for a quad-double.
 
 ## Out of range
 The range is that of a double.
-- An overflow, a division by zero or the root of a negative number gives NaN, and so does any
-  operation on a NaN, so one `is_nan()` at the end is enough. There are no infinities. An answer
-  above 2^1023, which is half the largest double, may already count as an overflow.
+- An overflow gives NaN. There are no infinities. An answer above 2^1023, which is half the largest
+  double, may already count as an overflow.
+- A question with no real answer gives NaN too: a division by zero, the root of a negative number,
+  the logarithm of zero or less, zero to a negative power, or a negative number to a power that isn't
+  whole.
+- So does any operation on a NaN, even NaN to the power 0, so one `is_nan()` at the end is enough.
 - Underflow is gradual, and adds at most 2^-1070 to an error. That starts to cost digits below about
-  1e-290 for a double-double, and 1e-258 for a quad-double.
+  1e-290 for a double-double, and 1e-258 for a quad-double. An answer that's far too small is 0.
 - `parse` fails with `:malformed` or `:too_large`.
 
 ## The triple pendulum
@@ -101,22 +119,32 @@ the code in src/, and their reasons are in proofs/.
   isn't NaN.
 - At both sizes, a division by zero or the root of a negative number gives NaN. So do the four
   operations, square root, `neg`, `abs` and `sin_cos`, if they're given a NaN.
+- At both sizes, these give NaN too: the exponential of 710 or more, the logarithm of zero or less,
+  zero to a negative power, and a negative number to a power that isn't whole. So do `exp`, `ln`,
+  `pow`, `atan2` and `wrap_angle`, if they're given a NaN.
+- At both sizes, an angle from `atan2` or `wrap_angle` is either NaN or from `-pi` to `pi`, and
+  `wrap_angle` gives any such angle back unchanged. A double's `wrap_angle` does the same. It's only
+  tested that numbers don't give NaN, and that a double's own `atan2` stays within pi.
 - In a batch of any of the three types, each lane gets the same words from the four operations and
   the convolution as it would alone, or both get NaN. That these never panic is only tested.
-- The four operations, square root, sine and cosine never allocate. Nor do a batch's four operations
-  and its convolution, or `two_sum` and `two_product`. Printing does allocate.
+- The four operations, square root, sine, cosine, `exp`, `ln`, `pow`, `atan2` and `wrap_angle` never
+  allocate. Nor do a batch's four operations and its convolution, or `two_sum` and `two_product`.
+  Printing does allocate.
 
-**Checked on every call:** `parse`, the sine and the cosine would panic rather than return words
-that overlap. It's only tested that they never do.
+**Checked on every call:** `parse`, the sine, the cosine, `exp`, `ln`, `pow`, `atan2` and
+`wrap_angle` would panic rather than return words that overlap. It's only tested that they never
+panic.
 
 **Only tested,** against exact big-integer arithmetic, on inputs that tie, cancel, underflow and
 overflow:
 - The bounds on division, square root, sine and cosine, which come from error analysis by hand. So
   do the ordered sums that they use, in `settled` and in quick_trig.stet.
+- The bounds on `exp`, `ln`, `pow`, `atan2` and `wrap_angle`, which are by hand too, and the answers
+  that they give exactly.
 - The reduction of an angle. Its quick way's error is measured against its margin. Its slow way
   takes more digits if it needs them, so it doesn't matter how near an angle is to a multiple of
   pi/2.
-- That a quotient that overflows is NaN.
+- That a quotient or a power that overflows is NaN, and an exponential that overflows below 710.
 - Decimal conversion, the values that `neg`, `abs` and the other conversions give, and `==` and `<`.
 
 **Only tested,** against the plain versions in tests/plain and examples/pendulum/plain.tests: that

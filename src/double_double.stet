@@ -259,7 +259,7 @@ pub fn DoubleDouble.to_scientific(self, digits: DigitCount) -> Text {
 // Every digit of the number, so that `parse` gives the same words back. Save a number this way.
 pub fn DoubleDouble.to_exact_text(self) -> Text { printing.exact(@words) }
 
-// Whether this came from an overflow, a division by zero or the root of a negative number.
+// Whether this came from an overflow, or from a question with no real answer.
 pub fn DoubleDouble.is_nan(self) -> Bool { @words[0].is_nan() }
 
 const step = circle.step_words<2>()

@@ -284,7 +284,7 @@ pub fn QuadDouble.to_scientific(self, digits: DigitCount) -> Text {
 // Every digit of the number, so that `parse` gives the same words back. Save a number this way.
 pub fn QuadDouble.to_exact_text(self) -> Text { printing.exact(@words) }
 
-// Whether this came from an overflow, a division by zero or the root of a negative number.
+// Whether this came from an overflow, or from a question with no real answer.
 pub fn QuadDouble.is_nan(self) -> Bool { @words[0].is_nan() }
 
 fn tiny_quotient(a: QuadDouble, b: QuadDouble) -> QuadDouble {

@@ -131,16 +131,15 @@ the code in src/, and their reasons are in proofs/.
   allocate. Nor do a batch's four operations and its convolution, or `two_sum` and `two_product`.
   Printing does allocate.
 
-**Checked on every call:** `parse`, the sine, the cosine, `exp`, `ln`, `pow`, `atan2` and
-`wrap_angle` would panic rather than return words that overlap. It's only tested that they never
-panic.
+**Checked on every call:** `parse`, the sine, the cosine and `wrap_angle` would panic rather than
+return words that overlap. It's only tested that they never do.
 
 **Only tested,** against exact big-integer arithmetic, on inputs that tie, cancel, underflow and
 overflow:
 - The bounds on division, square root, sine and cosine, which come from error analysis by hand. So
   do the ordered sums that they use, in `settled` and in quick_trig.stet.
-- The bounds on `exp`, `ln`, `pow`, `atan2` and `wrap_angle`, which are by hand too, and the answers
-  that they give exactly.
+- The bounds on `exp`, `ln`, `pow`, `atan2` and `wrap_angle`, which are by hand too. Also the
+  answers that they give exactly, and that they never panic.
 - The reduction of an angle. Its quick way's error is measured against its margin. Its slow way
   takes more digits if it needs them, so it doesn't matter how near an angle is to a multiple of
   pi/2.

@@ -1,7 +1,12 @@
 # Notes
 
 ## Open questions about the spec
-None.
+1. Is it right that a NaN wins in `smaller`, `larger`, `limit` and `sign`? By the words of their
+   ticket, the larger of 3 and NaN is 3, a NaN limit limits nothing, and the sign of NaN is 0. That
+   breaks rule 4, and a step whose error had overflowed would be accepted. So at double-double and
+   quad-double, each gives back the NaN that it was given.
+2. Should a plain double do the same? Rule 4 doesn't cover it, so it follows the ticket's words, and
+   loses the NaN in those three cases. So a generic routine differs by precision there.
 
 ## Rules that must always hold
 1. The basic sum and product lose nothing: barring overflow and underflow, the result plus its error
@@ -17,6 +22,8 @@ None.
 7. A number in a batch gets the same answers as it would alone.
 8. An angle that comes from a point or from wrapping is never beyond pi either way, as its precision
    holds pi, and wrapping it again changes nothing.
+9. The smaller, the larger and the limited number are each one of the numbers that I gave, with the
+   very same words. None of those allocates, and nor does the sign.
 
 ## Other rules
 - `parse` takes an optional sign, digits with an optional point, and an optional exponent, at any
@@ -35,6 +42,11 @@ None.
 - A whole number to a positive whole power is exact below 2^100, or 2^200 for a quad-double.
 - The negative x axis has the angle pi, whatever its zero's sign. The origin has the angle 0.
 - Wrapping leaves an angle from -pi to pi as it is. From any other, it takes away true turns.
+- The smaller of two numbers is the second if that's less than the first, and otherwise the first.
+  The larger is the second if that's greater. Every word counts, and a double's two zeros are equal.
+- A number that's below both its limits gives the lower, and one that's above both gives the upper.
+  Any other comes back as it is. The limits may come in either order. Of equal ones, the first counts.
+- The sign is 1 for a positive number, -1 for a negative one, and a positive 0 for either zero.
 - `two_product` is exact down to a product of 2^-968. `two_sum` is exact whenever its sum is finite.
 - A batch's lanes are numbered 0 to 7. `Batch.of` fills those that it isn't given with zero, and
   panics if it's given more than eight numbers. `add_convolution` panics if `a` is longer than `b`.

@@ -38,7 +38,18 @@ pub trait Real: Plain + Ordered + Shown {
 
   // The same direction, from -pi to pi. An angle that's already there is left as it is.
   wrap_angle(self) -> Self uses nothing
+
+  // One of the two numbers, and of equal ones the first. A NaN wins, so that it's never lost.
+  inline smaller(self, other: Self) -> Self uses nothing {
+    if other < self or is_nan(other) { other } else { self }
+  }
+
+  inline larger(self, other: Self) -> Self uses nothing {
+    if other > self or is_nan(other) { other } else { self }
+  }
 }
+
+inline fn is_nan<T: Real>(x: T) -> Bool { x.to_float().is_nan() }
 
 // These are a double's ordinary operations, so they overflow to an infinity.
 pub F64 is Real {
@@ -85,5 +96,14 @@ pub F64 is Real {
 
     if F64.abs(self) <= math.pi { return self }
     DoubleDouble.from_float(self).wrap_angle().to_float()
+  }
+
+  // These only compare, so a double's NaN doesn't win. It's neither less nor greater than a number.
+  fn smaller(self, other: F64) -> F64 {
+    if other < self { other } else { self }
+  }
+
+  fn larger(self, other: F64) -> F64 {
+    if other > self { other } else { self }
   }
 }

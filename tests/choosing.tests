@@ -1,0 +1,128 @@
+// Smaller, larger, limit and sign. The true answers come from comparing exact values.
+
+import multidouble { Real }
+import random { Rng }
+import ../src/double_double { DoubleDouble }
+import ../src/quad_double { QuadDouble }
+import ./cases { sum_of, two_to }
+import ./exact { Exact }
+import ./samples { any_exponent, falling_floats, nearby_floats, sometimes_short }
+
+// Lets a check be written once for the three precisions.
+trait Worded: Real { word_list(self) -> List<F64> uses nothing }
+
+F64 is Worded {
+  fn word_list(self) -> List<F64> { [self] }
+}
+
+DoubleDouble is Worded {
+  fn word_list(self) -> List<F64> { @words.list() }
+}
+
+QuadDouble is Worded {
+  fn word_list(self) -> List<F64> { @words.list() }
+}
+
+// `==` would take one zero for the other.
+fn has_same_words<T: Worded>(a: T, b: T) -> Bool {
+  a.word_list().map(word => word.bits()) == b.word_list().map(word => word.bits())
+}
+
+fn is_below<T: Worded>(a: T, b: T) -> Bool {
+  Exact.sum_of(a.word_list()).compare(Exact.sum_of(b.word_list())) < 0
+}
+
+// Numbers of any size that often share their first few words. Two differ only in their zeros'
+// signs.
+fn close_numbers(edit rng: Rng) -> List<QuadDouble> {
+  floats = falling_floats<4>(edit rng, any_exponent(edit rng))
+  x = QuadDouble.from_words(sometimes_short(edit rng, floats))
+  var twin = copy x.words
+  for edit word in twin {
+    if word == 0.0 { word = -word }
+  }
+
+  [
+    x,
+    x.neg(),
+    QuadDouble.from_words(twin),
+    QuadDouble.from_words(nearby_floats(edit rng, x.words)),
+    QuadDouble.from_words(nearby_floats(edit rng, x.words)),
+  ]
+}
+
+fn check_choices<T: Worded>(numbers: [T]) {
+  for a in numbers {
+    for b in numbers {
+      expect has_same_words(a.smaller(b), if is_below(b, a) { b } else { a })
+      expect has_same_words(a.larger(b), if is_below(a, b) { b } else { a })
+    }
+  }
+}
+
+test "each choice agrees with exact comparison, and keeps its words" (seed: Int) {
+  var rng = random.new(seed)
+  numbers = close_numbers(edit rng)
+  check_choices(numbers)
+  check_choices(numbers.map(x => x.to_double_double()))
+  check_choices(numbers.map(x => x.to_float()))
+}
+
+fn expect_order<T: Worded>(low: T, high: T) {
+  expect has_same_words(low.smaller(high), low) and has_same_words(high.smaller(low), low)
+  expect has_same_words(low.larger(high), high) and has_same_words(high.larger(low), high)
+}
+
+fn check_worked_pairs<T: Worded>() {
+  expect_order(T.from_int(-5), T.from_int(3))
+  expect_order(T.from_int(2), T.from_int(2))
+  expect_order(T.from_int(1), sum_of<T>([1.0, two_to(-300)]))
+  expect_order(sum_of<T>([-1.0, -two_to(-300)]), T.from_int(-1))
+}
+
+test "worked cases of the smaller and the larger" {
+  check_worked_pairs<DoubleDouble>()
+  check_worked_pairs<QuadDouble>()
+}
+
+test "a quad-double's last word decides" {
+  words = [1.0, two_to(-100), two_to(-200), -two_to(-300)]
+  low = QuadDouble.from_words(words)
+  high = QuadDouble.from_words([1.0, two_to(-100), two_to(-200), two_to(-300)])
+  expect high.smaller(low).words == words
+  expect_order(low, high)
+}
+
+test "a double's infinities compare as usual, and of its two zeros the first is chosen" {
+  expect_order(-F64.infinity(), 3.0)
+  expect_order(3.0, F64.infinity())
+  zero = each(0.0, -0.0)
+  expect has_same_words(Real.smaller(zero, -zero), zero)
+  expect has_same_words(Real.larger(zero, -zero), zero)
+}
+
+// An overflow, and two questions with no real answer.
+fn nans<T: Real>() -> [T; 3] {
+  huge = T.from_float(1e300)
+  [huge.mul(huge), T.from_int(1).div(T.from_int(0)), T.from_int(-1).sqrt()]
+}
+
+fn check_nan_wins<T: Worded>(x: T) {
+  for nan in nans<T>() {
+    for answer in [x.smaller(nan), nan.smaller(x), x.larger(nan), nan.larger(x)] {
+      expect answer.to_float().is_nan() and has_same_words(answer, nan)
+    }
+  }
+}
+
+test "a wide number's NaN is never lost, wherever it's given" {
+  x = each(-1e300, 0.0, 3.0)
+  check_nan_wins(DoubleDouble.from_float(x))
+  check_nan_wins(QuadDouble.from_float(x))
+}
+
+test "a double's NaN is neither less nor greater than a number" {
+  nan = F64.nan()
+  expect Real.smaller(3.0, nan) == 3.0 and Real.smaller(nan, 3.0).is_nan()
+  expect Real.larger(3.0, nan) == 3.0 and Real.larger(nan, 3.0).is_nan()
+}

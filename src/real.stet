@@ -47,6 +47,11 @@ pub trait Real: Plain + Ordered + Shown {
   inline larger(self, other: Self) -> Self uses nothing {
     if other > self or is_nan(other) { other } else { self }
   }
+
+  // This number, or the nearer limit if it's beyond both. The limits may come in either order.
+  inline limit(self, first: Self, second: Self) -> Self uses nothing {
+    @larger(first.smaller(second)).smaller(first.larger(second))
+  }
 }
 
 inline fn is_nan<T: Real>(x: T) -> Bool { x.to_float().is_nan() }
@@ -105,5 +110,11 @@ pub F64 is Real {
 
   fn larger(self, other: F64) -> F64 {
     if other > self { other } else { self }
+  }
+
+  fn limit(self, first: F64, second: F64) -> F64 {
+    if self < first and self < second { return first.smaller(second) }
+    if self > first and self > second { return first.larger(second) }
+    self
   }
 }

@@ -51,11 +51,20 @@ fn close_numbers(edit rng: Rng) -> List<QuadDouble> {
   ]
 }
 
+fn plain_limit<T: Worded>(x: T, first: T, second: T) -> T {
+  lower = if is_below(second, first) { second } else { first }
+  upper = if is_below(first, second) { second } else { first }
+  if is_below(x, first) and is_below(x, second) { return lower }
+  if is_below(first, x) and is_below(second, x) { return upper }
+  x
+}
+
 fn check_choices<T: Worded>(numbers: [T]) {
   for a in numbers {
     for b in numbers {
       expect has_same_words(a.smaller(b), if is_below(b, a) { b } else { a })
       expect has_same_words(a.larger(b), if is_below(a, b) { b } else { a })
+      for x in numbers { expect has_same_words(x.limit(a, b), plain_limit(x, a, b)) }
     }
   }
 }
@@ -101,6 +110,40 @@ test "a double's infinities compare as usual, and of its two zeros the first is 
   expect has_same_words(Real.larger(zero, -zero), zero)
 }
 
+fn expect_limited<T: Worded>(x: T, limits: (T, T), answer: T) {
+  expect has_same_words(x.limit(limits.0, limits.1), answer)
+  expect has_same_words(x.limit(limits.1, limits.0), answer)
+}
+
+fn check_worked_limits<T: Worded>() {
+  steps = (T.parse("0.001"), T.parse("0.25"))
+  for x in [T.parse("0.5"), T.parse("0.25")] { expect_limited(x, steps, T.from_float(0.25)) }
+  for x in [T.parse("0.0001"), T.from_int(-3)] { expect_limited(x, steps, T.parse("0.001")) }
+  expect_limited(T.parse("0.1"), steps, T.parse("0.1"))
+
+  ones = (T.from_int(-1), T.from_int(1))
+  just_inside = sum_of<T>([1.0, -two_to(-300)])
+  expect_limited(sum_of<T>([1.0, two_to(-300)]), ones, T.from_int(1))
+  expect_limited(sum_of<T>([-1.0, -two_to(-300)]), ones, T.from_int(-1))
+  expect_limited(just_inside, ones, just_inside)
+
+  two = T.from_int(2)
+  for n in [-7, 2, 7] { expect_limited(T.from_int(n), (two, two), two) }
+}
+
+test "worked cases of limits, in either order" {
+  check_worked_limits<DoubleDouble>()
+  check_worked_limits<QuadDouble>()
+}
+
+test "a double may be limited by an infinity, or by either zero" {
+  expect_limited(12.0, (F64.infinity(), 20.0), 20.0)
+  expect_limited(-F64.infinity(), (1.0, 20.0), 1.0)
+  zero = each(0.0, -0.0)
+  expect_limited(zero, (-zero, each(-1.0, -zero, 1.0)), zero)
+  expect has_same_words(Real.limit(each(-1.0, 1.0), zero, -zero), zero)
+}
+
 // An overflow, and two questions with no real answer.
 fn nans<T: Real>() -> [T; 3] {
   huge = T.from_float(1e300)
@@ -112,6 +155,9 @@ fn check_nan_wins<T: Worded>(x: T) {
     for answer in [x.smaller(nan), nan.smaller(x), x.larger(nan), nan.larger(x)] {
       expect answer.to_float().is_nan() and has_same_words(answer, nan)
     }
+
+    expect_limited(nan, (x, T.from_int(1)), nan)
+    expect_limited(x, (nan, T.from_int(1)), nan)
   }
 }
 
@@ -125,4 +171,6 @@ test "a double's NaN is neither less nor greater than a number" {
   nan = F64.nan()
   expect Real.smaller(3.0, nan) == 3.0 and Real.smaller(nan, 3.0).is_nan()
   expect Real.larger(3.0, nan) == 3.0 and Real.larger(nan, 3.0).is_nan()
+  expect_limited(nan, (1.0, 2.0), nan)
+  expect_limited(3.0, (nan, each(1.0, 5.0)), 3.0)
 }

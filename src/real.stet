@@ -52,6 +52,11 @@ pub trait Real: Plain + Ordered + Shown {
   inline limit(self, first: Self, second: Self) -> Self uses nothing {
     @larger(first.smaller(second)).smaller(first.larger(second))
   }
+
+  // 1, -1 or a positive 0, and NaN for a NaN. A number has the sign of its first word.
+  inline sign(self) -> Self uses nothing {
+    if is_nan(self) { self } else { Self.from_float(Real.sign(@to_float())) }
+  }
 }
 
 inline fn is_nan<T: Real>(x: T) -> Bool { x.to_float().is_nan() }
@@ -116,5 +121,10 @@ pub F64 is Real {
     if self < first and self < second { return first.smaller(second) }
     if self > first and self > second { return first.larger(second) }
     self
+  }
+
+  // A double's own `sign` would keep a negative zero, so call this one as `Real.sign(x)`.
+  fn sign(self) -> F64 {
+    if self > 0.0 { 1.0 } else if self < 0.0 { -1.0 } else { 0.0 }
   }
 }

@@ -59,8 +59,16 @@ fn plain_limit<T: Worded>(x: T, first: T, second: T) -> T {
   x
 }
 
+// Any zero among the answer's words has to be positive.
+fn expect_sign<T: Worded>(x: T, sign: Int) {
+  for i, word in x.sign().word_list() {
+    expect word.bits() == if i == 0 { F64(sign).bits() } else { 0 }
+  }
+}
+
 fn check_choices<T: Worded>(numbers: [T]) {
   for a in numbers {
+    expect_sign(a, Exact.sum_of(a.word_list()).compare(Exact.whole(0)))
     for b in numbers {
       expect has_same_words(a.smaller(b), if is_below(b, a) { b } else { a })
       expect has_same_words(a.larger(b), if is_below(a, b) { b } else { a })
@@ -144,6 +152,27 @@ test "a double may be limited by an infinity, or by either zero" {
   expect has_same_words(Real.limit(each(-1.0, 1.0), zero, -zero), zero)
 }
 
+fn check_worked_signs<T: Worded>() {
+  expect_sign(T.from_float(two_to(-1074)), 1)
+  expect_sign(sum_of<T>([1.0, -two_to(-300)]), 1)
+  expect_sign(T.from_float(-two_to(1000)), -1)
+  expect_sign(T.from_int(0), 0)
+  expect_sign(T.from_int(0).neg(), 0)
+}
+
+test "worked cases of the sign" {
+  check_worked_signs<F64>()
+  check_worked_signs<DoubleDouble>()
+  check_worked_signs<QuadDouble>()
+  expect_sign(-F64.infinity(), -1)
+  expect_sign(F64.infinity(), 1)
+}
+
+test "importing Real leaves a double's own sign as it was" {
+  zero: F64 = -0.0
+  expect has_same_words(zero.sign(), zero) and has_same_words(Real.sign(zero), 0.0)
+}
+
 // An overflow, and two questions with no real answer.
 fn nans<T: Real>() -> [T; 3] {
   huge = T.from_float(1e300)
@@ -152,7 +181,7 @@ fn nans<T: Real>() -> [T; 3] {
 
 fn check_nan_wins<T: Worded>(x: T) {
   for nan in nans<T>() {
-    for answer in [x.smaller(nan), nan.smaller(x), x.larger(nan), nan.larger(x)] {
+    for answer in [x.smaller(nan), nan.smaller(x), x.larger(nan), nan.larger(x), nan.sign()] {
       expect answer.to_float().is_nan() and has_same_words(answer, nan)
     }
 
@@ -173,4 +202,5 @@ test "a double's NaN is neither less nor greater than a number" {
   expect Real.larger(3.0, nan) == 3.0 and Real.larger(nan, 3.0).is_nan()
   expect_limited(nan, (1.0, 2.0), nan)
   expect_limited(3.0, (nan, each(1.0, 5.0)), 3.0)
+  expect_sign(nan, 0)
 }

@@ -46,6 +46,10 @@ fn time_all<T: Real>(title: Str) {
   time<T>("pow", (a, b) => a.abs().pow(b))
   time<T>("atan2", (a, b) => a.atan2(b))
   time<T>("wrap_angle", (a, _) => a.add(T.from_int(100)).wrap_angle())
+  time<T>("smaller", (a, b) => a.smaller(b))
+  time<T>("larger", (a, b) => a.larger(b))
+  time<T>("limit", (a, b) => a.limit(b, T.from_int(1)))
+  time<T>("sign", (a, _) => a.sign())
 }
 
 fn main() {

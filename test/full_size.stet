@@ -88,6 +88,24 @@ fn time_powers_and_angles() {
   time_calls("wrap_angle", x => x.wrap_angle(), (x, answer) => answer.sin().sub(x.sin()))
 }
 
+// Makes a million of each choice, among numbers so near 1 that only a low word tells them apart.
+fn check_choices<T: Real>() {
+  for n in -call_count / 2..call_count / 2 {
+    (x, mirror) = (near_one<T>(n), near_one<T>(-n))
+    if x.smaller(mirror) != near_one<T>(-n.abs()) or x.larger(mirror) != near_one<T>(n.abs()) {
+      panic("the wrong number was chosen")
+    }
+
+    if x.limit(near_one<T>(1000), near_one<T>(-1000)) != near_one<T>(n.clamp(-1000, 1000)) {
+      panic("a number was limited wrongly")
+    }
+
+    if x.sub(mirror).sign() != T.from_int(n.sign()) { panic("a sign is wrong") }
+  }
+}
+
+fn near_one<T: Real>(n: Int) -> T { T.from_int(1).add(T.from_float(F64(n).ldexp(-300))) }
+
 fn main() {
   start = Clock.monotonic()
   error = telescoping_error()
@@ -102,6 +120,8 @@ fn main() {
   if "{third}" != "0." + "3".repeat(63) { panic("ten million digits were misread") }
 
   time_powers_and_angles()
+  check_choices<DoubleDouble>()
+  check_choices<QuadDouble>()
   check_vectors<F64>()
   check_vectors<DoubleDouble>()
   check_vectors<QuadDouble>()

@@ -211,6 +211,38 @@ pub proof fn a_wrapped_double_stays_within_pi(x: F64) {
   claim x.wrap_angle().is_nan() or identical(x.wrap_angle().wrap_angle(), x.wrap_angle())
 }
 
+// Has the claims of `choose` proved for each kind of number.
+pub fn choices(doubles: [F64; 3], short: [DoubleDouble; 3], long: [QuadDouble; 3]) {
+  _ = choose(doubles[0], doubles[1], doubles[2])
+  _ = choose(short[0], short[1], short[2])
+  _ = choose(long[0], long[1], long[2])
+}
+
+// The smaller, the larger and the limited number are each one of those that were given.
+fn choose<T: Real>(x: T, a: T, b: T) -> (T, T, T, T) {
+  claim never allocates
+  claim identical(result.0, a) or identical(result.0, b)
+  claim identical(result.1, a) or identical(result.1, b)
+  claim identical(result.2, x) or identical(result.2, a) or identical(result.2, b)
+
+  (a.smaller(b), a.larger(b), x.limit(a, b), x.sign())
+}
+
+// They and the sign give NaN just when they're given one, so an overflow can't be lost in them.
+pub proof fn short_choices_keep_nan(x: DoubleDouble, a: DoubleDouble, b: DoubleDouble) {
+  claim a.smaller(b).is_nan() == (a.is_nan() or b.is_nan())
+  claim a.larger(b).is_nan() == (a.is_nan() or b.is_nan())
+  claim x.limit(a, b).is_nan() == (x.is_nan() or a.is_nan() or b.is_nan())
+  claim x.sign().is_nan() == x.is_nan()
+}
+
+pub proof fn long_choices_keep_nan(x: QuadDouble, a: QuadDouble, b: QuadDouble) {
+  claim a.smaller(b).is_nan() == (a.is_nan() or b.is_nan())
+  claim a.larger(b).is_nan() == (a.is_nan() or b.is_nan())
+  claim x.limit(a, b).is_nan() == (x.is_nan() or a.is_nan() or b.is_nan())
+  claim x.sign().is_nan() == x.is_nan()
+}
+
 // Has Batch's claims proved for each kind of number.
 pub fn batches(doubles: Batch<F64>, short: Batch<DoubleDouble>, long: Batch<QuadDouble>) {
   use_batch(doubles)

@@ -4,6 +4,7 @@
 
 import ./multidouble { Batch, Batched, DoubleDouble, QuadDouble, Real, two_product, two_sum }
 import ./src/double_words
+import ./proofs/comparing { four_words_compare, two_words_compare, word_has_sign }
 import ./proofs/form_tests { either_sign_is_normal, either_test_is_sound, short_test_is_right }
 import ./proofs/ieee { compares, is_ieee, signs, true_product, units, value }
 import ./proofs/long_product { long_product_is_close }
@@ -241,6 +242,80 @@ pub proof fn long_choices_keep_nan(x: QuadDouble, a: QuadDouble, b: QuadDouble) 
   claim a.larger(b).is_nan() == (a.is_nan() or b.is_nan())
   claim x.limit(a, b).is_nan() == (x.is_nan() or a.is_nan() or b.is_nan())
   claim x.sign().is_nan() == x.is_nan()
+}
+
+// Every word counts when two numbers are compared.
+pub proof fn short_order_is_exact(a: DoubleDouble, b: DoubleDouble) {
+  require is_ieee(), not a.is_nan(), not b.is_nan()
+
+  spec (x, y) = (total(a.words, 0), total(b.words, 0))
+  claim (a < b) == (x < y) and (a > b) == (x > y)
+
+  short_words_never_overlap(a)
+  short_words_never_overlap(b)
+  two_words_compare(a.words, b.words)
+  two_words_compare(b.words, a.words)
+}
+
+pub proof fn long_order_is_exact(a: QuadDouble, b: QuadDouble) {
+  require is_ieee(), not a.is_nan(), not b.is_nan()
+
+  spec (x, y) = (total(a.words, 0), total(b.words, 0))
+  claim (a < b) == (x < y) and (a > b) == (x > y)
+
+  long_words_never_overlap(a)
+  long_words_never_overlap(b)
+  four_words_compare(a.words, b.words)
+  four_words_compare(b.words, a.words)
+}
+
+spec fn sign_of(n: Int) -> F64 {
+  if n > 0 { 1.0 } else if n < 0 { -1.0 } else { 0.0 }
+}
+
+// So the four go by the numbers' exact values.
+pub proof fn short_choices_are_exact(x: DoubleDouble, a: DoubleDouble, b: DoubleDouble) {
+  require is_ieee(), not x.is_nan(), not a.is_nan(), not b.is_nan()
+
+  spec (exact, first, second) = (total(x.words, 0), total(a.words, 0), total(b.words, 0))
+  spec (low, high) = (min(first, second), max(first, second))
+  claim total(a.smaller(b).words, 0) == low and total(a.larger(b).words, 0) == high
+  claim if first == second { identical(a.smaller(b), a) and identical(a.larger(b), a) }
+  claim if exact < low { total(x.limit(a, b).words, 0) == low }
+  claim if exact > high { total(x.limit(a, b).words, 0) == high }
+  claim if low <= exact <= high { identical(x.limit(a, b), x) }
+  claim identical(x.sign().words, [sign_of(exact), 0.0])
+
+  short_order_is_exact(a, b)
+  short_order_is_exact(x, a)
+  short_order_is_exact(x, b)
+  short_words_never_overlap(x)
+  word_has_sign(x.words, 0)
+  prove identical(DoubleDouble.from_float(-1.0).words, [-1.0, 0.0])
+  prove identical(DoubleDouble.from_float(0.0).words, [0.0, 0.0])
+  prove identical(DoubleDouble.from_float(1.0).words, [1.0, 0.0])
+}
+
+pub proof fn long_choices_are_exact(x: QuadDouble, a: QuadDouble, b: QuadDouble) {
+  require is_ieee(), not x.is_nan(), not a.is_nan(), not b.is_nan()
+
+  spec (exact, first, second) = (total(x.words, 0), total(a.words, 0), total(b.words, 0))
+  spec (low, high) = (min(first, second), max(first, second))
+  claim total(a.smaller(b).words, 0) == low and total(a.larger(b).words, 0) == high
+  claim if first == second { identical(a.smaller(b), a) and identical(a.larger(b), a) }
+  claim if exact < low { total(x.limit(a, b).words, 0) == low }
+  claim if exact > high { total(x.limit(a, b).words, 0) == high }
+  claim if low <= exact <= high { identical(x.limit(a, b), x) }
+  claim identical(x.sign().words, [sign_of(exact), 0.0, 0.0, 0.0])
+
+  long_order_is_exact(a, b)
+  long_order_is_exact(x, a)
+  long_order_is_exact(x, b)
+  long_words_never_overlap(x)
+  word_has_sign(x.words, 0)
+  prove identical(QuadDouble.from_float(-1.0).words, [-1.0, 0.0, 0.0, 0.0])
+  prove identical(QuadDouble.from_float(0.0).words, [0.0, 0.0, 0.0, 0.0])
+  prove identical(QuadDouble.from_float(1.0).words, [1.0, 0.0, 0.0, 0.0])
 }
 
 // Has Batch's claims proved for each kind of number.

@@ -252,9 +252,9 @@ pub proof fn short_order_is_exact(a: DoubleDouble, b: DoubleDouble) {
   claim (a < b) == (x < y) and (a > b) == (x > y)
 
   short_words_never_overlap(a)
-  short_words_never_overlap(b)
+  short_words_never_overlap(b)  // Both have to be in normal form.
   two_words_compare(a.words, b.words)
-  two_words_compare(b.words, a.words)
+  two_words_compare(b.words, a.words)  // This is for `>`.
 }
 
 pub proof fn long_order_is_exact(a: QuadDouble, b: QuadDouble) {
@@ -264,9 +264,9 @@ pub proof fn long_order_is_exact(a: QuadDouble, b: QuadDouble) {
   claim (a < b) == (x < y) and (a > b) == (x > y)
 
   long_words_never_overlap(a)
-  long_words_never_overlap(b)
+  long_words_never_overlap(b)  // Both have to be in normal form.
   four_words_compare(a.words, b.words)
-  four_words_compare(b.words, a.words)
+  four_words_compare(b.words, a.words)  // This is for `>`.
 }
 
 spec fn sign_of(n: Int) -> F64 {
@@ -286,9 +286,9 @@ pub proof fn short_choices_are_exact(x: DoubleDouble, a: DoubleDouble, b: Double
   claim if low <= exact <= high { identical(x.limit(a, b), x) }
   claim identical(x.sign().words, [sign_of(exact), 0.0])
 
-  short_order_is_exact(a, b)
+  short_order_is_exact(a, b)  // This says which limit is the lower.
   short_order_is_exact(x, a)
-  short_order_is_exact(x, b)
+  short_order_is_exact(x, b)  // Either limit may be the one that x is beyond.
   short_words_never_overlap(x)
   word_has_sign(x.words, 0)
   prove identical(DoubleDouble.from_float(-1.0).words, [-1.0, 0.0])
@@ -308,9 +308,9 @@ pub proof fn long_choices_are_exact(x: QuadDouble, a: QuadDouble, b: QuadDouble)
   claim if low <= exact <= high { identical(x.limit(a, b), x) }
   claim identical(x.sign().words, [sign_of(exact), 0.0, 0.0, 0.0])
 
-  long_order_is_exact(a, b)
+  long_order_is_exact(a, b)  // This says which limit is the lower.
   long_order_is_exact(x, a)
-  long_order_is_exact(x, b)
+  long_order_is_exact(x, b)  // Either limit may be the one that x is beyond.
   long_words_never_overlap(x)
   word_has_sign(x.words, 0)
   prove identical(QuadDouble.from_float(-1.0).words, [-1.0, 0.0, 0.0, 0.0])

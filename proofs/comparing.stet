@@ -16,7 +16,6 @@ proof fn word_decides(a: [F64], b: [F64], i: Int) {
   claim a[i].is_finite() and b[i].is_finite()
 
   compares(a[i], b[i])
-  compares(b[i], a[i])
   keeps_order(min(total(a, i), total(b, i)), max(total(a, i), total(b, i)))
 }
 
@@ -25,7 +24,7 @@ pub proof fn two_words_compare(a: [F64; 2], b: [F64; 2]) {
   claim (a < b) == (total(a, 0) < total(b, 0))
 
   word_decides(a, b, 0)
-  word_decides(a, b, 1)
+  word_decides(a, b, 1)  // This one decides if the first words are equal.
 }
 
 pub proof fn four_words_compare(a: [F64; 4], b: [F64; 4]) {

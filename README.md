@@ -21,7 +21,7 @@ fn main() {
 
 | On | Calls |
 |-|-|
-| Any `Real`: `F64`, `DoubleDouble` or `QuadDouble` | `add`, `sub`, `mul`, `div`, `neg`, `abs`, `sqrt`, `exp`, `ln`, `pow`, `sin`, `cos`, `sin_cos`, `atan2`, `wrap_angle`, `from_float`, `from_int`, `parse`, `to_float`, `pi`, `precision`, `==`, `<` and `"{x}"` |
+| Any `Real`: `F64`, `DoubleDouble` or `QuadDouble` | `add`, `sub`, `mul`, `div`, `neg`, `abs`, `sqrt`, `exp`, `ln`, `pow`, `sin`, `cos`, `sin_cos`, `atan2`, `wrap_angle`, `smaller`, `larger`, `limit`, `sign`, `from_float`, `from_int`, `parse`, `to_float`, `pi`, `precision`, `==`, `<` and `"{x}"` |
 | `DoubleDouble` and `QuadDouble` | `words`, `from_words`, `is_nan`, `to_scientific(digits)` and `to_exact_text` |
 | `QuadDouble` | `from_double_double` and `to_double_double` |
 | `Batch<T>`, for any of the three | `of`, `filled`, `get`, `set`, `add`, `sub`, `mul`, `div` and `add_convolution` |
@@ -40,6 +40,12 @@ fn main() {
   turns that leave it nearest zero. Those are true turns, so `pi + pi` doesn't quite wrap to zero.
 - An `F64` keeps a double's own `exp`, `ln`, `pow` and `atan2`, with their infinities and signed
   zeros. Its `wrap_angle` is within 2^-50, and gives NaN for an infinity.
+- `a.smaller(b)` and `a.larger(b)` give one of the two with its very same words, and `a` if they're
+  equal. Every word counts, and a double's two zeros are equal.
+- `x.limit(a, b)` gives the lower limit if x is below both, the upper if it's above both, and
+  otherwise x as it is. The limits may come in either order, and may be equal.
+- `x.sign()` is 1, -1 or a positive 0, at x's precision. For an `F64` outside a generic routine, write
+  `Real.sign(x)`, since there `x.sign()` is the double's own, which keeps a negative zero.
 - A `Batch` holds eight numbers and works on them at once, which is several times faster. Each gets
   the answer that it would alone. Generic code asks for `T: Batched` in place of `T: Real`.
   `total.add_convolution(a, b)` adds the first of `a` times the last of `b`, and so on through `a`,
@@ -65,6 +71,8 @@ to `wrap_angle` are from one that's about a fifth slower.
 | `wrap_angle` | 2^-100 | 35 ns | 2^-202 | 130 ns |
 | `parse` | 2^-106 | | 2^-212 | |
 
+`smaller`, `larger`, `limit` and `sign` round nothing, and take from 1 to 12 ns.
+
 bench/load.stet times a whole mix of work. There, printing a number exactly and reading it back takes
 about 0.3 µs for a double-double, and 0.5 µs for a quad-double.
 
@@ -76,6 +84,9 @@ The range is that of a double.
   the logarithm of zero or less, zero to a negative power, or a negative number to a power that isn't
   whole.
 - So does any operation on a NaN, even NaN to the power 0, so one `is_nan()` at the end is enough.
+  That includes `smaller`, `larger`, `limit` and `sign`, whichever number is the NaN. But an `F64`
+  can lose its NaN there: the larger of 3 and NaN is 3, a NaN limit leaves the number as it is, and
+  the sign of NaN is 0.
 - Underflow is gradual, and adds at most 2^-1070 to an error. That starts to cost digits below about
   1e-290 for a double-double, and 1e-258 for a quad-double. An answer that's far too small is 0.
 - `parse` fails with `:malformed` or `:too_large`.
@@ -125,11 +136,17 @@ the code in src/, and their reasons are in proofs/.
 - At both sizes, an angle from `atan2` or `wrap_angle` is either NaN or from `-pi` to `pi`, and
   `wrap_angle` gives any such angle back unchanged. A double's `wrap_angle` does the same. It's only
   tested that numbers don't give NaN, and that a double's own `atan2` stays within pi.
+- At all three precisions, the smaller, the larger and the limited number are each one of the
+  numbers that were given, with the same words.
+- At both sizes, `<`, `>`, `smaller`, `larger`, `limit` and `sign` go by the numbers' exact values,
+  and those four give NaN just when they're given one. It's only tested that they never panic, that
+  the first of two equal limits counts, and that a double gets the right one of its numbers and the
+  right sign.
 - In a batch of any of the three types, each lane gets the same words from the four operations and
   the convolution as it would alone, or both get NaN. That these never panic is only tested.
 - The four operations, square root, sine, cosine, `exp`, `ln`, `pow`, `atan2` and `wrap_angle` never
-  allocate. Nor do a batch's four operations and its convolution, or `two_sum` and `two_product`.
-  Printing does allocate.
+  allocate. Nor do `smaller`, `larger`, `limit` and `sign`, a batch's four operations and its
+  convolution, or `two_sum` and `two_product`. Printing does allocate.
 
 **Checked on every call:** `parse`, the sine, the cosine and `wrap_angle` would panic rather than
 return words that overlap. It's only tested that they never do.
@@ -144,7 +161,7 @@ overflow:
   takes more digits if it needs them, so it doesn't matter how near an angle is to a multiple of
   pi/2.
 - That a quotient or a power that overflows is NaN, and an exponential that overflows below 710.
-- Decimal conversion, the values that `neg`, `abs` and the other conversions give, and `==` and `<`.
+- Decimal conversion, the values that `neg`, `abs` and the other conversions give, and `==`.
 
 **Only tested,** against the plain versions in tests/plain and examples/pendulum/plain.tests: that
 the tuned code gives the very same words and text, apart from a zero's sign.

@@ -118,50 +118,54 @@ one condition, `is_ieee()` in proofs/ieee.stet: that `+`, `*` and `mul_add` roun
 IEEE 754 requires. That condition is only tested. The results are stated in proved.stet and beside
 the code in src/, and their reasons are in proofs/.
 
-**Proved,** for all inputs:
-- `two_sum` loses nothing unless its sum overflows. Nor does `two_product`, unless its product
-  overflows or is below 2^-968.
-- Unless a double-double or a quad-double is NaN, each of its words is finite, and is the double
-  that's nearest to what the earlier ones leave. So they descend in size and don't overlap.
-- Their four operations, square root, `neg`, `abs` and conversions from doubles, integers and each
-  other never panic. Nor do `two_sum` and `two_product`.
-- Their sums, differences and products are either NaN or within the bounds above, however much
-  cancels. Underflow adds nothing to a sum's error. It's only tested that an answer up to 2^1023
-  isn't NaN.
-- At both sizes, a division by zero or the root of a negative number gives NaN. So do the four
-  operations, square root, `neg`, `abs` and `sin_cos`, if they're given a NaN.
-- At both sizes, these give NaN too: the exponential of 710 or more, the logarithm of zero or less,
-  zero to a negative power, and a negative number to a power that isn't whole. So do `exp`, `ln`,
-  `pow`, `atan2` and `wrap_angle`, if they're given a NaN.
-- At both sizes, an angle from `atan2` or `wrap_angle` is either NaN or from `-pi` to `pi`, and
-  `wrap_angle` gives any such angle back unchanged. A double's `wrap_angle` does the same. It's only
-  tested that numbers don't give NaN, and that a double's own `atan2` stays within pi.
-- At all three precisions, the smaller, the larger and the limited number are each one of the
-  numbers that were given, with the same words.
-- At both sizes, `<`, `>`, `smaller`, `larger`, `limit` and `sign` go by the numbers' exact values,
-  and those four give NaN just when they're given one. It's only tested that they never panic, that
-  the first of two equal limits counts, and that a double gets the right one of its numbers and the
-  right sign.
-- In a batch of any of the three types, each lane gets the same words from the four operations and
-  the convolution as it would alone, or both get NaN. That these never panic is only tested.
-- The four operations, square root, sine, cosine, `exp`, `ln`, `pow`, `atan2` and `wrap_angle` never
-  allocate. Nor do `smaller`, `larger`, `limit` and `sign`, a batch's four operations and its
-  convolution, or `two_sum` and `two_product`. Printing does allocate.
+**Proved,** for all inputs. A rule is about double-doubles and quad-doubles, unless it names plain
+doubles.
+- For plain doubles, `two_sum` loses nothing unless its sum overflows. Nor does `two_product`, unless
+  its product overflows or is below 2^-968.
+- Unless a number is NaN, each of its words is finite, and is the double that's nearest to what the
+  earlier ones leave. So they descend in size and don't overlap.
+- A sum, a difference or a product is either NaN or within its bound above, however much cancels.
+  Underflow can add 2^-1070 to a product's error, and nothing to the others'.
+- These give NaN: a division by zero, the root of a negative number, the exponential of 710 or more,
+  the logarithm of zero or less, zero to a negative power, and a negative number to a power that
+  isn't whole.
+- The four operations, square root, `neg`, `abs`, `sin_cos`, `exp`, `ln`, `pow`, `atan2` and
+  `wrap_angle` give NaN if they're given one.
+- An angle from `atan2` or `wrap_angle` is either NaN or from `-pi` to `pi`, and `wrap_angle` leaves
+  an angle in that range as it is. That holds for a plain double's `wrap_angle` too, but is only
+  tested for its `atan2`.
+- The smaller, the larger and the limited number are each one of the numbers that were given, with
+  the same words. That holds for plain doubles too.
+- `<`, `>`, `smaller`, `larger`, `limit` and `sign` go by the numbers' exact values. The last four
+  give NaN if they're given one, and never otherwise. It's only tested that the first of two equal
+  limits counts, and that plain doubles get the right answers from these four.
+- In a batch, even of plain doubles, each lane gets the same words from the four operations and the
+  convolution as it would alone, or both get NaN.
+- The four operations, square root, `neg`, `abs`, `two_sum` and `two_product` never panic. Nor do
+  conversions from doubles, from integers and between the two sizes.
+- The four operations, square root, sine, cosine, `exp`, `ln`, `pow`, `atan2`, `wrap_angle`,
+  `smaller`, `larger`, `limit` and `sign` never allocate. Nor do a batch's four operations and its
+  convolution, or `two_sum` and `two_product`. That holds for plain doubles too, but their square
+  root, sine and cosine are Stet's own, and have no such proof here. Printing does allocate.
+
+Those rules leave two gaps, which are only tested:
+- That a call doesn't panic, unless it's listed above as never panicking.
+- That arithmetic and the functions don't give NaN where there's a real answer of up to 2^1023.
 
 **Checked on every call:** `parse`, the sine, the cosine and `wrap_angle` would panic rather than
-return words that overlap. It's only tested that they never do.
+return words that overlap.
 
 **Only tested,** against exact big-integer arithmetic, on inputs that tie, cancel, underflow and
 overflow:
 - The bounds on division, square root, sine and cosine, which come from error analysis by hand. So
   do the ordered sums that they use, in `settled` and in quick_trig.stet.
 - The bounds on `exp`, `ln`, `pow`, `atan2` and `wrap_angle`, which are by hand too. Also the
-  answers that they give exactly, and that they never panic.
+  answers that they give exactly.
 - The reduction of an angle. Its quick way's error is measured against its margin. Its slow way
   takes more digits if it needs them, so it doesn't matter how near an angle is to a multiple of
   pi/2.
 - That a quotient or a power that overflows is NaN, and an exponential that overflows below 710.
-- Decimal conversion, the values that `neg`, `abs` and the other conversions give, and `==`.
+- Decimal conversion, `pi`, `==`, and the values that `neg`, `abs` and the other conversions give.
 
 **Only tested,** against the plain versions in tests/plain and examples/pendulum/plain.tests: that
 the tuned code gives the very same words and text, apart from a zero's sign.

@@ -33,3 +33,38 @@ The one that's likeliest to hurt comes first.
    plus the largest double is NaN, and in the other order it's 1.34e308.
 6. **The quad-double's parting time is an estimate.** Released at 180, 180 and 180 degrees, where it
    should stay balanced, it's said to part after 19 s, and truly does after 19.75 s.
+
+## 2027-01-07, again, at a6ab666
+**No bug found.** The six points above still stand, since the code hasn't changed.
+
+### What I tried
+I looked where the first review didn't, with an outside caller and Python's fractions, decimal and
+mpmath.
+- A search that keeps changing the worst inputs so far, for each arithmetic operation and function
+  whose bound is only tested. After 2.8 million calls, the worst error was 50% of its bound, for a
+  double-double quotient. Then 60,000 built cases: huge angles whose words cancel to a multiple of
+  pi/2 or of a table's step, powers of numbers next to 1, and whole powers at the ends of the range.
+- 330,000 calls that included `from_words` on shuffled, overlapping and infinite words, conversions,
+  all six comparisons, sorting, printing up to 3,000 digits, ties that the 1,500th place decides, and
+  batches and convolutions with bad lanes among good ones. All were right, and got the same answers
+  from a plain build, `--dev`, `--min`, `--no-avx512` and a release.
+- Constants that are worked out at build time, and two callers at once. Both match a plain call.
+- The pendulum, against my own 400-bit integrator of Lagrange's equations, from four chaotic
+  releases. The double's and double-double's parting times were all right. The quad-double's estimate
+  was from 1 s early to 0.25 s late, and README's 64 s is truly 64.25 s. Also odd options, and one core.
+- Not tried: running on ARM, Wasm, JavaScript or a processor without fused multiply-add. The caller
+  builds for the first three.
+
+### For the owner to decide
+The one that's likeliest to hurt comes first.
+1. **Dividing batches that aren't full can be slower than not using a batch.** With three numbers in
+   each `Batch.of`, a quad-double `div` took 230 to 370 ns, against 60 to 140 ns for the three alone
+   and about 45 ns for a full batch. A double-double one took 100 to 145 ns, against about 25 ns
+   alone. The answers are right, but README says "several times faster", with no exception.
+2. **Some powers that a double gets exactly aren't exact.** For double-doubles, 2 to the power -1 is
+   0.5 + 2.9e-34, 9 to the power 0.5 is 3 - 4.0e-32, and 2 to the power 300 isn't a power of two.
+   Quad-doubles miss these too. That's within the bound, and README doesn't promise more. But a generic
+   routine that scales by `two.pow(n)` loses nothing with doubles, and rounds at the wider sizes.
+3. **`F64.parse` refuses a sliver of text that fits a double.** "1.797693134862315807937289714053034e308"
+   rounds to the largest double, but fails with `:too_large`, as it does for a double-double. A
+   quad-double reads it. This is akin to the first review's fifth point.

@@ -196,11 +196,23 @@ test "a wide number's NaN is never lost, wherever it's given" {
   check_nan_wins(QuadDouble.from_float(x))
 }
 
-test "a double's NaN is neither less nor greater than a number" {
-  nan = F64.nan()
-  expect Real.smaller(3.0, nan) == 3.0 and Real.smaller(nan, 3.0).is_nan()
-  expect Real.larger(3.0, nan) == 3.0 and Real.larger(nan, 3.0).is_nan()
-  expect_limited(nan, (1.0, 2.0), nan)
-  expect_limited(3.0, (nan, each(1.0, 5.0)), 3.0)
-  expect_sign(nan, 0)
+fn largest<T: Real>(errors: [T]) -> T {
+  var worst = errors[0]
+  for error in errors[1..] { worst = worst.larger(error) }
+  worst
+}
+
+test "the largest of a double's errors is NaN if one is, in any order" {
+  var errors = [0.0, 1e-9, F64.nan(), 1e-8]
+  for i in 0..3 { errors.swap(i, each(i..4)) }
+  expect largest(errors).is_nan()
+}
+
+test "worked cases of a double's NaN" {
+  (nan, x) = (F64.nan(), each(3.0, F64.infinity()))
+  expect Real.smaller(x, nan).is_nan() and Real.smaller(nan, x).is_nan()
+  expect Real.larger(x, nan).is_nan() and Real.larger(nan, x).is_nan()
+  expect_limited(7.0, (nan, 1.0), nan)
+  expect_limited(nan, (0.0, 1.0), nan)
+  expect Real.sign(nan).is_nan()
 }

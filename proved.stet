@@ -230,6 +230,13 @@ fn choose<T: Real>(x: T, a: T, b: T) -> (T, T, T, T) {
 }
 
 // They and the sign give NaN just when they're given one, so an overflow can't be lost in them.
+pub proof fn a_doubles_choices_keep_nan(x: F64, a: F64, b: F64) {
+  claim a.smaller(b).is_nan() == (a.is_nan() or b.is_nan())
+  claim a.larger(b).is_nan() == (a.is_nan() or b.is_nan())
+  claim x.limit(a, b).is_nan() == (x.is_nan() or a.is_nan() or b.is_nan())
+  claim Real.sign(x).is_nan() == x.is_nan()
+}
+
 pub proof fn short_choices_keep_nan(x: DoubleDouble, a: DoubleDouble, b: DoubleDouble) {
   claim a.smaller(b).is_nan() == (a.is_nan() or b.is_nan())
   claim a.larger(b).is_nan() == (a.is_nan() or b.is_nan())

@@ -1,12 +1,7 @@
 # Notes
 
 ## Open questions about the spec
-1. Is it right that a NaN wins in `smaller`, `larger`, `limit` and `sign`? By the words of their
-   ticket, the larger of 3 and NaN is 3, a NaN limit limits nothing, and the sign of NaN is 0. That
-   breaks rule 4, and a step whose error had overflowed would be accepted. So at double-double and
-   quad-double, each gives back the NaN that it was given.
-2. Should a plain double do the same? Rule 4 doesn't cover it, so it follows the ticket's words, and
-   loses the NaN in those three cases. So a generic routine differs by precision there.
+None.
 
 ## Rules that must always hold
 1. The basic sum and product lose nothing: barring overflow and underflow, the result plus its error
@@ -24,6 +19,8 @@
    holds pi, and wrapping it again changes nothing.
 9. The smaller, the larger and the limited number are each one of the numbers that I gave, with the
    very same words. None of those allocates, and nor does the sign.
+10. Smaller, larger, limit and sign never lose a NaN, at any of the three precisions. They give NaN
+    whenever any number that I give them is NaN, a limit included.
 
 ## Other rules
 - `parse` takes an optional sign, digits with an optional point, and an optional exponent, at any

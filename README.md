@@ -84,9 +84,8 @@ The range is that of a double.
   the logarithm of zero or less, zero to a negative power, or a negative number to a power that isn't
   whole.
 - So does any operation on a NaN, even NaN to the power 0, so one `is_nan()` at the end is enough.
-  That includes `smaller`, `larger`, `limit` and `sign`, whichever number is the NaN. But an `F64`
-  can lose its NaN there: the larger of 3 and NaN is 3, a NaN limit leaves the number as it is, and
-  the sign of NaN is 0.
+  That includes `smaller`, `larger`, `limit` and `sign`, whichever number is the NaN. Those four keep
+  an `F64`'s NaN too.
 - Underflow is gradual, and adds at most 2^-1070 to an error. That starts to cost digits below about
   1e-290 for a double-double, and 1e-258 for a quad-double. An answer that's far too small is 0.
 - `parse` fails with `:malformed` or `:too_large`.
@@ -136,9 +135,10 @@ doubles.
   tested for its `atan2`.
 - The smaller, the larger and the limited number are each one of the numbers that were given, with
   the same words. That holds for plain doubles too.
-- `<`, `>`, `smaller`, `larger`, `limit` and `sign` go by the numbers' exact values. The last four
-  give NaN if they're given one, and never otherwise. It's only tested that the first of two equal
-  limits counts, and that plain doubles get the right answers from these four.
+- `smaller`, `larger`, `limit` and `sign` give NaN if they're given one, and never otherwise. That
+  holds for plain doubles too.
+- Those four, `<` and `>` go by the numbers' exact values. It's only tested that the first of two
+  equal limits counts, and that plain doubles other than NaN get the right answers.
 - In a batch, even of plain doubles, each lane gets the same words from the four operations and the
   convolution as it would alone, or both get NaN.
 - The four operations, square root, `neg`, `abs`, `two_sum` and `two_product` never panic. Nor do

@@ -54,8 +54,11 @@ pub trait Real: Plain + Ordered + Shown {
   }
 
   // 1, -1 or a positive 0, and NaN for a NaN. A number has the sign of its first word.
+  // A double's own `sign` would keep a negative zero, so call this one as `Real.sign(x)`.
   inline sign(self) -> Self uses nothing {
-    if is_nan(self) { self } else { Self.from_float(Real.sign(@to_float())) }
+    if is_nan(self) { return self }
+    first = @to_float()
+    Self.from_float(if first > 0.0 { 1.0 } else if first < 0.0 { -1.0 } else { 0.0 })
   }
 }
 
@@ -106,25 +109,5 @@ pub F64 is Real {
 
     if F64.abs(self) <= math.pi { return self }
     DoubleDouble.from_float(self).wrap_angle().to_float()
-  }
-
-  // These only compare, so a double's NaN doesn't win. It's neither less nor greater than a number.
-  fn smaller(self, other: F64) -> F64 {
-    if other < self { other } else { self }
-  }
-
-  fn larger(self, other: F64) -> F64 {
-    if other > self { other } else { self }
-  }
-
-  fn limit(self, first: F64, second: F64) -> F64 {
-    if self < first and self < second { return first.smaller(second) }
-    if self > first and self > second { return first.larger(second) }
-    self
-  }
-
-  // A double's own `sign` would keep a negative zero, so call this one as `Real.sign(x)`.
-  fn sign(self) -> F64 {
-    if self > 0.0 { 1.0 } else if self < 0.0 { -1.0 } else { 0.0 }
   }
 }

@@ -46,6 +46,11 @@ fn main() {
   otherwise x as it is. The limits may come in either order, and may be equal.
 - `x.sign()` is 1, -1 or a positive 0, at x's precision. For an `F64` outside a generic routine, write
   `Real.sign(x)`, since there `x.sign()` is the double's own, which keeps a negative zero.
+- Likewise write `Real.sin(x)` and `Real.cos(x)` for an `F64` outside a generic routine. There `x.sin()`
+  and `x.cos()` are the double's own, which give NaN if x's size is over 2^53 (about 9e15), and may be
+  off by 1e-23 from 2e8 on. `Real.sin(1e22)` is -0.8522008497671888. `sin_cos` takes any angle.
+- `pi` and `precision` are constants of the type: `F64.pi` is 3.141592653589793, and `F64.precision`
+  is 53 bits, against 106 and 212 for the wider sizes.
 - A `Batch` holds eight numbers and works on them at once, which is several times faster. Each gets
   the answer that it would alone. Generic code asks for `T: Batched` in place of `T: Real`.
   `total.add_convolution(a, b)` adds the first of `a` times the last of `b`, and so on through `a`,

@@ -64,8 +64,11 @@ pub trait Real: Plain + Ordered + Shown {
 
 inline fn is_nan<T: Real>(x: T) -> Bool { x.to_float().is_nan() }
 
+// A line's constants, such as `F64.pi`, are only public if it's written on a `pub` type of ours.
+pub type Double = F64
+
 // These are a double's ordinary operations, so they overflow to an infinity.
-pub F64 is Real {
+pub Double is Real {
   precision = 53
   pi = math.pi
 

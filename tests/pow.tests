@@ -131,6 +131,41 @@ test "worked cases of powers" {
   expect pow_of([2.0], [199.0]).1 == QuadDouble.from_float(two_to(199))
 }
 
+fn expect_one_word(answers: (DoubleDouble, QuadDouble), word: F64) {
+  expect answers.0.words == [word, 0.0] and answers.1.words == [word, 0.0, 0.0, 0.0]
+}
+
+test "worked cases of powers of two" {
+  for power in [-1, 300, 1023, -1074] {
+    expect_one_word(pow_of([2.0], [F64(power)]), two_to(power))
+  }
+
+  expect_one_word(pow_of([0.25], [-3.0]), 64.0)
+  expect_one_word(pow_of([0.5], [300.0]), two_to(-300))
+  expect_one_word(pow_of([-2.0], [-3.0]), -0.125)
+  expect_one_word(pow_of([-2.0], [301.0]), -two_to(301))
+  expect_nan(pow_of([2.0], [1024.0]))
+  expect_one_word(pow_of([2.0], [-1080.0]), 0.0)
+}
+
+test "worked cases of the power one half" {
+  expect_one_word(pow_of([9.0], [0.5]), 3.0)
+  expect_one_word(pow_of([4.0], [0.5]), 2.0)
+  expect_one_word(pow_of([0.0], [0.5]), 0.0)
+  expect_nan(pow_of([-4.0], [0.5]))
+  expect pow_of([2.0], [0.5]) == (DoubleDouble.from_int(2).sqrt(), QuadDouble.from_int(2).sqrt())
+}
+
+test "low words count next to a power of two, and next to one half" {
+  (short, long) = pow_of([2.0, two_to(-60)], [-1.0])
+  expect short < DoubleDouble.from_float(0.5) and long < QuadDouble.from_float(0.5)
+  check_pow(sum_of<QuadDouble>([2.0, two_to(-60)]), QuadDouble.from_int(-1))
+
+  (short_root, long_root) = pow_of([9.0], [0.5, two_to(-60)])
+  expect short_root > DoubleDouble.from_int(3) and long_root > QuadDouble.from_int(3)
+  check_pow(QuadDouble.from_int(9), sum_of<QuadDouble>([0.5, two_to(-60)]))
+}
+
 test "any word of a huge power can make it odd, or not whole" {
   expect_exactly(pow_of([-1.0], [two_to(each(60, 1023)), each(1.0, -1.0)]), "-1")
   expect_exactly(pow_of([each(-1.0, 1.0)], [each(two_to(60), -F64.max_value())]), "1")

@@ -6,7 +6,7 @@ import ./cases { expect_exactly, expect_figure, expect_nan, nearest, sum_of, two
 import ./exact { Exact }
 import ./exact_circle { modulo }
 import ./exact_powers { exp, ln }
-import ./samples { any_exponent, falling_floats, next_to_one, sometimes_short }
+import ./samples { any_exponent, falling_floats, is_same, next_to_one, sometimes_short }
 
 // The ticket's rules, for numbers that aren't NaN. It's none where there's no real answer.
 fn true_power(x: Exact, y: Exact) -> Exact? {
@@ -154,6 +154,39 @@ test "worked cases of the power one half" {
   expect_one_word(pow_of([0.0], [0.5]), 0.0)
   expect_nan(pow_of([-4.0], [0.5]))
   expect pow_of([2.0], [0.5]) == (DoubleDouble.from_int(2).sqrt(), QuadDouble.from_int(2).sqrt())
+}
+
+test "every whole power of a power of two is exact, from 2^-1074 to 2^1023" {
+  sign = each(1.0, -1.0)
+  for doublings in -1074..=1023 {
+    most = 1074 / max(doublings.abs(), 1)
+    for power in -most..=most {
+      if doublings * power > 1023 { continue }
+      size = two_to(doublings * power)
+      answers = pow_of([sign * two_to(doublings)], [F64(power)])
+      expect_one_word(answers, if power % 2 == 0 { size } else { sign * size })
+    }
+  }
+}
+
+test "a power that's next to an exact one is within the bound" (seed: Int) {
+  var rng = random.new(seed)
+  doublings = rng.between(-8, 8)
+  base = QuadDouble.from_float(two_to(doublings) * if rng.chance(0.5) { 1.0 } else { -1.0 })
+  power = QuadDouble.from_int(rng.between(-1100, 1100) / max(doublings.abs(), 1))
+  nudge = sample(edit rng, -rng.between(40, 200))
+  check_pow(base, power)
+  check_pow(base.add(nudge), power)
+  check_pow(base, power.add(nudge))
+  check_pow(base, QuadDouble.from_float(0.5).add(nudge))
+}
+
+test "any number to the power one half has the words of its square root" (seed: Int) {
+  var rng = random.new(seed)
+  long = sample(edit rng, any_exponent(edit rng))
+  short = long.to_double_double()
+  expect is_same(long.pow(QuadDouble.from_float(0.5)).words, long.sqrt().words)
+  expect is_same(short.pow(DoubleDouble.from_float(0.5)).words, short.sqrt().words)
 }
 
 test "low words count next to a power of two, and next to one half" {

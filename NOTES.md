@@ -36,7 +36,9 @@ None.
 - The exponential of 0 is exactly 1, and the logarithm of 1 is exactly 0.
 - Any number to the power 0 is 1, even zero, but NaN to the power 0 and 1 to the power NaN are NaN.
   Zero to a positive power is 0. A negative number to an odd power is negative, however large that is.
-- A whole number to a positive whole power is exact below 2^100, or 2^200 for a quad-double.
+- A whole number to a positive whole power is exact below 2^100, or 2^200 for a quad-double. A power
+  of two, or its negative, to any whole power is exact if the answer's size is from 2^-1074 to 2^1023.
+- A number to the power of exactly one half has the very words of its square root.
 - The negative x axis has the angle pi, whatever its zero's sign. The origin has the angle 0.
 - Wrapping leaves an angle from -pi to pi as it is. From any other, it takes away true turns.
 - The smaller of two numbers is the second if that's less than the first, and otherwise the first.

@@ -32,8 +32,13 @@ fn main() {
 - Each word is the double that's nearest to what the earlier ones leave. So a word is at most half a
   unit in the last place of the one before, and equal numbers have equal words.
 - `x.pow(y)` is x to the power y. Any number to the power 0 is 1, even zero, and a negative x needs
-  a y that's exactly whole. A whole x to a positive whole y is exact if the answer's size is below
-  2^100 for a double-double, or 2^200 for a quad-double.
+  a y that's exactly whole. At the two wider sizes:
+  - A whole x to a positive whole y is exact if the answer's size is below 2^100 for a
+    double-double, or 2^200 for a quad-double.
+  - A power of two, such as 8 or 0.25, or its negative, to any whole y is exact if the answer's size
+    is from 2^-1074 to 2^1023.
+  - If y is exactly 0.5, the answer has the very words of `x.sqrt()`, so 9 gives exactly 3.
+  - Other powers are only within the bound, even if the true answer is simple, as 4 to the -0.5 is.
 - `y.atan2(x)` is the angle of the point (x, y), from `-pi` to `pi`. The negative x axis gives `pi`,
   and the origin 0.
 - `wrap_angle` leaves an angle from `-pi` to `pi` as it is. From any other, it takes away the whole
@@ -135,6 +140,7 @@ doubles.
   isn't whole.
 - The four operations, square root, `neg`, `abs`, `sin_cos`, `exp`, `ln`, `pow`, `atan2` and
   `wrap_angle` give NaN if they're given one.
+- A number to the power of exactly 0.5 has the same words as its square root.
 - An angle from `atan2` or `wrap_angle` is either NaN or from `-pi` to `pi`, and `wrap_angle` leaves
   an angle in that range as it is. That holds for a plain double's `wrap_angle` too, but is only
   tested for its `atan2`.
@@ -165,7 +171,7 @@ overflow:
 - The bounds on division, square root, sine and cosine, which come from error analysis by hand. So
   do the ordered sums that they use, in `settled` and in quick_trig.stet.
 - The bounds on `exp`, `ln`, `pow`, `atan2` and `wrap_angle`, which are by hand too. Also the
-  answers that they give exactly.
+  answers that they give exactly, which include every whole power of a power of two that's in range.
 - The reduction of an angle. Its quick way's error is measured against its margin. Its slow way
   takes more digits if it needs them, so it doesn't matter how near an angle is to a multiple of
   pi/2.

@@ -184,17 +184,6 @@ pub proof fn long_product_is_within_bound(a: QuadDouble, b: QuadDouble) {
   }
 }
 
-// A number to the power of exactly one half has the very words of its square root.
-pub proof fn short_half_power_is_root(x: DoubleDouble, half: DoubleDouble) {
-  require half.words == [0.5, 0.0]
-  claim if x.pow(half) returns power { identical(power, x.sqrt()) }
-}
-
-pub proof fn long_half_power_is_root(x: QuadDouble, half: QuadDouble) {
-  require half.words == [0.5, 0.0, 0.0, 0.0]
-  claim if x.pow(half) returns power { identical(power, x.sqrt()) }
-}
-
 // The angles from -pi to pi, as a precision holds pi.
 spec fn is_within_pi<T: Real>(angle: T) -> Bool { T.pi.neg() <= angle and angle <= T.pi }
 

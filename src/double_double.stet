@@ -150,6 +150,8 @@ pub DoubleDouble is Real {
       result.is_nan()
     }
 
+    claim if exponent.words == [0.5, 0.0] { identical(result, @sqrt()) }
+
     powers.pow(self, exponent)
   }
 

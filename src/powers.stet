@@ -60,6 +60,8 @@ pub fn ln<T: Wide>(x: T) -> T {
 const most_factors = 200.0
 
 pub fn pow<T: Wide>(x: T, y: T) -> T {
+  if y == T.from_float(0.5) { return x.sqrt() }
+
   (base, exponent) = (x.to_float(), y.to_float())
   nan = T.from_float(F64.nan())
   if base.is_nan() or exponent.is_nan() { return nan }
@@ -75,12 +77,27 @@ pub fn pow<T: Wide>(x: T, y: T) -> T {
     return by_squaring(x, exponent.to_int() else panic("the exponent is small"))
   }
 
+  is_negative = base < 0.0 and parity is :odd
+  if parity is not :not_whole and exact_size(x, exponent) is some(exact) {
+    return T.from_float(if is_negative { -exact } else { exact })
+  }
+
   // An answer that's in range magnifies the error of this logarithm and product up to 710 times. A
   // product that overflows has lost its sign, so the doubles say whether the answer vanishes.
   logarithm = ln(x.abs())
   if exponent * logarithm.to_float() < least_exponent { return T.from_int(0) }
   size = exp(y.mul(logarithm))
-  if base < 0.0 and parity is :odd { size.neg() } else { size }
+  if is_negative { size.neg() } else { size }
+}
+
+// The size of a whole power, if x's size is a power of two and a double holds the answer. An
+// exponent with a second word is so large that only the powers of 1 and -1 are in range.
+fn exact_size<T: Wide>(x: T, exponent: F64) -> F64? {
+  (fraction, place) = x.to_float().frexp()
+  if fraction.abs() != 0.5 or x != T.from_float(x.to_float()) { return none }
+
+  doublings = try (F64(place - 1) * exponent).to_int(-1074, 1023)
+  1.0.ldexp(doublings)
 }
 
 type Parity = even | odd | not_whole

@@ -149,6 +149,8 @@ pub QuadDouble is Real {
       result.is_nan()
     }
 
+    claim if exponent.words == [0.5, 0.0, 0.0, 0.0] { identical(result, @sqrt()) }
+
     powers.pow(self, exponent)
   }
 

@@ -1,4 +1,4 @@
-import multidouble { Batch, Batched, QuadDouble, Real }
+import multidouble { Batch, Batched, DoubleDouble, QuadDouble, Real }
 import random { Rng }
 import ./samples { any_exponent, falling_floats, misleading_sums, nearby_floats, sometimes_short }
 
@@ -49,6 +49,24 @@ test "a lane that's out of range doesn't disturb the others" {
   floats = [0.0, 5e-324, 1.0, -3.0, 0.1, F64.max_value(), -F64.max_value(), F64.nan()]
   ends = floats.map(x => QuadDouble.from_float(x))
   compare_each_precision(ends, List.filled(8, each(ends)))
+}
+
+fn check_worked_quotients<T: Batched>() {
+  dividends = Batch.of([1, 2, 3].map(n => T.from_int(n)))
+  quotients = dividends.div(Batch.of([3, 7, 0].map(n => T.from_int(n))))
+  expect quotients.get(0) == T.from_int(1).div(T.from_int(3))
+  expect quotients.get(1) == T.from_int(2).div(T.from_int(7))
+  for lane in 2..8 { expect quotients.get(lane).to_float().is_nan() }
+
+  quarters = dividends.div(Batch.filled(T.from_int(4)))
+  for lane, answer in [0.25, 0.5, 0.75, 0.0, 0.0, 0.0, 0.0, 0.0] {
+    expect quarters.get(lane) == T.from_float(answer)
+  }
+}
+
+test "the lanes that weren't filled are divided as zeros" {
+  check_worked_quotients<DoubleDouble>()
+  check_worked_quotients<QuadDouble>()
 }
 
 fn compare_convolution<T: Batched>(edit rng: Rng, narrow: fn(QuadDouble) -> T) {

@@ -54,9 +54,22 @@ fn pairs<T: Batched>(counts: (Size, Size)) -> List<(Batch<T>, Batch<T>)> {
   })
 }
 
+fn expect_even_division<T: Batched>(name: Str, inputs: [(Batch<T>, Batch<T>)]) {
+  title = "Dividing {name} with {T.precision} bits"
+  expect_even(title, 2.0, inputs, pairs<T>((8, 8)), ((a, b)) => a.div(b).get(0).to_float())
+}
+
 fn check_division<T: Batched>() {
-  name = "Dividing batches of three numbers with {T.precision} bits"
-  expect_even(name, 2.0, pairs<T>((3, 3)), pairs<T>((8, 8)), ((a, b)) => a.div(b).get(0).to_float())
+  for left in 0..=8 {
+    for right in 0..=8 {
+      inputs = pairs<T>((left, right))
+      expect_even_division("{left} numbers by {right}", inputs)
+
+      // A quotient has NaN in the lanes that its divisor wasn't given.
+      expect_even_division("their quotient", inputs.map(((a, b)) => (a.div(b), a)))
+      expect_even_division("by their quotient", inputs.map(((a, b)) => (b, a.div(b))))
+    }
+  }
 }
 
 fn main() {

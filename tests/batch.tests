@@ -12,14 +12,20 @@ fn is_same<T: Real>(a: T, b: T) -> Bool {
   a == b or (a.to_float().is_nan() and b.to_float().is_nan())
 }
 
-fn compare<T: Batched>(a: [T], b: [T]) {
-  (x, y) = (Batch.of(a), Batch.of(b))
+fn padded<T: Real>(numbers: [T]) -> List<T> {
+  numbers + List.filled(8 - numbers.size, T.from_int(0))
+}
+
+fn compare<T: Batched>(left: [T], right: [T]) {
+  (x, y) = (Batch.of(left), Batch.of(right))
+  (a, b) = (padded(left), padded(right))
   (sums, differences, products, quotients) = (x.add(y), x.sub(y), x.mul(y), x.div(y))
-  for lane in 0..a.size {
+  for lane in 0..8 {
     expect is_same(sums.get(lane), a[lane].add(b[lane]))
     expect is_same(differences.get(lane), a[lane].sub(b[lane]))
     expect is_same(products.get(lane), a[lane].mul(b[lane]))
     expect is_same(quotients.get(lane), a[lane].div(b[lane]))
+    expect is_same(quotients.div(x).get(lane), a[lane].div(b[lane]).div(a[lane]))
   }
 }
 
@@ -34,6 +40,12 @@ test "each lane gets the answer that it would alone" (seed: Int) {
   a = List.filled_by(8, _ => sample(edit rng))
   compare_each_precision(a, List.filled_by(8, _ => sample(edit rng)))
   compare_each_precision(a, a.map(x => QuadDouble.from_words(nearby_floats(edit rng, x.words))))
+}
+
+test "so it does however many numbers the batches are given" (seed: Int) {
+  var rng = random.new(seed)
+  a = List.filled_by(rng.below(9), _ => sample(edit rng))
+  compare_each_precision(a, List.filled_by(rng.below(9), _ => sample(edit rng)))
 }
 
 test "a sum that cancels isn't trusted, even when its words look right" {

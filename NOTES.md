@@ -49,6 +49,8 @@ None.
 - `two_product` is exact down to a product of 2^-968. `two_sum` is exact whenever its sum is finite.
 - A batch's lanes are numbered 0 to 7. `Batch.of` fills those that it isn't given with zero, and
   panics if it's given more than eight numbers. `add_convolution` panics if `a` is longer than `b`.
+- However many numbers two batches are given, dividing them takes at most about twice as long as
+  dividing full ones.
 - The pendulum has three equal masses on rods of one meter, with g = 9.81 m/s². It starts at rest,
   at angles from -360 to 360 degrees, and the paths are compared four times a second.
 - The quad-double pendulum is judged by a second quad-double run, so its parting time is an estimate,

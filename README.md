@@ -60,6 +60,10 @@ fn main() {
   the answer that it would alone. Generic code asks for `T: Batched` in place of `T: Real`.
   `total.add_convolution(a, b)` adds the first of `a` times the last of `b`, and so on through `a`,
   as in a product of power series.
+- Dividing batches takes the same time however many numbers they were given. The other lanes hold
+  zero, so a quotient has NaN wherever its divisor wasn't filled. A NaN lane slows a later `add`, `sub`,
+  `mul` or `add_convolution`, up to about tenfold with five of them. Fill a divisor's spare lanes
+  with 1 to avoid that.
 
 ## Error and speed
 The bounds are relative to the true answer. They hold when nearly equal values cancel, for a

@@ -5,7 +5,7 @@ import ../src/double_words
 import ../src/error_free { Order, is_tiny }
 import ../src/expansion { is_clearly_normal, is_normal }
 import ../src/quad_words
-import ../src/rows { Rows }
+import ../src/rows { Rows, has_no_quotient }
 
 // One word alone is just a double, which has no other words to ignore when it's NaN.
 pub spec fn is_nan(words: [F64]) -> Bool { words.size > 1 and words[0].is_nan() }
@@ -115,4 +115,10 @@ pub spec fn quick_quotient(a: [F64], b: [F64]) -> [F64]? {
   }
 
   none
+}
+
+// Whether these words are the quick quotient, or else NaN where there's no quotient.
+pub spec fn gives_quotient(a: [F64], b: [F64], words: [F64]) -> Bool {
+  gives(quick_quotient(a, b), words)
+    or (is_nan(words) and a.size > 0 and b.size > 0 and has_no_quotient(a[0], b[0]))
 }

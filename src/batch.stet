@@ -1,7 +1,7 @@
 // Eight numbers that are worked on at once, in vectors.
 
 import ../proofs/ieee { is_ieee }
-import ../proofs/lanes { agree, gives, is_number, quick_product, quick_quotient, quick_sum }
+import ../proofs/lanes { agree, gives, gives_quotient, is_number, quick_product, quick_sum }
 import ./batch_words { BatchTrust, BatchWords, Lane, SideBySide, batch_size }
 import ./double_double { DoubleDouble }
 import ./quad_double { QuadDouble }
@@ -278,7 +278,7 @@ simd fn product<T: Batched>(a: Batch<T>, b: Batch<T>) -> Attempt<T> {
 simd fn quotient<T: Batched>(a: Batch<T>, b: Batch<T>) -> Attempt<T> {
   claim every lane in 0..batch_size {
     if has_lane(result.trusted_lanes, lane) {
-      gives(quick_quotient(a.words.column(lane), b.words.column(lane)), result.words.column(lane))
+      gives_quotient(a.words.column(lane), b.words.column(lane), result.words.column(lane))
     }
   }
 

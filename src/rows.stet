@@ -1,7 +1,7 @@
 // Arithmetic on several numbers side by side, for a `simd fn` to call. There's no branch for the
 // rare answer that isn't in normal form. Its lane loses its trust, and has to be done again.
 
-import ../proofs/lanes as lane_proofs { column, gives, quick_product, quick_quotient, quick_sum }
+import ../proofs/lanes as lane_proofs { column, gives, gives_quotient, quick_product, quick_sum }
 import ./double_words
 import ./error_free { Order, is_tiny }
 import ./expansion { is_clearly_normal }
@@ -109,8 +109,7 @@ pub inline fn quotient<size, lanes>(
 ) -> Rows<size, lanes> {
   claim every j in 0..lanes {
     trust[j] == 0
-      or ((old trust)[j] != 0
-        and gives(quick_quotient(column(a, j), column(b, j)), column(result, j)))
+      or ((old trust)[j] != 0 and gives_quotient(column(a, j), column(b, j), column(result, j)))
   }
 
   var out = [[0.0; lanes]; size]
@@ -118,8 +117,7 @@ pub inline fn quotient<size, lanes>(
     invariant every j in k..lanes { trust[j] == (old trust)[j] }
     invariant every j in 0..k {
       trust[j] == 0
-        or ((old trust)[j] != 0
-          and gives(quick_quotient(column(a, j), column(b, j)), column(out, j)))
+        or ((old trust)[j] != 0 and gives_quotient(column(a, j), column(b, j), column(out, j)))
     }
 
     if size == 1 {
@@ -127,14 +125,18 @@ pub inline fn quotient<size, lanes>(
     } else if size == 2 {
       [w0, w1] = double_words.quotient([a[0][k], a[1][k]], [b[0][k], b[1][k]])
       (out[0][k], out[1][k]) = (w0, w1)
-      trust[k] = kept_if(trust[k], double_words.is_normal([w0, w1]) and not is_tiny(a[0][k]))
+      is_accurate = double_words.is_normal([w0, w1]) and not is_tiny(a[0][k])
+      is_rightly_nan = w0.is_nan() & has_no_quotient(a[0][k], b[0][k])
+      trust[k] = kept_if(trust[k], is_accurate | is_rightly_nan)
     } else if size == 4 {
       [w0, w1, w2, w3] = quad_words.quotient(
         [a[0][k], a[1][k], a[2][k], a[3][k]],
         [b[0][k], b[1][k], b[2][k], b[3][k]],
       )
       (out[0][k], out[1][k], out[2][k], out[3][k]) = (w0, w1, w2, w3)
-      trust[k] = kept_if(trust[k], is_clearly_normal([w0, w1, w2, w3]) and not is_tiny(a[0][k]))
+      is_accurate = is_clearly_normal([w0, w1, w2, w3]) and not is_tiny(a[0][k])
+      is_rightly_nan = w0.is_nan() & has_no_quotient(a[0][k], b[0][k])
+      trust[k] = kept_if(trust[k], is_accurate | is_rightly_nan)
     } else {
       trust[k] = 0
     }
@@ -142,6 +144,10 @@ pub inline fn quotient<size, lanes>(
 
   out
 }
+
+// Whether numbers with these first words have NaN as their quotient. That's too common to do again,
+// since a lane that wasn't filled holds zero, or NaN once it's been divided.
+pub inline fn has_no_quotient(a0: F64, b0: F64) -> Bool { a0.is_nan() | b0.is_nan() | (b0 == 0.0) }
 
 pub inline fn negated<size, lanes>(a: Rows<size, lanes>) -> Rows<size, lanes> {
   claim every i in 0..size {

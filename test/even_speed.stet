@@ -5,7 +5,10 @@ import multidouble { Batch, Batched, DoubleDouble, QuadDouble, Real }
 import random
 
 const sample_count = 100
-const round_count = 30
+
+// On a busy machine, it can take many rounds before each side has had a quiet one.
+const least_rounds = 10
+const most_rounds = 5000
 
 // Panics if `operation` takes over `most` times as long on `inputs` as on `ordinary` ones. Each
 // time is the best of many rounds, since other programs can only slow one down.
@@ -17,26 +20,29 @@ fn expect_even<T: Plain>(
   operation: fn(T) -> F64,
 ) {
   var best = F64.infinity(), best_ordinary = F64.infinity()
-  for _ in 0..round_count {
+  for round in 1..=most_rounds {
     best = min(best, seconds_for(inputs, operation))
     best_ordinary = min(best_ordinary, seconds_for(ordinary, operation))
+    if round >= least_rounds and best <= most * best_ordinary { return }
   }
 
-  if best > most * best_ordinary {
-    Console.print("{name} took {(best / best_ordinary).to_fixed(1)} times as long as usual.")
-    panic("that's too slow")
-  }
+  Console.print("{name} took {(best / best_ordinary).to_fixed(1)} times as long as usual.")
+  panic("that's too slow")
 }
 
+// The time for one pass over the inputs. The clock counts microseconds, so a quick one is repeated.
 fn seconds_for<T: Plain>(inputs: [T], operation: fn(T) -> F64) -> F64 {
-  var total = 0.0
+  var total = 0.0, passes = 0, elapsed = 0s
   start = Clock.monotonic()
-  for input in inputs { total += operation(input) }
-  elapsed = Clock.monotonic() - start
+  while elapsed < 50us {
+    for input in inputs { total += operation(input) }
+    passes += 1
+    elapsed = Clock.monotonic() - start
+  }
 
   // This uses the answers, so that they have to be worked out.
   if total == F64.infinity() { panic("no answer here is large") }
-  elapsed.float_seconds()
+  elapsed.float_seconds() / F64(passes)
 }
 
 // A number from about 1/2 to 1 in size, of either sign, whose words are all in use.

@@ -78,7 +78,25 @@ fn check_division<T: Batched>() {
   }
 }
 
+// Times each function on numbers of about 2^exponent, against numbers near 1.
+fn check_size<T: Real>(exponent: Int) {
+  var rng = random.new(exponent)
+  ordinary = List.filled_by(sample_count, _ => sample<T>(edit rng))
+  tiny = ordinary.map(x => x.mul(T.from_float(1.0.ldexp(exponent))))
+  across = sample<T>(edit rng)
+  at = "at 2^{exponent} with {T.precision} bits"
+  expect_even("exp {at}", 3.0, tiny, ordinary, x => x.exp().to_float())
+  expect_even("sin {at}", 3.0, tiny, ordinary, x => x.sin().to_float())
+  expect_even("cos {at}", 3.0, tiny, ordinary, x => x.cos().to_float())
+  expect_even("atan2 {at}", 3.0, tiny, ordinary, y => y.atan2(across).to_float())
+}
+
 fn main() {
+  for exponent in [-900, -500] {
+    check_size<QuadDouble>(exponent)
+    check_size<DoubleDouble>(exponent)
+  }
+
   check_division<DoubleDouble>()
   check_division<QuadDouble>()
 }

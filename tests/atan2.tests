@@ -66,6 +66,11 @@ test "the angles at the ends of the range are within the bound" {
   )
 }
 
+test "so are those of points just off the x axis" {
+  x = QuadDouble.from_int(each(1, -1))
+  check_point(x, x.mul(QuadDouble.from_float(two_to(-500))))
+}
+
 fn angle_of(x: F64, y: F64) -> (DoubleDouble, QuadDouble) {
   (
     DoubleDouble.from_float(y).atan2(DoubleDouble.from_float(x)),

@@ -29,6 +29,8 @@ test "so is one that nearly overflows, or underflows by any amount" (seed: Int) 
   check_exp(rest.add(QuadDouble.from_int(rng.between(-740, -560))))
 }
 
+test "so is that of a tiny number" { check_exp(QuadDouble.from_float(two_to(-900))) }
+
 const ln_2 = "0.693147180559945309417232121458176568075500134360255254120680009493393621969694716"
 
 fn in_half_steps(count: Int) -> QuadDouble {

@@ -42,7 +42,7 @@ test "every step of the turn is right, at the edge where its series is worst" {
 test "the hardest angles are within the bound" {
   // No double comes closer to a multiple of a right angle than this one.
   closest = 6381956970095103.0.ldexp(797)
-  check_angle(QuadDouble.from_float(each(closest, F64.max_value(), 5e-324)))
+  check_angle(QuadDouble.from_float(each(closest, F64.max_value(), 5e-324, (-1.0).ldexp(-500))))
 }
 
 fn digits_at(angle: F64) -> (Text, Text) {

@@ -71,6 +71,11 @@ test "so are those of points just off the x axis" {
   check_point(x, x.mul(QuadDouble.from_float(two_to(-500))))
 }
 
+test "so are those at each slope where the series' later terms fade, at any distance" {
+  x = QuadDouble.from_float(each(1.0, -1.0, two_to(-150), -two_to(-900)))
+  check_point(x, x.mul(QuadDouble.pi).mul(QuadDouble.from_float(two_to(each(-130..-45)))))
+}
+
 fn angle_of(x: F64, y: F64) -> (DoubleDouble, QuadDouble) {
   (
     DoubleDouble.from_float(y).atan2(DoubleDouble.from_float(x)),

@@ -31,6 +31,10 @@ test "so is one that nearly overflows, or underflows by any amount" (seed: Int) 
 
 test "so is that of a tiny number" { check_exp(QuadDouble.from_float(two_to(-900))) }
 
+test "so is one at each size where the series' later terms fade" {
+  check_exp(QuadDouble.pi.mul(QuadDouble.from_float(each(1.0, -1.0).ldexp(each(-130..-45)))))
+}
+
 const ln_2 = "0.693147180559945309417232121458176568075500134360255254120680009493393621969694716"
 
 fn in_half_steps(count: Int) -> QuadDouble {

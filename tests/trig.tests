@@ -27,6 +27,10 @@ test "so are huge and tiny ones" (seed: Int) {
   check_angle(QuadDouble.from_words(falling_floats<4>(edit rng, any_exponent(edit rng))))
 }
 
+test "so are those of each size where the series' later terms fade" {
+  check_angle(QuadDouble.pi.mul(QuadDouble.from_float(each(1.0, -1.0).ldexp(each(-130..-45)))))
+}
+
 test "so are those next to a right angle, where the answer nearly vanishes" (seed: Int) {
   var rng = random.new(seed)
   check_angle(

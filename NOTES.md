@@ -34,6 +34,9 @@ None.
   Its exponential, logarithm, power and angle of a point are its own, with their signed zeros.
 - An answer above 2^1023 may be NaN though it fits, and that can depend on the operands' order.
 - The exponential of 0 is exactly 1, and the logarithm of 1 is exactly 0.
+- From 1e-290 to 1 in size, an exponential, a sine, a cosine and the angle of a point whose x is near 1
+  take at most about three times as long as near 1. For that, answers for sizes below 1e-30 may
+  leave out terms that are within the bound.
 - Any number to the power 0 is 1, even zero, but NaN to the power 0 and 1 to the power NaN are NaN.
   Zero to a positive power is 0. A negative number to an odd power is negative, however large that is.
 - A whole number to a positive whole power is exact below 2^100, or 2^200 for a quad-double. A power

@@ -87,6 +87,10 @@ to `wrap_angle` are from one that's about a fifth slower.
 
 `smaller`, `larger`, `limit` and `sign` round nothing, and take from 1 to 12 ns.
 
+For a number of any size from 1e-290 to 1, `exp`, `sin`, `cos` and the angle of a point whose x is near
+1 take at most about three times as long as they do near 1. Below 2^-110, which is about 8e-34, they
+leave out terms that are far inside the bounds: `exp` gives 1 + x, `sin` x, and `cos` exactly 1.
+
 bench/load.stet times a whole mix of work. There, printing a number exactly and reading it back takes
 about 0.3 µs for a double-double, and 0.5 µs for a quad-double.
 
@@ -183,10 +187,11 @@ overflow:
 - Decimal conversion, `pi`, `==`, and the values that `neg`, `abs` and the other conversions give.
 
 **Only tested,** against the plain versions in tests/plain and examples/pendulum/plain.tests: that
-the tuned code gives the very same words and text, apart from a zero's sign.
+the tuned code gives the very same words and text, apart from a zero's sign, and the sine and cosine
+of an angle below 1e-30.
 
 The pendulum is tested by its energy, by the period of a small swing, and by changing its steps.
 test/releases.stet tries hundreds of releases, and slow/more_releases.stet thousands. That a second
 run shows the first one's error is tested with doubles, whose true error can be measured.
 Only a built program runs real vector instructions, so test/full_size.stet tries those, and the
-speed.
+speed. test/even_speed.stet times tiny numbers, and the division of batches that aren't full.

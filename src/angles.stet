@@ -3,7 +3,7 @@
 import ./circle { mark_count, quarter_turn }
 import ./real { Real }
 import ./reduction { Step, full_turn }
-import ./wide { Wide, scaled }
+import ./wide { Wide, is_slight, scaled }
 
 const half_turn = 2 * quarter_turn
 
@@ -48,7 +48,12 @@ const run_exponent = 500
 fn of_gentle_slope<T: Wide>(rise: T, run: T) -> T {
   lift = run_exponent - run.to_float().frexp().1
   (x, y) = (scaled(run, lift), scaled(rise, lift))
-  marks = (y.to_float() / x.to_float() * mark_count).round()
+  slope = y.to_float() / x.to_float()
+
+  // A rise of ordinary size keeps its series, whose later terms can show in a short slope's words.
+  if is_slight(slope) and is_slight(rise.to_float()) { return y.div(x) }
+
+  marks = (slope * mark_count).round()
   mark = T.from_float(marks / mark_count)
   rest = y.sub(mark.mul(x)).div(x.add(mark.mul(y)))
 

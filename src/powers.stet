@@ -3,7 +3,7 @@
 import ./error_free { two_product }
 import ./power_tables { doubling, exponentials, first_mark, ln_2, logarithms, marks_per_unit, step }
 import ./quad_words { Words }
-import ./wide { Polynomial, Wide, scaled }
+import ./wide { Polynomial, Wide, is_slight, scaled }
 
 // From these on, an exponential is over the largest double, or under half of the smallest.
 const greatest_exponent = 710.0
@@ -13,8 +13,12 @@ const least_exponent = -746.0
 // under 2^-223.
 const growth = Polynomial<9, 8>.from(i => power_tables.inverse_factorial(i + 1))
 
-// x is some whole steps, whose exponential is in a table, plus a rest of at most half a step.
 pub fn exp<T: Wide>(x: T) -> T {
+  if is_slight(x.to_float()) { T.from_int(1).add(x) } else { exp_by_steps(x) }
+}
+
+// x is some whole steps, whose exponential is in a table, plus a rest of at most half a step.
+fn exp_by_steps<T: Wide>(x: T) -> T {
   rough = x.to_float()
   if rough < least_exponent { return T.from_int(0) }
   if not (rough < greatest_exponent) { return T.from_float(F64.nan()) }
@@ -86,7 +90,9 @@ pub fn pow<T: Wide>(x: T, y: T) -> T {
   // product that overflows has lost its sign, so the doubles say whether the answer vanishes.
   logarithm = ln(x.abs())
   if exponent * logarithm.to_float() < least_exponent { return T.from_int(0) }
-  size = exp(y.mul(logarithm))
+
+  // Unlike `exp`, this keeps the later terms of a slight product, which show in the answer's words.
+  size = exp_by_steps(y.mul(logarithm))
   if is_negative { size.neg() } else { size }
 }
 

@@ -19,7 +19,7 @@ import ./quick_reduction
 import ./quick_trig
 import ./real { Real }
 import ./trig { Series }
-import ./wide { Wide }
+import ./wide { Wide, is_slight }
 
 // A number with 212 bits, or about 63 digits. Its value is the exact sum of its words. Equal
 // numbers have equal words, so `==` and `<` are exact.
@@ -160,6 +160,7 @@ pub QuadDouble is Real {
     claim if @is_nan() { result.0.is_nan() and result.1.is_nan() }
 
     if @is_nan() { return (self, self) }
+    if is_slight(@words[0]) { return (self, QuadDouble.from_int(1)) }
     (steps, rest) = if trig.is_small(@words[0]) {
       (0, self)
     } else {

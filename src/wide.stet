@@ -18,6 +18,12 @@ pub fn scaled<T: Wide>(x: T, power: Int) -> T {
   T.from_four(words)
 }
 
+const slight = 1.0.ldexp(-110)
+
+// Whether x² is under 2^-220, so that a series can stop at x. That keeps its later terms from being
+// subnormal, which a processor is very slow at.
+pub inline fn is_slight(x: F64) -> Bool { x.abs() < slight }
+
 // The coefficients of a power series, from its constant up. The late terms have to come to under
 // 2^-110 of the answer that the series is for. Then a double-double can leave them out, and two
 // words of them are enough for a quad-double.

@@ -38,7 +38,7 @@ fn main() {
   - A power of two, such as 8 or 0.25, or its negative, to any whole y is exact if the answer's size
     is from 2^-1074 to 2^1023.
   - If y is exactly 0.5, the answer has the very words of `x.sqrt()`, so 9 gives exactly 3.
-  - Other powers are only within the bound, even if the true answer is simple, as 4 to the -0.5 is.
+  - Other powers may be rounded, even if the true answer is simple, as 4 to the -0.5 is.
 - `y.atan2(x)` is the angle of the point (x, y), from `-pi` to `pi`. The negative x axis gives `pi`,
   and the origin 0.
 - `wrap_angle` leaves an angle from `-pi` to `pi` as it is. From any other, it takes away the whole
@@ -61,9 +61,9 @@ fn main() {
   `total.add_convolution(a, b)` adds the first of `a` times the last of `b`, and so on through `a`,
   as in a product of power series.
 - Dividing batches takes the same time however many numbers they were given. The other lanes hold
-  zero, so a quotient has NaN wherever its divisor wasn't filled. A NaN lane slows a later `add`, `sub`,
-  `mul` or `add_convolution`, up to about tenfold with five of them. Fill a divisor's spare lanes
-  with 1 to avoid that.
+  zero, so at the wider sizes a quotient has NaN wherever its divisor wasn't filled. Five such lanes
+  make a later `add`, `sub`, `mul` or `add_convolution` up to about ten times slower. Fill a
+  divisor's spare lanes with 1 to avoid that.
 
 ## Error and speed
 The bounds are relative to the true answer. They hold when nearly equal values cancel, for a

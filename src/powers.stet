@@ -96,7 +96,7 @@ pub fn pow<T: Wide>(x: T, y: T) -> T {
   if is_negative { size.neg() } else { size }
 }
 
-// The size of a whole power, if x's size is a power of two and a double holds the answer. An
+// The size of a whole power, if x's size is a power of two and a double holds the answer. A whole
 // exponent with a second word is so large that only the powers of 1 and -1 are in range.
 fn exact_size<T: Wide>(x: T, exponent: F64) -> F64? {
   (fraction, place) = x.to_float().frexp()

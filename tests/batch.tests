@@ -81,6 +81,12 @@ test "the lanes that weren't filled are divided as zeros" {
   check_worked_quotients<QuadDouble>()
 }
 
+test "a batch of plain doubles divides by zero as a double does" {
+  quotients = Batch.of([1.0, -2.0, 3.0]).div(Batch.of([4.0, 0.0]))
+  expect [0, 1, 2].map(lane => quotients.get(lane)) == [0.25, -F64.infinity(), F64.infinity()]
+  for lane in 3..8 { expect quotients.get(lane).is_nan() }
+}
+
 fn compare_convolution<T: Batched>(edit rng: Rng, narrow: fn(QuadDouble) -> T) {
   count = rng.below(6)
   numbers = List.filled_by(12, _ => List.filled_by(8, _ => narrow(sample(edit rng))))
@@ -101,6 +107,22 @@ test "a convolution adds its products one at a time, in order" (seed: Int) {
   compare_convolution(edit rng, x => x)
   compare_convolution(edit rng, x => x.to_double_double())
   compare_convolution(edit rng, x => x.to_float())
+}
+
+fn check_worked_convolution<T: Batched>() {
+  ten = Batch.filled(T.from_int(10))
+  a = [1, 2].map(n => Batch.filled(T.from_int(n)))
+  b = [3, 4, 5].map(n => Batch.filled(T.from_int(n)))
+  for lane in 0..8 {
+    expect ten.add_convolution(a, b).get(lane) == T.from_int(23)
+    expect ten.add_convolution([], b).get(lane) == T.from_int(10)
+  }
+}
+
+test "worked cases of a convolution, one with an empty list" {
+  check_worked_convolution<F64>()
+  check_worked_convolution<DoubleDouble>()
+  check_worked_convolution<QuadDouble>()
 }
 
 test "lanes hold what they're given, and otherwise zero" {

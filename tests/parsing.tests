@@ -73,6 +73,18 @@ test "a number that's too large is refused" {
   expect DoubleDouble.parse(text) fails :too_large
 }
 
+fn refusal<T: Real>(text: Str) -> Text? {
+  _ = T.parse(text) catch e { return "{e}" }
+  none
+}
+
+test "a refusal says why, at each precision" {
+  (text, message) =
+    each(("1,5", "not a decimal number"), ("1e309", "the number is beyond the largest double"))
+  expect refusal<F64>(text) == message
+  expect refusal<DoubleDouble>(text) == message and refusal<QuadDouble>(text) == message
+}
+
 test "a number that's too small underflows as a double does" {
   expect QuadDouble.parse("2.5e-324") == QuadDouble.from_float(5e-324)
   text =

@@ -216,6 +216,16 @@ test "powers at the edges" {
   expect_exactly(pow_of([1e-300], [each(2.0, 200.0, 201.0, F64.max_value())]), "0")
 }
 
+test "worked cases of a negative base, a negated zero and NaN" {
+  expect_one_word(pow_of([-1.5], [3.0]), -3.375)
+  expect_nan(pow_of([-2.0], [1025.0]))
+  expect_one_word(pow_of([-2.0], [-1081.0]), 0.0)
+  expect_nan(pow_of([F64.nan()], [0.5]))
+  expect_one_word((cube_of_negated_zero<DoubleDouble>(), cube_of_negated_zero<QuadDouble>()), 0.0)
+}
+
+fn cube_of_negated_zero<T: Real>() -> T { T.from_int(0).neg().pow(T.from_int(3)) }
+
 test "a power that overflows or has no real answer is NaN" {
   expect_nan(pow_of([0.0], [-1.0]))
   expect_nan(pow_of([-4.0], [0.5]))

@@ -20,6 +20,15 @@ test "one routine runs at each precision, and only the widest gets Rump's polyno
   expect not rump<DoubleDouble>().is_near(truth, 1.0) and not rump<F64>().is_near(truth, 1.0)
 }
 
+fn golden_ratio<T: Real>() -> T { T.from_int(5).sqrt().add(T.from_int(1)).div(T.from_int(2)) }
+
+test "README.md's sample program gets the digits that it shows" {
+  expect "{golden_ratio<F64>()}" == "1.618033988749895"
+  expect "{golden_ratio<DoubleDouble>()}" == "1.618033988749894848204586834366"
+  expect QuadDouble.parse("0.1").sin().to_scientific(45)
+    == "9.98334166468281523068141984106220269899153880e-2"
+}
+
 fn root_of<T: Real>(text: Str) -> Text { "{T.parse(text).neg().abs().sqrt()}" }
 
 test "each precision reads and prints its own number of digits" {

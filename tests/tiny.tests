@@ -1,7 +1,7 @@
 // A function may take a shorter way for a number below 1e-30, within its bound. Any other answer
 // has to stay as it was, and these words are from before there was a shorter way.
 
-import multidouble { QuadDouble, Real }
+import multidouble { DoubleDouble, QuadDouble, Real }
 import ./cases { sum_of, two_to }
 
 fn of(x: F64) -> QuadDouble { QuadDouble.from_float(x) }
@@ -19,4 +19,27 @@ test "so they do where only a step on the way is tiny" {
     == [two_to(-200), -8.033066217009613e-182, -4.4592475362312885e-198, -2.4753796436134892e-214]
   expect sum_of<QuadDouble>([1.0, two_to(-200)]).ln().words
     == [two_to(-200), -two_to(-401), 8.033066217009613e-182, 4.4592475362312885e-198]
+}
+
+fn check_first_terms<T: Real>(x: T) {
+  one = T.from_int(1)
+  expect x.sin() == x and x.atan2(one) == x and x.cos() == one
+}
+
+test "at 2^-111, each series stops at its first term" {
+  x = two_to(-111)
+  expect DoubleDouble.from_float(x).exp().words == [1.0, x]
+  expect of(x).exp().words == [1.0, x, 0.0, 0.0]
+  check_first_terms(DoubleDouble.from_float(x))
+  check_first_terms(of(x))
+}
+
+fn check_second_terms<T: Real>(x: T) { expect x.sin() < x and x.atan2(T.from_int(1)) < x }
+
+test "at 2^-110, the sine, the cosine and the angle have a second term" {
+  x = two_to(-110)
+  expect DoubleDouble.from_float(x).cos().words == [1.0, -two_to(-221)]
+  expect of(x).cos().words[..2] == [1.0, -two_to(-221)]
+  check_second_terms(DoubleDouble.from_float(x))
+  check_second_terms(of(x))
 }

@@ -60,50 +60,26 @@ pub fn ln<T: Wide>(x: T) -> T {
   T.from_int(doublings).mul(T.from_four(ln_2)).add(of_mantissa)
 }
 
-// A higher power of a whole number is either 0, 1, -1 or too large to have to be exact.
-const most_factors = 200.0
-
+// Apart from its edges, a power takes the first of these routes that fits. The first three give the
+// exact powers that README.md lists.
+//
+//     y is one half                       the square root
+//     y is whole, and from 1 to 200       by_squaring
+//     y is whole, x is ± a power of two   of_power_of_two, if a double holds the answer
+//     anything else                       by_logarithm
 pub fn pow<T: Wide>(x: T, y: T) -> T {
+  (base, exponent) = (x.to_float(), y.to_float())
+  if base.is_nan() or exponent.is_nan() { return T.from_float(F64.nan()) }
   if y == T.from_float(0.5) { return x.sqrt() }
 
-  (base, exponent) = (x.to_float(), y.to_float())
-  nan = T.from_float(F64.nan())
-  if base.is_nan() or exponent.is_nan() { return nan }
-
-  parity = parity_of(y.four_words())
-  if base < 0.0 and parity is :not_whole { return nan }
-  if exponent == 0.0 { return T.from_int(1) }
-  if base == 0.0 {
-    return if exponent > 0.0 { T.from_int(0) } else { nan }
+  match parity_of(y.four_words()) {
+    :even if exponent == 0.0 => T.from_int(1)
+    _ if base == 0.0 => T.from_float(if exponent > 0.0 { 0.0 } else { F64.nan() })
+    :not_whole if base < 0.0 => T.from_float(F64.nan())
+    :not_whole => by_logarithm(x, y, is_negative: false)
+    :even => whole_power(x, y, is_negative: false)
+    :odd => whole_power(x, y, is_negative: base < 0.0)
   }
-
-  if parity is not :not_whole and 0.0 < exponent <= most_factors {
-    return by_squaring(x, exponent.to_int() else panic("the exponent is small"))
-  }
-
-  is_negative = base < 0.0 and parity is :odd
-  if parity is not :not_whole and exact_size(x, exponent) is some(exact) {
-    return T.from_float(if is_negative { -exact } else { exact })
-  }
-
-  // An answer that's in range magnifies the error of this logarithm and product up to 710 times. A
-  // product that overflows has lost its sign, so the doubles say whether the answer vanishes.
-  logarithm = ln(x.abs())
-  if exponent * logarithm.to_float() < least_exponent { return T.from_int(0) }
-
-  // Unlike `exp`, this keeps the later terms of a slight product, which show in the answer's words.
-  size = exp_by_steps(y.mul(logarithm))
-  if is_negative { size.neg() } else { size }
-}
-
-// The size of a whole power, if x's size is a power of two and a double holds the answer. A whole
-// exponent with a second word is so large that only the powers of 1 and -1 are in range.
-fn exact_size<T: Wide>(x: T, exponent: F64) -> F64? {
-  (fraction, place) = x.to_float().frexp()
-  if fraction.abs() != 0.5 or x != T.from_float(x.to_float()) { return none }
-
-  doublings = try (F64(place - 1) * exponent).to_int(-1074, 1023)
-  1.0.ldexp(doublings)
 }
 
 type Parity = even | odd | not_whole
@@ -113,6 +89,15 @@ type Parity = even | odd | not_whole
 fn parity_of(words: Words) -> Parity {
   if words.any(word => word.floor() != word) { return :not_whole }
   if words.any(word => (word / 2.0).floor() != word / 2.0) { :odd } else { :even }
+}
+
+// A higher power of a whole number is either 0, 1, -1 or too large to have to be exact.
+const most_factors = 200
+
+// Here and below, neither x nor y is zero or NaN, and `is_negative` gives the answer's sign.
+fn whole_power<T: Wide>(x: T, y: T, is_negative: Bool) -> T {
+  if y.to_float().to_int(1, most_factors) is some(factors) { return by_squaring(x, factors) }
+  of_power_of_two(x, y, is_negative) else by_logarithm(x, y, is_negative)
 }
 
 // It's exact for a whole x, while the answer is below 2^100 or 2^200. A product of whole numbers
@@ -127,4 +112,29 @@ fn by_squaring<T: Wide>(x: T, factors: Int) -> T {
   }
 
   power
+}
+
+// The exact answer, if x's size is a power of two and a double holds the answer. A whole y with a
+// second word is so large that only the powers of 1 and -1 are in range.
+fn of_power_of_two<T: Wide>(x: T, y: T, is_negative: Bool) -> T? {
+  (fraction, place) = x.to_float().frexp()
+  if fraction.abs() != 0.5 or x != T.from_float(x.to_float()) { return none }
+
+  doublings = try (F64(place - 1) * y.to_float()).to_int(-1074, 1023)
+  size = 1.0.ldexp(doublings)
+  T.from_float(if is_negative { -size } else { size })
+}
+
+// The answer's size is e^(y ln |x|). One that's in range magnifies the error of that logarithm and
+// product up to 710 times.
+fn by_logarithm<T: Wide>(x: T, y: T, is_negative: Bool) -> T {
+  logarithm = ln(x.abs())
+
+  // A product that overflows has lost its sign, so the doubles say whether the answer vanishes.
+  if y.to_float() * logarithm.to_float() < least_exponent { return T.from_int(0) }
+
+  // For a product below 2^-110, `exp` gives just 1 plus the product. That's within the bound, but a
+  // power keeps the later terms, which show in the last words of one such as 2 to the 1e-40.
+  size = exp_by_steps(y.mul(logarithm))
+  if is_negative { size.neg() } else { size }
 }

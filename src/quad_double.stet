@@ -209,6 +209,7 @@ QuadDouble is Shown {
 inline fn normalized(words: Words) -> QuadDouble {
   claim stands_for(result.words, words)
   claim if is_ieee() and not words[0].is_finite() { result.is_nan() }
+  claim if words[0].is_nan() { identical(result.words, [F64.nan(); 4]) }
 
   proof long_rounding.normalizing(words)
 

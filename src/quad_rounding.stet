@@ -24,10 +24,11 @@ spec fn pass(words: Words) -> Bool {
 pub fn normalize(w0: F64, w1: F64, w2: F64, w3: F64) -> Words {
   claim pass(result) and stands_for(result, [w0, w1, w2, w3])
   claim if is_normal([w0, w1, w2, w3]) { identical(result, [w0, w1, w2, w3]) }
+  claim if w0.is_nan() { identical(result, [F64.nan(); 4]) }
 
   proof long_rounding.normalizing([w0, w1, w2, w3])
   if is_normal([w0, w1, w2, w3]) { return [w0, w1, w2, w3] }
-  if w1.is_nan() { return [F64.nan(); 4] }
+  if w0.is_nan() or w1.is_nan() { return [F64.nan(); 4] }
   by_passes([w0, w1, w2, w3, 0.0]) else exactly([w0, w1, w2, w3])
 }
 

@@ -1,9 +1,11 @@
 // Angles from -pi to pi, at any precision.
 
+import ./arctangent
 import ./circle { mark_count, quarter_turn }
+import ./polynomial { is_slight }
 import ./real { Real }
 import ./reduction { Step, full_turn }
-import ./wide { Wide, is_slight, scaled }
+import ./wide { Wide, scaled }
 
 const half_turn = 2 * quarter_turn
 
@@ -58,7 +60,7 @@ fn of_gentle_slope<T: Wide>(rise: T, run: T) -> T {
   rest = y.sub(mark.mul(x)).div(x.add(mark.mul(y)))
 
   count = marks.to_int() else panic("the slope is from 0 to 1")
-  T.from_four(arctangents[count]).add(wide.small_arctangent(rest))
+  T.from_four(arctangents[count]).add(arctangent.circular(rest))
 }
 
 // Rounding can take an angle that's next to pi just past it, and then pi itself is nearer the

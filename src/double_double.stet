@@ -9,13 +9,15 @@ import ./circle
 import ./double_words { Words, is_normal, settled }
 import ./error_free { is_tiny, lift }
 import ./parsing { ParseError }
+import ./polynomial { is_slight }
 import ./powers
 import ./printing { DigitCount }
+import ./quad_double { QuadDouble }
 import ./quick_reduction
 import ./quick_trig
 import ./real { Real }
-import ./trig { Series }
-import ./wide { Wide, is_slight }
+import ./trig
+import ./wide { Wide }
 
 // A number with 106 bits, or about 31 digits. Its value is the exact sum of its words. Equal
 // numbers have equal words, so `==` and `<` are exact.
@@ -170,12 +172,8 @@ pub DoubleDouble is Real {
     }
 
     (sine, cosine) = trig.at_steps(sines, steps)
-    quick = quick_trig.short_sin_cos(rest.words, sine, cosine) else return trig.sin_cos(
-      number_of(sine),
-      number_of(cosine),
-      rest,
-      square => series.sum(square),
-    )
+    quick = quick_trig.short_sin_cos(rest.words, sine, cosine)
+      else return trig.sin_cos(number_of(sine), number_of(cosine), rest)
     (number_of(quick.0), number_of(quick.1))
   }
 
@@ -205,6 +203,7 @@ DoubleDouble is Wide {
     DoubleDouble.from_words([words[0], words[1]])
   }
 
+  inline fn from_quad(x: QuadDouble) -> DoubleDouble { x.to_double_double() }
   inline fn four_words(self) -> [F64; 4] { [@words[0], @words[1], 0.0, 0.0] }
 }
 
@@ -267,7 +266,3 @@ pub fn DoubleDouble.is_nan(self) -> Bool { @words[0].is_nan() }
 
 const step = circle.step_words<2>()
 const sines = trig.sine_table<2>()
-
-// Within half a step, the next term is under 2^-117.
-const series =
-  Series<DoubleDouble, 5>.from(2, degree => number_of(circle.coefficient_words<2>(degree)))

@@ -1,9 +1,11 @@
 // Exponentials, logarithms and powers, for a double-double or a quad-double.
 
+import ./arctangent
 import ./error_free { two_product }
+import ./polynomial { Polynomial, is_slight }
 import ./power_tables { doubling, exponentials, first_mark, ln_2, logarithms, marks_per_unit, step }
 import ./quad_words { Words }
-import ./wide { Polynomial, Wide, is_slight, scaled }
+import ./wide { Wide, scaled }
 
 // From these on, an exponential is over the largest double, or under half of the smallest.
 const greatest_exponent = 710.0
@@ -54,7 +56,7 @@ pub fn ln<T: Wide>(x: T) -> T {
   if x.to_float() == 1.0 and gap.to_float().abs() < negligible { return gap }
 
   // The logarithm of a / b is twice the hyperbolic arctangent of (a - b) / (a + b).
-  half = wide.small_hyperbolic_arctangent(gap.div(mantissa.add(mark)))
+  half = arctangent.hyperbolic(gap.div(mantissa.add(mark)))
   count = marks.to_int() else panic("the mantissa is from 3/4 to 3/2")
   of_mantissa = T.from_four(logarithms[count - first_mark]).add(half.add(half))
   T.from_int(doublings).mul(T.from_four(ln_2)).add(of_mantissa)
@@ -65,39 +67,41 @@ pub fn ln<T: Wide>(x: T) -> T {
 //
 //     y is one half                       the square root
 //     y is whole, and from 1 to 200       by_squaring
-//     y is whole, x is ± a power of two   of_power_of_two, if a double holds the answer
+//     y is whole, x is ± a power of two   by_doubling, if a double holds the answer
 //     anything else                       by_logarithm
 pub fn pow<T: Wide>(x: T, y: T) -> T {
   (base, exponent) = (x.to_float(), y.to_float())
   if base.is_nan() or exponent.is_nan() { return T.from_float(F64.nan()) }
   if y == T.from_float(0.5) { return x.sqrt() }
-
-  match parity_of(y.four_words()) {
-    :even if exponent == 0.0 => T.from_int(1)
-    _ if base == 0.0 => T.from_float(if exponent > 0.0 { 0.0 } else { F64.nan() })
-    :not_whole if base < 0.0 => T.from_float(F64.nan())
-    :not_whole => by_logarithm(x, y, is_negative: false)
-    :even => whole_power(x, y, is_negative: false)
-    :odd => whole_power(x, y, is_negative: base < 0.0)
-  }
+  if base == 0.0 { return T.from_float(power_of_zero(exponent)) }
+  if is_whole(y.four_words()) { return whole_power(x, y) }
+  if base < 0.0 { T.from_float(F64.nan()) } else { by_logarithm(x, y, is_negative: false) }
 }
 
-type Parity = even | odd | not_whole
-
-// The words don't overlap, so one word's fraction can't make up for another's, and at most one is
-// odd.
-fn parity_of(words: Words) -> Parity {
-  if words.any(word => word.floor() != word) { return :not_whole }
-  if words.any(word => (word / 2.0).floor() != word / 2.0) { :odd } else { :even }
+fn power_of_zero(exponent: F64) -> F64 {
+  if exponent > 0.0 { 0.0 } else if exponent == 0.0 { 1.0 } else { F64.nan() }
 }
+
+// The words don't overlap, so one word's fraction can't make up for another's.
+fn is_whole(words: Words) -> Bool { not words.any(word => word.floor() != word) }
+
+// At most one of a whole number's words is odd.
+fn is_odd(words: Words) -> Bool { words.any(word => (word / 2.0).floor() != word / 2.0) }
 
 // A higher power of a whole number is either 0, 1, -1 or too large to have to be exact.
-const most_factors = 200
+const most_factors = 200.0
 
-// Here and below, neither x nor y is zero or NaN, and `is_negative` gives the answer's sign.
-fn whole_power<T: Wide>(x: T, y: T, is_negative: Bool) -> T {
-  if y.to_float().to_int(1, most_factors) is some(factors) { return by_squaring(x, factors) }
-  of_power_of_two(x, y, is_negative) else by_logarithm(x, y, is_negative)
+// Takes a whole y, and an x that isn't zero.
+fn whole_power<T: Wide>(x: T, y: T) -> T {
+  exponent = y.to_float()
+  if exponent == 0.0 { return T.from_int(1) }
+  if 0.0 < exponent <= most_factors {
+    return by_squaring(x, exponent.to_int() else panic("the exponent is small"))
+  }
+
+  is_negative = x.to_float() < 0.0 and is_odd(y.four_words())
+  size = by_doubling(x, exponent) else return by_logarithm(x, y, is_negative)
+  T.from_float(if is_negative { -size } else { size })
 }
 
 // It's exact for a whole x, while the answer is below 2^100 or 2^200. A product of whole numbers
@@ -114,15 +118,14 @@ fn by_squaring<T: Wide>(x: T, factors: Int) -> T {
   power
 }
 
-// The exact answer, if x's size is a power of two and a double holds the answer. A whole y with a
-// second word is so large that only the powers of 1 and -1 are in range.
-fn of_power_of_two<T: Wide>(x: T, y: T, is_negative: Bool) -> T? {
+// The exact size of a whole power, if x's size is a power of two and a double holds the answer. An
+// exponent with a second word is so large that only the powers of 1 and -1 are in range.
+fn by_doubling<T: Wide>(x: T, exponent: F64) -> F64? {
   (fraction, place) = x.to_float().frexp()
   if fraction.abs() != 0.5 or x != T.from_float(x.to_float()) { return none }
 
-  doublings = try (F64(place - 1) * y.to_float()).to_int(-1074, 1023)
-  size = 1.0.ldexp(doublings)
-  T.from_float(if is_negative { -size } else { size })
+  doublings = try (F64(place - 1) * exponent).to_int(-1074, 1023)
+  1.0.ldexp(doublings)
 }
 
 // The answer's size is e^(y ln |x|). One that's in range magnifies the error of that logarithm and

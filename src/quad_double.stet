@@ -11,6 +11,7 @@ import ./double_double { DoubleDouble }
 import ./error_free { is_tiny, lift }
 import ./expansion { is_clearly_normal }
 import ./parsing { ParseError }
+import ./polynomial { is_slight }
 import ./powers
 import ./printing { DigitCount }
 import ./quad_rounding
@@ -18,8 +19,8 @@ import ./quad_words { Words }
 import ./quick_reduction
 import ./quick_trig
 import ./real { Real }
-import ./trig { Series }
-import ./wide { Wide, is_slight }
+import ./trig
+import ./wide { Wide }
 
 // A number with 212 bits, or about 63 digits. Its value is the exact sum of its words. Equal
 // numbers have equal words, so `==` and `<` are exact.
@@ -170,7 +171,7 @@ pub QuadDouble is Real {
 
     (sine, cosine) = trig.at_steps(sines, steps)
     quick = quick_trig.long_sin_cos(rest.words, sine, cosine)
-      else return trig.sin_cos(number_of(sine), number_of(cosine), rest, sum_series)
+      else return trig.sin_cos(number_of(sine), number_of(cosine), rest)
     (number_of(quick.0), number_of(quick.1))
   }
 
@@ -197,6 +198,7 @@ pub QuadDouble is Real {
 
 QuadDouble is Wide {
   inline fn from_four(words: [F64; 4]) -> QuadDouble { QuadDouble.from_words(words) }
+  inline fn from_quad(x: QuadDouble) -> QuadDouble { x }
   inline fn four_words(self) -> [F64; 4] { @words }
 }
 
@@ -318,22 +320,3 @@ fn QuadDouble.scaled(self, power_of_two: F64) -> QuadDouble {
 
 const step = circle.step_words<4>()
 const sines = trig.sine_table<4>()
-
-// Within half a step, the late terms are under 2^-117, so two words are enough for them. The term
-// after them is under 2^-231.
-const early_terms =
-  Series<QuadDouble, 5>.from(2, degree => number_of(circle.coefficient_words<4>(degree)))
-
-const late_terms = Series<DoubleDouble, 5>.from(
-  12,
-  degree => DoubleDouble.from_words(circle.coefficient_words<2>(degree)),
-)
-
-fn sum_series(square: QuadDouble) -> (QuadDouble, QuadDouble) {
-  (sine, cosine) = late_terms.sum(square.to_double_double())
-  early_terms.sum_before(
-    square,
-    QuadDouble.from_double_double(sine),
-    QuadDouble.from_double_double(cosine),
-  )
-}

@@ -4,25 +4,20 @@
 // Lanes 0 and 3 work out the sine of the rest, and lanes 1 and 2 its cosine less one. Multiplied by
 // values from the table, the first two then add up to the sine, and the last two to the cosine.
 
-import ./circle
 import ./rows { Rows, Trust, product, sum, words_in }
+import ./trig { cosine_series, sine_series }
 
 type Lanes<size> = Rows<size, 4>
 
-const short_terms = coefficients<2>(2)
-const early_terms = coefficients<4>(2)
-const late_terms = coefficients<2>(12)
+const early_terms =
+  terms_of<4>(i => paired(sine_series.early[i].words, cosine_series.early[i].words))
 
-fn coefficients<size>(first_degree: Size) -> [Lanes<size>; 5] {
-  require size >= 2
+const late_terms = terms_of<2>(i => paired(sine_series.late[i].words, cosine_series.late[i].words))
+const short_terms = terms_of<2>(i => [early_terms[i][0], early_terms[i][1]])
 
+fn terms_of<size>(term: fn(Int) -> Lanes<size>) -> [Lanes<size>; 5] {
   var terms = [[[0.0; 4]; size]; 5]
-  for i in 0..5 {
-    degree = first_degree + 2 * i
-    terms[i] =
-      paired(circle.coefficient_words<size>(degree + 1), circle.coefficient_words<size>(degree))
-  }
-
+  for i in 0..5 { terms[i] = term(i) }
   terms
 }
 

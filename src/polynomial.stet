@@ -1,0 +1,43 @@
+// The first terms of a power series, for a double-double or a quad-double.
+
+import ./double_double { DoubleDouble }
+import ./quad_double { QuadDouble }
+import ./quad_words { Words }
+import ./real { Real }
+import ./wide { Wide }
+
+const slight = 1.0.ldexp(-110)
+
+// Whether x² is under 2^-220, so that a series can stop at x. That keeps its later terms from being
+// subnormal, which a processor is very slow at.
+pub inline fn is_slight(x: F64) -> Bool { x.abs() < slight }
+
+// The coefficients of a power series, from its constant up. The late terms have to come to under
+// 2^-110 of the answer that the series is for. Then a double-double can leave them out, and two
+// words of them are enough for a quad-double.
+pub data Polynomial<early_count, late_count> {
+  early: [QuadDouble; early_count],
+  late: [DoubleDouble; late_count],
+}
+
+pub fn Polynomial.from(coefficient: fn(Int) -> Words) -> Polynomial<early_count, late_count> {
+  var early = [QuadDouble.from_int(0); early_count], late = [DoubleDouble.from_int(0); late_count]
+  for i in 0..early_count { early[i] = QuadDouble.from_words(coefficient(i)) }
+  for i in 0..late_count { late[i] = leading(coefficient(early_count + i)) }
+  Polynomial { early, late }
+}
+
+pub fn Polynomial.at<early_count, late_count, T: Wide>(self, x: T) -> T {
+  var tail = DoubleDouble.from_int(0)
+  if T.precision > DoubleDouble.precision {
+    short = leading(x.four_words())
+    tail = @late[late_count - 1]
+    for term in reverse @late[..late_count - 1] { tail = tail.mul(short).add(term) }
+  }
+
+  var total = T.from_four([tail.words[0], tail.words[1], 0.0, 0.0])
+  for term in reverse @early { total = total.mul(x).add(T.from_quad(term)) }
+  total
+}
+
+inline fn leading(words: Words) -> DoubleDouble { DoubleDouble.from_words([words[0], words[1]]) }

@@ -4,7 +4,7 @@ import ./arctangent
 import ./circle { mark_count, quarter_turn }
 import ./polynomial { is_slight }
 import ./real { Real }
-import ./reduction { Step, full_turn }
+import ./reduction { full_turn }
 import ./wide { Wide, scaled }
 
 const half_turn = 2 * quarter_turn
@@ -12,9 +12,13 @@ const half_turn = 2 * quarter_turn
 // Whether an angle is from -pi to pi, as its precision holds pi. NaN isn't.
 pub fn is_wrapped<T: Real>(angle: T) -> Bool { T.pi.neg() <= angle <= T.pi }
 
-// The angle nearest zero that's `steps + fraction` steps, plus whole turns. The fraction keeps all
-// its digits however small it is, so its sign says which side of a half turn the angle is on.
-pub fn from_steps<T: Real>(steps: Step, fraction: T) -> T {
+// The angle nearest zero that has the same direction.
+pub inline fn wrapped<T: Wide>(angle: T) -> T {
+  if angle.to_float().is_nan() or is_wrapped(angle) { return angle }
+
+  // The fraction keeps all its digits however small it is, so its sign says which side of a half
+  // turn the angle is on.
+  (steps, fraction) = angle.in_steps()
   is_past_half = steps > half_turn or (steps == half_turn and fraction.to_float() > 0.0)
   signed_steps = T.from_int(if is_past_half { steps - full_turn } else { steps }).add(fraction)
   within_pi(signed_steps.mul(T.from_float(1.0 / half_turn)).mul(T.pi))

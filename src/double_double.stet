@@ -9,13 +9,12 @@ import ./circle
 import ./double_words { Words, is_normal, settled }
 import ./error_free { is_tiny, lift }
 import ./parsing { ParseError }
-import ./polynomial { is_slight }
 import ./powers
 import ./printing { DigitCount }
 import ./quad_double { QuadDouble }
 import ./quick_reduction
-import ./quick_trig
 import ./real { Real }
+import ./reduction { Step }
 import ./trig
 import ./wide { Wide }
 
@@ -162,19 +161,7 @@ pub DoubleDouble is Real {
     claim never allocates
     claim if @is_nan() { result.0.is_nan() and result.1.is_nan() }
 
-    if @is_nan() { return (self, self) }
-    if is_slight(@words[0]) { return (self, DoubleDouble.from_int(1)) }
-    (steps, rest) = if trig.is_small(@words[0]) {
-      (0, self)
-    } else {
-      reduced = quick_reduction.reduce(@words)
-      (reduced.steps, normalized(double_words.product(reduced.fraction, step)))
-    }
-
-    (sine, cosine) = trig.at_steps(sines, steps)
-    quick = quick_trig.short_sin_cos(rest.words, sine, cosine)
-      else return trig.sin_cos(number_of(sine), number_of(cosine), rest)
-    (number_of(quick.0), number_of(quick.1))
+    trig.sin_cos(self)
   }
 
   // The error is under 48u², for coordinates of any size.
@@ -192,9 +179,7 @@ pub DoubleDouble is Real {
     claim result.is_nan() or angles.is_wrapped(result)
     claim if @is_nan() or angles.is_wrapped(self) { identical(result, self) }
 
-    if @is_nan() or angles.is_wrapped(self) { return self }
-    reduced = quick_reduction.reduce(@words)
-    angles.from_steps(reduced.steps, number_of(reduced.fraction))
+    angles.wrapped(self)
   }
 }
 
@@ -205,6 +190,11 @@ DoubleDouble is Wide {
 
   inline fn from_quad(x: QuadDouble) -> DoubleDouble { x.to_double_double() }
   inline fn four_words(self) -> [F64; 4] { [@words[0], @words[1], 0.0, 0.0] }
+
+  inline fn in_steps(self) -> (Step, DoubleDouble) {
+    reduced = quick_reduction.reduce(@words)
+    (reduced.steps, number_of(reduced.fraction))
+  }
 }
 
 // It prints up to 31 digits, which is as many as always survive being parsed.
@@ -263,6 +253,3 @@ pub fn DoubleDouble.to_exact_text(self) -> Text { printing.exact(@words) }
 
 // Whether this came from an overflow, or from a question with no real answer.
 pub fn DoubleDouble.is_nan(self) -> Bool { @words[0].is_nan() }
-
-const step = circle.step_words<2>()
-const sines = trig.sine_table<2>()

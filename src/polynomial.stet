@@ -4,7 +4,7 @@ import ./double_double { DoubleDouble }
 import ./quad_double { QuadDouble }
 import ./quad_words { Words }
 import ./real { Real }
-import ./wide { Wide }
+import ./wide { Wide, first_two, padded }
 
 const slight = 1.0.ldexp(-110)
 
@@ -28,16 +28,34 @@ pub fn Polynomial.from(coefficient: fn(Int) -> Words) -> Polynomial<early_count,
 }
 
 pub fn Polynomial.at<early_count, late_count, T: Wide>(self, x: T) -> T {
-  var tail = DoubleDouble.from_int(0)
-  if T.precision > DoubleDouble.precision {
-    short = leading(x.four_words())
-    tail = @late[late_count - 1]
-    for term in reverse @late[..late_count - 1] { tail = tail.mul(short).add(term) }
-  }
-
-  var total = T.from_four([tail.words[0], tail.words[1], 0.0, 0.0])
+  var total = @late_sum(x)
   for term in reverse @early { total = total.mul(x).add(T.from_quad(term)) }
   total
 }
 
-inline fn leading(words: Words) -> DoubleDouble { DoubleDouble.from_words([words[0], words[1]]) }
+// `first.at(x)` and `second.at(x)`. They're summed side by side, so that the processor can work on
+// one while it waits for the other.
+pub inline fn both_at<early_count, late_count, T: Wide>(
+  first: Polynomial<early_count, late_count>,
+  second: Polynomial<early_count, late_count>,
+  x: T,
+) -> (T, T) {
+  var first_total = first.late_sum(x), second_total = second.late_sum(x)
+  for i in reverse 0..early_count {
+    first_total = first_total.mul(x).add(T.from_quad(first.early[i]))
+    second_total = second_total.mul(x).add(T.from_quad(second.early[i]))
+  }
+
+  (first_total, second_total)
+}
+
+inline fn Polynomial.late_sum<early_count, late_count, T: Wide>(self, x: T) -> T {
+  if T.precision == DoubleDouble.precision { return T.from_int(0) }
+
+  short = leading(x.four_words())
+  var total = @late[late_count - 1]
+  for term in reverse @late[..late_count - 1] { total = total.mul(short).add(term) }
+  T.from_four(padded(total.words))
+}
+
+inline fn leading(words: Words) -> DoubleDouble { DoubleDouble.from_words(first_two(words)) }

@@ -11,14 +11,13 @@ import ./double_double { DoubleDouble }
 import ./error_free { is_tiny, lift }
 import ./expansion { is_clearly_normal }
 import ./parsing { ParseError }
-import ./polynomial { is_slight }
 import ./powers
 import ./printing { DigitCount }
 import ./quad_rounding
 import ./quad_words { Words }
 import ./quick_reduction
-import ./quick_trig
 import ./real { Real }
+import ./reduction { Step }
 import ./trig
 import ./wide { Wide }
 
@@ -160,19 +159,7 @@ pub QuadDouble is Real {
     claim never allocates
     claim if @is_nan() { result.0.is_nan() and result.1.is_nan() }
 
-    if @is_nan() { return (self, self) }
-    if is_slight(@words[0]) { return (self, QuadDouble.from_int(1)) }
-    (steps, rest) = if trig.is_small(@words[0]) {
-      (0, self)
-    } else {
-      reduced = quick_reduction.reduce(@words)
-      (reduced.steps, normalized(quad_words.product(reduced.fraction, step)))
-    }
-
-    (sine, cosine) = trig.at_steps(sines, steps)
-    quick = quick_trig.long_sin_cos(rest.words, sine, cosine)
-      else return trig.sin_cos(number_of(sine), number_of(cosine), rest)
-    (number_of(quick.0), number_of(quick.1))
+    trig.sin_cos(self)
   }
 
   // The error is under 640u⁴, for coordinates of any size.
@@ -190,9 +177,7 @@ pub QuadDouble is Real {
     claim result.is_nan() or angles.is_wrapped(result)
     claim if @is_nan() or angles.is_wrapped(self) { identical(result, self) }
 
-    if @is_nan() or angles.is_wrapped(self) { return self }
-    reduced = quick_reduction.reduce(@words)
-    angles.from_steps(reduced.steps, number_of(reduced.fraction))
+    angles.wrapped(self)
   }
 }
 
@@ -200,6 +185,11 @@ QuadDouble is Wide {
   inline fn from_four(words: [F64; 4]) -> QuadDouble { QuadDouble.from_words(words) }
   inline fn from_quad(x: QuadDouble) -> QuadDouble { x }
   inline fn four_words(self) -> [F64; 4] { @words }
+
+  inline fn in_steps(self) -> (Step, QuadDouble) {
+    reduced = quick_reduction.reduce(@words)
+    (reduced.steps, number_of(reduced.fraction))
+  }
 }
 
 // It prints up to 63 digits, which is as many as always survive being parsed.
@@ -317,6 +307,3 @@ fn QuadDouble.scaled(self, power_of_two: F64) -> QuadDouble {
   for edit word in words { word *= power_of_two }
   normalized(words)
 }
-
-const step = circle.step_words<4>()
-const sines = trig.sine_table<4>()

@@ -1,11 +1,15 @@
-// The steps of trig.sin_cos, with the sine's and the cosine's done side by side in vectors. It
+// The steps of trig.turn, with the sine's and the cosine's done side by side in vectors. It
 // gives the same words, or none if one of its steps is in doubt.
 //
 // Lanes 0 and 3 work out the sine of the rest, and lanes 1 and 2 its cosine less one. Multiplied by
 // values from the table, the first two then add up to the sine, and the last two to the cosine.
 
+import ./double_double { DoubleDouble }
+import ./quad_words { Words }
+import ./real { Real }
 import ./rows { Rows, Trust, product, sum, words_in }
-import ./trig { cosine_series, sine_series }
+import ./trig { cosine_series, sine_series, term_count }
+import ./wide { Wide, first_two, padded }
 
 type Lanes<size> = Rows<size, 4>
 
@@ -15,47 +19,52 @@ const early_terms =
 const late_terms = terms_of<2>(i => paired(sine_series.late[i].words, cosine_series.late[i].words))
 const short_terms = terms_of<2>(i => [early_terms[i][0], early_terms[i][1]])
 
-fn terms_of<size>(term: fn(Int) -> Lanes<size>) -> [Lanes<size>; 5] {
-  var terms = [[[0.0; 4]; size]; 5]
-  for i in 0..5 { terms[i] = term(i) }
+fn terms_of<size>(term: fn(Int) -> Lanes<size>) -> [Lanes<size>; term_count] {
+  var terms = [[[0.0; 4]; size]; term_count]
+  for i in 0..term_count { terms[i] = term(i) }
   terms
 }
 
+const last = term_count - 1
+
 // `sine` and `cosine` are those of the whole steps.
-pub simd fn short_sin_cos(
-  rest: [F64; 2],
-  sine: [F64; 2],
-  cosine: [F64; 2],
-) -> ([F64; 2], [F64; 2])? {
+pub inline fn turn<T: Wide>(sine: Words, cosine: Words, rest: T) -> (T, T)? {
+  if T.precision > DoubleDouble.precision {
+    answers = try long_turn(rest.four_words(), sine, cosine)
+    return (T.from_four(answers.0), T.from_four(answers.1))
+  }
+
+  answers = try short_turn(first_two(rest.four_words()), first_two(sine), first_two(cosine))
+  (T.from_four(padded(answers.0)), T.from_four(padded(answers.1)))
+}
+
+simd fn short_turn(rest: [F64; 2], sine: [F64; 2], cosine: [F64; 2]) -> ([F64; 2], [F64; 2])? {
   var trust = rows.full_trust<4>()
   square = product(paired(rest, rest), paired(rest, rest), edit trust)
   powers = product(paired(rest, [1.0, 0.0]), square, edit trust)
-  series = sum_series(short_terms, 4, square, short_terms[4], edit trust)
-  turn(rest, product(powers, series, edit trust), sine, cosine, edit trust)
+  series = sum_series(short_terms, last, square, short_terms[last], edit trust)
+  from_tails(rest, product(powers, series, edit trust), sine, cosine, edit trust)
 }
 
-pub simd fn long_sin_cos(
-  rest: [F64; 4],
-  sine: [F64; 4],
-  cosine: [F64; 4],
-) -> ([F64; 4], [F64; 4])? {
+simd fn long_turn(rest: [F64; 4], sine: [F64; 4], cosine: [F64; 4]) -> ([F64; 4], [F64; 4])? {
   var trust = rows.full_trust<4>()
   square = product(paired(rest, rest), paired(rest, rest), edit trust)
-  late = sum_series(late_terms, 4, [square[0], square[1]], late_terms[4], edit trust)
+  late = sum_series(late_terms, last, [square[0], square[1]], late_terms[last], edit trust)
   powers = product(paired(rest, [1.0, 0.0, 0.0, 0.0]), square, edit trust)
-  series = sum_series(early_terms, 5, square, [late[0], late[1], [0.0; 4], [0.0; 4]], edit trust)
-  turn(rest, product(powers, series, edit trust), sine, cosine, edit trust)
+  series =
+    sum_series(early_terms, term_count, square, [late[0], late[1], [0.0; 4], [0.0; 4]], edit trust)
+  from_tails(rest, product(powers, series, edit trust), sine, cosine, edit trust)
 }
 
 // The first `count` terms, as polynomials in `square`, before later ones whose sum is given.
 inline fn sum_series<size>(
-  terms: [Lanes<size>; 5],
+  terms: [Lanes<size>; term_count],
   count: Size,
   square: Lanes<size>,
   later: Lanes<size>,
   edit trust: Trust<4>,
 ) -> Lanes<size> {
-  require count <= 5
+  require count <= term_count
 
   var total = later
   for i in reverse 0..count {
@@ -67,7 +76,7 @@ inline fn sum_series<size>(
 
 // Turns on from the whole steps by `rest`. `tails` holds its sine less itself, and its cosine less
 // one.
-inline fn turn<size>(
+inline fn from_tails<size>(
   rest: [F64; size],
   tails: Lanes<size>,
   sine: [F64; size],

@@ -1,58 +1,73 @@
-// Sine and cosine at any precision. An angle is some whole steps, whose sine is in a table, plus a
-// rest of at most half a step, whose series is short.
+// Sine and cosine, for a double-double or a quad-double. An angle is some whole steps, whose sine
+// is in a table, plus a rest of at most half a step, whose series needs few terms.
 
 import math
 import ./circle { quarter_turn }
-import ./polynomial { Polynomial }
+import ./polynomial { Polynomial, is_slight }
+import ./quad_words { Words }
+import ./quick_trig
 import ./reduction { Step, full_turn }
 import ./wide { Wide }
 
+const step = circle.step_words<4>()
+
+pub inline fn sin_cos<T: Wide>(angle: T) -> (T, T) {
+  rough = angle.to_float()
+  if rough.is_nan() { return (angle, angle) }
+  if is_slight(rough) { return (angle, T.from_int(1)) }
+
+  (steps, rest) = if is_small(rough) {
+    (0, angle)
+  } else {
+    (whole, fraction) = angle.in_steps()
+    (whole, fraction.mul(T.from_four(step)))
+  }
+
+  (sine, cosine) = (sine_at(steps), sine_at((steps + quarter_turn) % full_turn))
+  quick_trig.turn(sine, cosine, rest) else turn(T.from_four(sine), T.from_four(cosine), rest)
+}
+
 // Whether an angle is already within half a step of zero. Reducing it could lose its low bits.
-pub fn is_small(angle: F64) -> Bool { angle.abs() <= math.pi / (4.0 * quarter_turn) }
+fn is_small(angle: F64) -> Bool { angle.abs() <= math.pi / (4.0 * quarter_turn) }
 
-// The words of the sine of each step from zero to a right angle.
-pub type SineTable<n> = [[F64; n]; quarter_turn + 1]
+// The sine of each step from zero to a right angle.
+const sines = sine_table()
 
-pub fn sine_table<n>() -> SineTable<n> {
-  require n >= 2
-
-  var sines = [[0.0; n]; quarter_turn + 1]
-  for steps in 0..=quarter_turn { sines[steps] = circle.sine_words<n>(steps) }
-  sines
+fn sine_table() -> [Words; quarter_turn + 1] {
+  var table = [[0.0; 4]; quarter_turn + 1]
+  for steps in 0..=quarter_turn { table[steps] = circle.sine_words<4>(steps) }
+  table
 }
 
-// The sine and cosine of whole steps.
-pub inline fn at_steps<n>(sines: SineTable<n>, steps: Step) -> ([F64; n], [F64; n]) {
-  (look_up(sines, steps), look_up(sines, (steps + quarter_turn) % full_turn))
-}
-
-inline fn look_up<n>(sines: SineTable<n>, steps: Step) -> [F64; n] {
+inline fn sine_at(steps: Step) -> Words {
   half_turn = 2 * quarter_turn
   within_half = steps % half_turn
   size = sines[min(within_half, half_turn - within_half)]
 
   // A branch on the sign would often be mispredicted.
   sign = F64(1 - 2 * (steps / half_turn))
-  var words = [0.0; n]
-  for i in 0..n { words[i] = sign * size[i] }
-  words
+  [sign * size[0], sign * size[1], sign * size[2], sign * size[3]]
 }
 
-// (sin x - x) / x³ and (cos x - 1) / x², as polynomials in x². Within half a step, the late terms
+// Each series has this many early terms, and as many late ones. Within half a step, the late terms
 // are under 2^-117, and the term after them is under 2^-231.
+pub const term_count = 5
+
+// (sin x - x) / x³ and (cos x - 1) / x², as polynomials in x².
 pub const sine_series = series_from(degree: 3)
 pub const cosine_series = series_from(degree: 2)
 
-fn series_from(degree: Size) -> Polynomial<5, 5> {
+fn series_from(degree: Size) -> Polynomial<term_count, term_count> {
   Polynomial.from(i => circle.coefficient_words<4>(degree + 2 * i))
 }
 
-// Turns on by `rest` from an angle with this sine and cosine. quick_trig.stet has to take the same
+// Turns on by `rest` from an angle with this sine and cosine. quick_trig.turn has to take the same
 // steps.
-pub fn sin_cos<T: Wide>(sine: T, cosine: T, rest: T) -> (T, T) {
+fn turn<T: Wide>(sine: T, cosine: T, rest: T) -> (T, T) {
   square = rest.mul(rest)
-  rest_sine = rest.add(rest.mul(square).mul(sine_series.at(square)))
-  rest_cosine_less_one = square.mul(cosine_series.at(square))
+  (sine_sum, cosine_sum) = polynomial.both_at(sine_series, cosine_series, square)
+  rest_sine = rest.add(rest.mul(square).mul(sine_sum))
+  rest_cosine_less_one = square.mul(cosine_sum)
 
   // The table's value is added last, so that the other roundings are of something smaller.
   (

@@ -1,18 +1,27 @@
-// Lets the exponential and its kin be written once, for both a double-double and a quad-double.
-// Their constants have four words, of which a double-double takes the first two.
+// Lets the sine, the exponential and their kin be written once, for both a double-double and a
+// quad-double. Their constants have four words, of which a double-double takes the first two.
 
 import ./quad_double { QuadDouble }
 import ./quad_words { Words }
 import ./real { Real }
+import ./reduction { Step }
 
 pub trait Wide: Real {
   from_four(words: Words) -> Self uses nothing
 
-  // The same, where the words are known to be in normal form, which spares a quad-double its test.
+  // Like `from_four`, but a quad-double needn't test these words for normal form.
   from_quad(x: QuadDouble) -> Self uses nothing
 
   four_words(self) -> Words uses nothing
+
+  // An angle that's over half a step, as whole steps plus a fraction of at most a half, after whole
+  // turns are taken away.
+  in_steps(self) -> (Step, Self) uses nothing
 }
+
+pub inline fn first_two(words: Words) -> [F64; 2] { [words[0], words[1]] }
+
+pub inline fn padded(words: [F64; 2]) -> Words { [words[0], words[1], 0.0, 0.0] }
 
 // x * 2^power. It's exact unless a word underflows, and NaN if it overflows.
 pub fn scaled<T: Wide>(x: T, power: Int) -> T {

@@ -4,7 +4,7 @@ import multidouble { DoubleDouble, QuadDouble, Real }
 import random
 
 const sample_count = 10_000
-const batch_count = 300
+const round_count = 300
 
 // Numbers of either sign, whose words are all in use.
 fn samples<T: Real>() -> List<T> {
@@ -13,16 +13,16 @@ fn samples<T: Real>() -> List<T> {
 }
 
 // Prints the time that `operation` takes on a pair of samples. That's from the best of many
-// batches, since other programs can only slow one down.
+// rounds, since other programs can only slow one down.
 fn time<T: Real>(name: Str, operation: fn(T, T) -> T) {
   left = samples<T>()
   right = left.reversed()
   var results = copy left, best = F64.infinity(), checksum = 0.0
-  for batch in 0..batch_count {
+  for round in 0..round_count {
     start = Clock.monotonic()
     for i in 0..sample_count { results[i] = operation(left[i], right[i]) }
     best = min(best, (Clock.monotonic() - start).float_seconds())
-    checksum += results[batch].to_float()
+    checksum += results[round].to_float()
   }
 
   nanoseconds = (best * 1e9 / sample_count).to_fixed(1)

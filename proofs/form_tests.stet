@@ -104,7 +104,7 @@ pub proof fn halfway_test_is_right(word: F64, error: F64) {
 }
 
 // `rest` is all that comes after `word`, and `next` is the double that's nearest to it.
-pub proof fn short_test_is_sound(word: F64, next: F64, rest: Int) {
+pub proof fn short_of_halfway_is_sound(word: F64, next: F64, rest: Int) {
   require is_ieee(), word.is_finite(), is_short_of_halfway(word, next)
   require divides(least(), rest), value(next) == rounded(rest)
   claim rounded(value(word) + rest) == value(word)
@@ -161,7 +161,7 @@ pub proof fn nearest_test_is_right(word: F64, next: F64, after: F64, rest: Int) 
   if rounded(w + rest) != w { past_halfway(w, rest) }
 
   if is_short_of_halfway(word, next) {
-    short_test_is_sound(word, next, rest)
+    short_of_halfway_is_sound(word, next, rest)
   } else if after != 0.0 and (after < 0.0) != (next < 0.0) {
     factors(next)
     fused_sum_is_unchanged(word, next, just_under_one)
@@ -252,9 +252,9 @@ pub proof fn quick_test_is_sound(words: [F64; 4]) {
   prove w0.is_finite() and is_short_of_halfway(w0, w1)
   next_is_finite(w1, w2, w3)
   has_a_value(w3)
-  short_test_is_sound(w2, w3, total(words, 3))
-  short_test_is_sound(w1, w2, total(words, 2))
-  short_test_is_sound(w0, w1, total(words, 1))
+  short_of_halfway_is_sound(w2, w3, total(words, 3))
+  short_of_halfway_is_sound(w1, w2, total(words, 2))
+  short_of_halfway_is_sound(w0, w1, total(words, 1))
 }
 
 pub proof fn either_test_is_sound(words: [F64; 4]) {

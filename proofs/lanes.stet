@@ -2,7 +2,7 @@
 // the number alone would take the formula's words as they are.
 
 import ../src/double_words
-import ../src/error_free { Order, is_tiny }
+import ../src/error_free { Order, needs_lifting }
 import ../src/expansion { is_clearly_normal, is_normal }
 import ../src/quad_words
 import ../src/rows { Rows, has_no_quotient }
@@ -106,12 +106,12 @@ pub spec fn quick_quotient(a: [F64], b: [F64]) -> [F64]? {
   if a.size == 1 and b.size == 1 { return [a[0] / b[0]] }
   if a.size == 2 and b.size == 2 {
     short = double_words.quotient([a[0], a[1]], [b[0], b[1]])
-    if double_words.is_normal(short) and not is_tiny(a[0]) { return short }
+    if double_words.is_normal(short) and not needs_lifting(a[0]) { return short }
   }
 
   if a.size == 4 and b.size == 4 {
     long = quad_words.quotient([a[0], a[1], a[2], a[3]], [b[0], b[1], b[2], b[3]])
-    if is_clearly_normal(long) and not is_tiny(a[0]) { return long }
+    if is_clearly_normal(long) and not needs_lifting(a[0]) { return long }
   }
 
   none

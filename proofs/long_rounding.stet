@@ -1,6 +1,6 @@
 // The ways in which src/quad_rounding.stet finishes a sum.
 
-import ../src/error_free { lift, two_sum }
+import ../src/error_free { lift_factor, two_sum }
 import ../src/expansion { is_clearly_normal, is_normal }
 import ../src/quad_words { Words, exact_sum }
 import ./expansions { are_finite, sum_of_first }
@@ -228,18 +228,18 @@ pub spec fn times(words: Words, factor: F64) -> Words {
 }
 
 proof fn lifts(x: F64) {
-  require is_ieee(), (x * lift).is_finite()
-  claim 2 * size(value(x * lift) - (1 << 400) * value(x)) <= (1 << 400) * sized(x)
+  require is_ieee(), (x * lift_factor).is_finite()
+  claim 2 * size(value(x * lift_factor) - (1 << 400) * value(x)) <= (1 << 400) * sized(x)
 
-  prove true_product(x, lift) == (1 << 400) * value(x)
+  prove true_product(x, lift_factor) == (1 << 400) * value(x)
 
-  multiplies(x, lift)
-  rounds_slightly(true_product(x, lift))
+  multiplies(x, lift_factor)
+  rounds_slightly(true_product(x, lift_factor))
 }
 
 pub proof fn lifting_keeps_sign(words: Words, lifted: Words) {
   require is_ieee(), is_clearly_normal(words) or is_normal(words), words[0] < 0.0
-  require stands_for(lifted, times(words, lift))
+  require stands_for(lifted, times(words, lift_factor))
   claim lifted[0].is_nan() or lifted[0] < 0.0
 
   if not lifted[0].is_nan() {
@@ -250,7 +250,7 @@ pub proof fn lifting_keeps_sign(words: Words, lifted: Words) {
     lifts(words[1])
     lifts(words[2])
     lifts(words[3])
-    terms = times(words, lift)
+    terms = times(words, lift_factor)
     prove value(terms[0]) + value(terms[1]) + value(terms[2]) + value(terms[3]) < 0
     four_words(lifted)
     rounds_closely(total(lifted, 0))

@@ -2,10 +2,10 @@
 
 import ./arctangent
 import ./circle { mark_count, quarter_turn }
-import ./polynomial { is_slight }
+import ./polynomial { is_first_term_enough }
 import ./real { Real }
 import ./reduction { full_turn }
-import ./wide { Wide, scaled }
+import ./wide { Wide, times_two_to }
 
 const half_turn = 2 * quarter_turn
 
@@ -36,7 +36,7 @@ pub fn of_point<T: Wide>(x: T, y: T) -> T {
   var angle = if rough_y.abs() <= rough_x.abs() {
     of_gentle_slope(y.abs(), x.abs())
   } else {
-    scaled(T.pi, -1).sub(of_gentle_slope(x.abs(), y.abs()))
+    times_two_to(T.pi, -1).sub(of_gentle_slope(x.abs(), y.abs()))
   }
 
   if rough_x < 0.0 { angle = T.pi.sub(angle) }
@@ -52,12 +52,12 @@ const run_exponent = 500
 // The arctangent of a slope from 0 to about 1. The point is turned back by the angle of the nearest
 // mark, which is in a table, and that leaves a slope of at most half a mark.
 fn of_gentle_slope<T: Wide>(rise: T, run: T) -> T {
-  lift = run_exponent - run.to_float().frexp().1
-  (x, y) = (scaled(run, lift), scaled(rise, lift))
+  doublings = run_exponent - run.to_float().frexp().1
+  (x, y) = (times_two_to(run, doublings), times_two_to(rise, doublings))
   slope = y.to_float() / x.to_float()
 
   // A rise of ordinary size keeps its series, whose later terms can show in a short slope's words.
-  if is_slight(slope) and is_slight(rise.to_float()) { return y.div(x) }
+  if is_first_term_enough(slope) and is_first_term_enough(rise.to_float()) { return y.div(x) }
 
   marks = (slope * mark_count).round()
   mark = T.from_float(marks / mark_count)

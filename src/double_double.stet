@@ -7,7 +7,7 @@ import ../proofs/short_words { can_settle }
 import ./angles
 import ./circle
 import ./double_words { Words, is_normal, settled }
-import ./error_free { is_tiny, lift }
+import ./error_free { needs_lifting, lift_factor }
 import ./parsing { ParseError }
 import ./powers
 import ./printing { DigitCount }
@@ -27,7 +27,7 @@ inline fn is_valid(w0: F64, w1: F64) -> Bool { is_normal([w0, w1]) or w0.is_nan(
 
 DoubleDouble is Ordered
 
-// The short operations are inline, since a call would pass its numbers through memory.
+// The cheap operations are inline, since a call would pass its numbers through memory.
 pub DoubleDouble is Real {
   precision = 106
   pi = number_of(circle.pi_words<2>())
@@ -103,8 +103,8 @@ pub DoubleDouble is Real {
     claim takes(result.words, lanes.quick_quotient(@words, other.words))
     claim if @is_nan() or other.is_nan() or other.words[0] == 0.0 { result.is_nan() }
 
-    (w0, w1) = if is_tiny(@words[0]) {
-      apart(double_words.quotient(lifted(@words), other.words, 1.0 / lift))
+    (w0, w1) = if needs_lifting(@words[0]) {
+      apart(double_words.quotient(lifted(@words), other.words, 1.0 / lift_factor))
     } else {
       apart(double_words.quotient(@words, other.words))
     }
@@ -117,8 +117,8 @@ pub DoubleDouble is Real {
     claim never allocates
     claim if @is_nan() or @words[0] < 0.0 { result.is_nan() }
 
-    (w0, w1) = if is_tiny(@words[0]) {
-      apart(double_words.root(lifted(@words), 1.0 / lift.sqrt()))
+    (w0, w1) = if needs_lifting(@words[0]) {
+      apart(double_words.root(lifted(@words), 1.0 / lift_factor.sqrt()))
     } else {
       apart(double_words.root(@words))
     }
@@ -229,7 +229,7 @@ inline fn number_of(words: Words) -> DoubleDouble {
 
 inline fn apart(words: Words) -> (F64, F64) { (words[0], words[1]) }
 
-inline fn lifted(words: Words) -> Words { [words[0] * lift, words[1] * lift] }
+inline fn lifted(words: Words) -> Words { [words[0] * lift_factor, words[1] * lift_factor] }
 
 // The exact sum of two doubles, which may overlap or come in either order.
 pub fn DoubleDouble.from_words(words: [F64; 2]) -> DoubleDouble {

@@ -38,7 +38,7 @@ pub inline fn product(a: Words, b: Words) -> Words {
   settled(high, error + a[1].mul_add(b[0], a[0].mul_add(b[1], a[1] * b[1])))
 }
 
-// The quotient times a power of two. It loses accuracy if `a` is tiny.
+// The quotient times a power of two. It loses accuracy if `a` needs lifting.
 pub inline fn quotient(a: Words, b: Words, scale: F64 = 1.0) -> Words {
   claim if a[0].is_nan() or b[0].is_nan() or b[0] == 0.0 { not result[0].is_finite() }
 
@@ -46,7 +46,7 @@ pub inline fn quotient(a: Words, b: Words, scale: F64 = 1.0) -> Words {
   settled(high * scale, (-high).mul_add(b[1], a[1] + remainder) / b[0] * scale)
 }
 
-// The square root times a power of two. It loses accuracy if `a` is tiny.
+// The square root times a power of two. It loses accuracy if `a` needs lifting.
 pub inline fn root(a: Words, scale: F64 = 1.0) -> Words {
   (high, remainder) = root_and_remainder(a[0])
   settled(high * scale, (a[1] + remainder) / root_divisor(high) * scale)

@@ -40,13 +40,13 @@ pub inline fn root_and_remainder(a: F64) -> (F64, F64) {
   (root, (-root).mul_add(root, a))
 }
 
-// The remainders of a number below `tiny` may underflow, though its quotient or root is far from
-// doing so. Such a number is first multiplied by `lift`, which is an exact square.
-pub const tiny = 1.0.ldexp(-780)
-pub const lift = 1.0.ldexp(400)
+// The remainders of a number below `least_unlifted` may underflow, though its quotient or root is
+// far from doing so. Such a number is first multiplied by `lift_factor`, which is an exact square.
+pub const least_unlifted = 1.0.ldexp(-780)
+pub const lift_factor = 1.0.ldexp(400)
 
 // Zero is common and needs no lifting, so it's left out, and without a branch of its own.
-pub inline fn is_tiny(x: F64) -> Bool { (x.abs() < tiny) & (x != 0.0) }
+pub inline fn needs_lifting(x: F64) -> Bool { (x.abs() < least_unlifted) & (x != 0.0) }
 
-// Twice the root of a number that isn't tiny. It's never zero, so zero needs no branch.
-pub inline fn root_divisor(root: F64) -> F64 { root.mul_add(2.0, tiny) }
+// Twice the root of a number that needs no lifting. It's never zero, so zero needs no branch.
+pub inline fn root_divisor(root: F64) -> F64 { root.mul_add(2.0, least_unlifted) }

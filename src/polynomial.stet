@@ -6,11 +6,11 @@ import ./quad_words { Words }
 import ./real { Real }
 import ./wide { Wide, first_two, padded }
 
-const slight = 1.0.ldexp(-110)
+const first_term_limit = 1.0.ldexp(-110)
 
 // Whether x² is under 2^-220, so that a series can stop at x. That keeps its later terms from being
 // subnormal, which a processor is very slow at.
-pub inline fn is_slight(x: F64) -> Bool { x.abs() < slight }
+pub inline fn is_first_term_enough(x: F64) -> Bool { x.abs() < first_term_limit }
 
 // The coefficients of a power series, from its constant up. The late terms have to come to under
 // 2^-110 of the answer that the series is for. Then a double-double can leave them out, and two

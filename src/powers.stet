@@ -2,10 +2,10 @@
 
 import ./arctangent
 import ./error_free { two_product }
-import ./polynomial { Polynomial, is_slight }
+import ./polynomial { Polynomial, is_first_term_enough }
 import ./power_tables { doubling, exponentials, first_mark, ln_2, logarithms, marks_per_unit, step }
 import ./quad_words { Words }
-import ./wide { Wide, scaled }
+import ./wide { Wide, times_two_to }
 
 // From these on, an exponential is over the largest double, or under half of the smallest.
 const greatest_exponent = 710.0
@@ -16,7 +16,7 @@ const least_exponent = -746.0
 const growth = Polynomial<9, 8>.from(i => power_tables.inverse_factorial(i + 1))
 
 pub fn exp<T: Wide>(x: T) -> T {
-  if is_slight(x.to_float()) { T.from_int(1).add(x) } else { exp_by_steps(x) }
+  if is_first_term_enough(x.to_float()) { T.from_int(1).add(x) } else { exp_by_steps(x) }
 }
 
 // x is some whole steps, whose exponential is in a table, plus a rest of at most half a step.
@@ -34,11 +34,11 @@ fn exp_by_steps<T: Wide>(x: T) -> T {
   // The table's value is added last, so that the other roundings are of something smaller.
   count = steps.to_int() else panic("the exponent is in range")
   start = T.from_four(exponentials[count.floor_mod(doubling)])
-  scaled(start.add(start.mul(rest).mul(growth.at(rest))), count.floor_div(doubling))
+  times_two_to(start.add(start.mul(rest).mul(growth.at(rest))), count.floor_div(doubling))
 }
 
 // This near 1, ln x is x - 1 to more bits than a number has.
-const negligible = 1.0.ldexp(-240)
+const linear_ln_limit = 1.0.ldexp(-240)
 
 // x is a power of two, times a mark whose logarithm is in a table, times a ratio that's nearly 1.
 // Next to 1 the first two are exactly 1, so nothing cancels.
@@ -47,13 +47,13 @@ pub fn ln<T: Wide>(x: T) -> T {
 
   (fraction, exponent) = x.to_float().frexp()
   doublings = if fraction < 0.75 { exponent - 1 } else { exponent }
-  mantissa = scaled(x, -doublings)
+  mantissa = times_two_to(x, -doublings)
   marks = (mantissa.to_float() * marks_per_unit).round()
   mark = T.from_float(marks / marks_per_unit)
   gap = mantissa.sub(mark)
 
   // Halving a tiny gap could lose bits to underflow, which a huge power would then magnify.
-  if x.to_float() == 1.0 and gap.to_float().abs() < negligible { return gap }
+  if x.to_float() == 1.0 and gap.to_float().abs() < linear_ln_limit { return gap }
 
   // The logarithm of a / b is twice the hyperbolic arctangent of (a - b) / (a + b).
   half = arctangent.hyperbolic(gap.div(mantissa.add(mark)))

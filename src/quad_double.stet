@@ -8,7 +8,7 @@ import ../proofs/long_rounding { adds_up, stands_for }
 import ./angles
 import ./circle
 import ./double_double { DoubleDouble }
-import ./error_free { is_tiny, lift }
+import ./error_free { needs_lifting, lift_factor }
 import ./expansion { is_clearly_normal }
 import ./parsing { ParseError }
 import ./powers
@@ -32,7 +32,7 @@ inline fn is_valid(w0: F64, w1: F64, w2: F64, w3: F64) -> Bool {
 
 QuadDouble is Ordered
 
-// The short operations are inline, since a call would pass its numbers through memory.
+// The cheap operations are inline, since a call would pass its numbers through memory.
 pub QuadDouble is Real {
   precision = 212
   pi = number_of(circle.pi_words<4>())
@@ -110,7 +110,7 @@ pub QuadDouble is Real {
       result.is_nan()
     }
 
-    if is_tiny(@words[0]) { return tiny_quotient(self, other) }
+    if needs_lifting(@words[0]) { return lifted_quotient(self, other) }
     normalized(quad_words.quotient(@words, other.words))
   }
 
@@ -120,7 +120,7 @@ pub QuadDouble is Real {
     claim if is_ieee() and (@is_nan() or @words[0] < 0.0) { result.is_nan() }
 
     if @words[0] == 0.0 { return self }
-    if is_tiny(@words[0]) { return tiny_root(self) }
+    if needs_lifting(@words[0]) { return lifted_root(self) }
     normalized(quad_words.root(@words))
   }
 
@@ -283,23 +283,23 @@ pub fn QuadDouble.to_exact_text(self) -> Text { printing.exact(@words) }
 // Whether this came from an overflow, or from a question with no real answer.
 pub fn QuadDouble.is_nan(self) -> Bool { @words[0].is_nan() }
 
-fn tiny_quotient(a: QuadDouble, b: QuadDouble) -> QuadDouble {
+fn lifted_quotient(a: QuadDouble, b: QuadDouble) -> QuadDouble {
   claim if is_ieee() and (b.is_nan() or b.words[0] == 0.0) { result.is_nan() }
 
-  normalized(quad_words.quotient(a.scaled(lift).words, b.words)).scaled(1.0 / lift)
+  normalized(quad_words.quotient(a.times(lift_factor).words, b.words)).times(1.0 / lift_factor)
 }
 
-fn tiny_root(a: QuadDouble) -> QuadDouble {
+fn lifted_root(a: QuadDouble) -> QuadDouble {
   claim if is_ieee() and a.words[0] < 0.0 { result.is_nan() }
 
   proof if is_ieee() and a.words[0] < 0.0 {
-    long_rounding.lifting_keeps_sign(a.words, a.scaled(lift).words)
+    long_rounding.lifting_keeps_sign(a.words, a.times(lift_factor).words)
   }
 
-  normalized(quad_words.root(a.scaled(lift).words)).scaled(1.0 / lift.sqrt())
+  normalized(quad_words.root(a.times(lift_factor).words)).times(1.0 / lift_factor.sqrt())
 }
 
-fn QuadDouble.scaled(self, power_of_two: F64) -> QuadDouble {
+fn QuadDouble.times(self, power_of_two: F64) -> QuadDouble {
   claim stands_for(result.words, long_rounding.times(@words, power_of_two))
   claim if is_ieee() and @is_nan() { result.is_nan() }
 

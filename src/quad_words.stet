@@ -80,7 +80,7 @@ pub inline fn product(a: Words, b: Words) -> Words {
 }
 
 // Long division. Level k is what's left of a there, and dividing it by b0 gives the next digit.
-// It loses accuracy if a is tiny.
+// It loses accuracy if `a` needs lifting.
 pub inline fn quotient(a: Words, b: Words) -> Words {
   claim if a[0].is_nan() or b[0].is_nan() or b[0] == 0.0 { not result[0].is_finite() }
 

@@ -3,7 +3,7 @@
 
 import ../proofs/lanes as lane_proofs { column, gives, gives_quotient, quick_product, quick_sum }
 import ./double_words
-import ./error_free { Order, is_tiny }
+import ./error_free { Order, needs_lifting }
 import ./expansion { is_clearly_normal }
 import ./quad_words
 
@@ -125,7 +125,7 @@ pub inline fn quotient<size, lanes>(
     } else if size == 2 {
       [w0, w1] = double_words.quotient([a[0][k], a[1][k]], [b[0][k], b[1][k]])
       (out[0][k], out[1][k]) = (w0, w1)
-      is_accurate = double_words.is_normal([w0, w1]) and not is_tiny(a[0][k])
+      is_accurate = double_words.is_normal([w0, w1]) and not needs_lifting(a[0][k])
       is_rightly_nan = w0.is_nan() & has_no_quotient(a[0][k], b[0][k])
       trust[k] = kept_if(trust[k], is_accurate | is_rightly_nan)
     } else if size == 4 {
@@ -134,7 +134,7 @@ pub inline fn quotient<size, lanes>(
         [b[0][k], b[1][k], b[2][k], b[3][k]],
       )
       (out[0][k], out[1][k], out[2][k], out[3][k]) = (w0, w1, w2, w3)
-      is_accurate = is_clearly_normal([w0, w1, w2, w3]) and not is_tiny(a[0][k])
+      is_accurate = is_clearly_normal([w0, w1, w2, w3]) and not needs_lifting(a[0][k])
       is_rightly_nan = w0.is_nan() & has_no_quotient(a[0][k], b[0][k])
       trust[k] = kept_if(trust[k], is_accurate | is_rightly_nan)
     } else {

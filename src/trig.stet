@@ -3,7 +3,7 @@
 
 import math
 import ./circle { quarter_turn }
-import ./polynomial { Polynomial, is_slight }
+import ./polynomial { Polynomial, is_first_term_enough }
 import ./quad_words { Words }
 import ./quick_trig
 import ./reduction { Step, full_turn }
@@ -14,9 +14,9 @@ const step = circle.step_words<4>()
 pub inline fn sin_cos<T: Wide>(angle: T) -> (T, T) {
   rough = angle.to_float()
   if rough.is_nan() { return (angle, angle) }
-  if is_slight(rough) { return (angle, T.from_int(1)) }
+  if is_first_term_enough(rough) { return (angle, T.from_int(1)) }
 
-  (steps, rest) = if is_small(rough) {
+  (steps, rest) = if is_within_half_step(rough) {
     (0, angle)
   } else {
     (whole, fraction) = angle.in_steps()
@@ -28,7 +28,7 @@ pub inline fn sin_cos<T: Wide>(angle: T) -> (T, T) {
 }
 
 // Whether an angle is already within half a step of zero. Reducing it could lose its low bits.
-fn is_small(angle: F64) -> Bool { angle.abs() <= math.pi / (4.0 * quarter_turn) }
+fn is_within_half_step(angle: F64) -> Bool { angle.abs() <= math.pi / (4.0 * quarter_turn) }
 
 // The sine of each step from zero to a right angle.
 const sines = sine_table()

@@ -1,5 +1,8 @@
 // Lets the sine, the exponential and their kin be written once, for both a double-double and a
 // quad-double. Their constants have four words, of which a double-double takes the first two.
+//
+// In names throughout the package, "short" means double-double, "long" means quad-double, and
+// "wide" means either.
 
 import ./quad_double { QuadDouble }
 import ./quad_words { Words }
@@ -23,9 +26,9 @@ pub inline fn first_two(words: Words) -> [F64; 2] { [words[0], words[1]] }
 
 pub inline fn padded(words: [F64; 2]) -> Words { [words[0], words[1], 0.0, 0.0] }
 
-// x * 2^power. It's exact unless a word underflows, and NaN if it overflows.
-pub fn scaled<T: Wide>(x: T, power: Int) -> T {
+// x * 2^exponent. It's exact unless a word underflows, and NaN if it overflows.
+pub fn times_two_to<T: Wide>(x: T, exponent: Int) -> T {
   var words = x.four_words()
-  for edit word in words { word = word.ldexp(power) }
+  for edit word in words { word = word.ldexp(exponent) }
   T.from_four(words)
 }

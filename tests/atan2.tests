@@ -5,7 +5,7 @@ import ./bounds { is_close }
 import ./cases { expect_exactly, expect_figure, expect_nan, two_to }
 import ./exact { Exact }
 import ./exact_circle { angle_near }
-import ./samples { any_exponent, falling_floats, nearby_floats, sometimes_short }
+import ./samples { any_exponent, falling_floats, nearby_floats, sometimes_sparse }
 
 // Returns the answer, once it has checked the rules that don't need the true one.
 fn angle_to<T: Real>(x: T, y: T) -> T {
@@ -33,7 +33,7 @@ fn check_point(x: QuadDouble, y: QuadDouble) {
 
 fn sample(edit rng: Rng, exponent: Int) -> QuadDouble {
   floats = falling_floats<4>(edit rng, exponent)
-  QuadDouble.from_words(sometimes_short(edit rng, floats))
+  QuadDouble.from_words(sometimes_sparse(edit rng, floats))
 }
 
 test "the angle of a point of any size is within the bound" (seed: Int) {

@@ -1,11 +1,11 @@
 import multidouble { Batch, Batched, DoubleDouble, QuadDouble, Real }
 import random { Rng }
-import ./samples { any_exponent, falling_floats, misleading_sums, nearby_floats, sometimes_short }
+import ./samples { any_exponent, falling_floats, misleading_sums, nearby_floats, sometimes_sparse }
 
 fn sample(edit rng: Rng) -> QuadDouble {
   exponent = if rng.chance(0.2) { any_exponent(edit rng) } else { rng.between(-60, 60) }
   floats = falling_floats<4>(edit rng, exponent)
-  QuadDouble.from_words(sometimes_short(edit rng, floats))
+  QuadDouble.from_words(sometimes_sparse(edit rng, floats))
 }
 
 fn is_same<T: Real>(a: T, b: T) -> Bool {

@@ -6,7 +6,7 @@ import ../src/double_double { DoubleDouble }
 import ../src/quad_double { QuadDouble }
 import ./cases { sum_of, two_to }
 import ./exact { Exact }
-import ./samples { any_exponent, falling_floats, nearby_floats, sometimes_short }
+import ./samples { any_exponent, falling_floats, nearby_floats, sometimes_sparse }
 
 // Lets a check be written once for the three precisions.
 trait Worded: Real { word_list(self) -> List<F64> uses nothing }
@@ -36,7 +36,7 @@ fn is_below<T: Worded>(a: T, b: T) -> Bool {
 // signs.
 fn close_numbers(edit rng: Rng) -> List<QuadDouble> {
   floats = falling_floats<4>(edit rng, any_exponent(edit rng))
-  x = QuadDouble.from_words(sometimes_short(edit rng, floats))
+  x = QuadDouble.from_words(sometimes_sparse(edit rng, floats))
   var twin = copy x.words
   for edit word in twin {
     if word == 0.0 { word = -word }

@@ -4,7 +4,7 @@ import ./bounds { is_close }
 import ./cases { expect_exactly, expect_figure, expect_nan, two_to }
 import ./exact { Exact }
 import ./exact_powers { exp }
-import ./samples { any_exponent, falling_floats, sometimes_short }
+import ./samples { any_exponent, falling_floats, sometimes_sparse }
 
 // The bounds are those in README.md.
 fn check_exp(long: QuadDouble) {
@@ -17,7 +17,7 @@ test "an exponential of any size is within the bound" (seed: Int) {
   var rng = random.new(seed)
   for exponent in [rng.between(-12, 9), rng.between(-230, 0), any_exponent(edit rng)] {
     floats = falling_floats<4>(edit rng, exponent)
-    check_exp(QuadDouble.from_words(sometimes_short(edit rng, floats)))
+    check_exp(QuadDouble.from_words(sometimes_sparse(edit rng, floats)))
   }
 }
 

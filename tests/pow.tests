@@ -6,7 +6,7 @@ import ./cases { expect_exactly, expect_figure, expect_nan, nearest, sum_of, two
 import ./exact { Exact }
 import ./exact_circle { modulo }
 import ./exact_powers { exp, ln }
-import ./samples { any_exponent, falling_floats, is_same, next_to_one, sometimes_short }
+import ./samples { any_exponent, falling_floats, is_same, next_to_one, sometimes_sparse }
 
 // The ticket's rules, for numbers that aren't NaN. It's none where there's no real answer.
 fn true_power(x: Exact, y: Exact) -> Exact? {
@@ -37,7 +37,7 @@ fn check_pow(x: QuadDouble, y: QuadDouble) {
 
 fn sample(edit rng: Rng, exponent: Int) -> QuadDouble {
   floats = falling_floats<4>(edit rng, exponent)
-  QuadDouble.from_words(sometimes_short(edit rng, floats))
+  QuadDouble.from_words(sometimes_sparse(edit rng, floats))
 }
 
 test "a power of numbers of any size and sign is within the bound, or has no answer" (seed: Int) {

@@ -40,12 +40,12 @@ test "the bounds hold when nearly equal values cancel" (seed: Int) {
   }
 }
 
-test "the bounds hold for short numbers, whose levels are often empty" (seed: Int) {
+test "the bounds hold for numbers of one word, whose levels are often empty" (seed: Int) {
   var rng = random.new(seed)
   for _ in 0..10 {
-    short = number(awkward_float(edit rng, rng.between(-60, 60)))
-    check_operations(short, number(awkward_float(edit rng, 0)))
-    check_operations(sample(edit rng, 0), short)
+    one_word = number(awkward_float(edit rng, rng.between(-60, 60)))
+    check_operations(one_word, number(awkward_float(edit rng, 0)))
+    check_operations(sample(edit rng, 0), one_word)
   }
 }
 

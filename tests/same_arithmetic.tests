@@ -5,12 +5,12 @@ import random { Rng }
 import ./plain/double_double as plain_short
 import ./plain/quad_double as plain_long
 import ./samples {
-  any_exponent, falling_floats, is_same, misleading_sums, nearby_floats, sometimes_short,
+  any_exponent, falling_floats, is_same, misleading_sums, nearby_floats, sometimes_sparse,
 }
 
 fn sample(edit rng: Rng, exponent: Int) -> QuadDouble {
   floats = falling_floats<4>(edit rng, exponent)
-  QuadDouble.from_words(sometimes_short(edit rng, floats))
+  QuadDouble.from_words(sometimes_sparse(edit rng, floats))
 }
 
 fn compare_short(a: DoubleDouble, b: DoubleDouble) {

@@ -4,12 +4,12 @@ import multidouble { DoubleDouble, ParseError, QuadDouble, Real }
 import random { Rng }
 import ./plain/parsing as plain_parsing
 import ./plain/printing as plain_printing
-import ./samples { any_exponent, falling_floats, sometimes_short }
+import ./samples { any_exponent, falling_floats, sometimes_sparse }
 
 fn sample(edit rng: Rng) -> QuadDouble {
   exponent = if rng.chance(0.5) { any_exponent(edit rng) } else { rng.between(-100, 100) }
   floats = falling_floats<4>(edit rng, exponent)
-  QuadDouble.from_words(sometimes_short(edit rng, floats))
+  QuadDouble.from_words(sometimes_sparse(edit rng, floats))
 }
 
 fn compare_printing(long: QuadDouble, count: Int) {

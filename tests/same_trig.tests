@@ -4,11 +4,11 @@
 import multidouble { QuadDouble, Real }
 import random { Rng }
 import ./plain/trig as plain
-import ./samples { any_exponent, falling_floats, sometimes_short }
+import ./samples { any_exponent, falling_floats, sometimes_sparse }
 
 fn sample(edit rng: Rng, exponent: Int) -> QuadDouble {
   floats = falling_floats<4>(edit rng, exponent)
-  QuadDouble.from_words(sometimes_short(edit rng, floats))
+  QuadDouble.from_words(sometimes_sparse(edit rng, floats))
 }
 
 fn compare(long: QuadDouble) {

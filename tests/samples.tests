@@ -79,16 +79,16 @@ pub fn any_exponent(edit rng: Rng) -> Int {
 }
 
 // The same floats, or about one time in three a zero, a small whole number or just the first few.
-pub fn sometimes_short<n>(edit rng: Rng, floats: [F64; n]) -> [F64; n] {
-  var short = [0.0; n]
+pub fn sometimes_sparse<n>(edit rng: Rng, floats: [F64; n]) -> [F64; n] {
+  var sparse = [0.0; n]
   match rng.below(12) {
     0 => {}
-    1 => short[0] = F64(rng.between(-100, 100))
-    2 | 3 => for i in 0..rng.between(1, n - 1) { short[i] = floats[i] }
+    1 => sparse[0] = F64(rng.between(-100, 100))
+    2 | 3 => for i in 0..rng.between(1, n - 1) { sparse[i] = floats[i] }
     else => return floats
   }
 
-  short
+  sparse
 }
 
 // Whether two numbers have the same words, or are both NaN. A zero's sign means nothing.

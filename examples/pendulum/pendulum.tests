@@ -29,10 +29,10 @@ test "a pendulum that's held out level keeps its energy too" {
 }
 
 test "the length of the steps doesn't change the path" {
-  var long = released<DoubleDouble>(raised), short = released<DoubleDouble>(raised, 0.1)
-  long.advance(1.0)
-  for _ in 0..4 { short.advance(0.25) }
-  expect long.tip().0.sub(short.tip().0).abs().to_float() < 1e-28
+  var coarse = released<DoubleDouble>(raised), fine = released<DoubleDouble>(raised, 0.1)
+  coarse.advance(1.0)
+  for _ in 0..4 { fine.advance(0.25) }
+  expect coarse.tip().0.sub(fine.tip().0).abs().to_float() < 1e-28
 }
 
 test "a small swing in the slowest mode has the textbook's period" {

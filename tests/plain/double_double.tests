@@ -1,7 +1,8 @@
 // Double-double arithmetic as it was before it was tuned. The package has to give the same words.
 
 import ../../src/error_free {
-  lift, ordered_two_sum, quotient_and_remainder, root_and_remainder, tiny, two_product, two_sum,
+  lift_factor, ordered_two_sum, quotient_and_remainder, root_and_remainder, least_unlifted,
+  two_product, two_sum,
 }
 
 pub type Words = [F64; 2]
@@ -21,14 +22,24 @@ pub fn mul(a: Words, b: Words) -> Words {
 }
 
 pub fn div(a: Words, b: Words) -> Words {
-  (up, down) = if a[0].abs() < tiny { (lift, 1.0 / lift) } else { (1.0, 1.0) }
+  (up, down) = if a[0].abs() < least_unlifted {
+    (lift_factor, 1.0 / lift_factor)
+  } else {
+    (1.0, 1.0)
+  }
+
   (quotient, remainder) = quotient_and_remainder(a[0] * up, b[0])
   correction = (-quotient).mul_add(b[1], a[1].mul_add(up, remainder)) / b[0]
   normalized(quotient * down, correction * down)
 }
 
 pub fn sqrt(a: Words) -> Words {
-  (up, down) = if a[0] < tiny { (lift, 1.0 / lift.sqrt()) } else { (1.0, 1.0) }
+  (up, down) = if a[0] < least_unlifted {
+    (lift_factor, 1.0 / lift_factor.sqrt())
+  } else {
+    (1.0, 1.0)
+  }
+
   (root, remainder) = root_and_remainder(a[0] * up)
   correction = if root == 0.0 { 0.0 } else { a[1].mul_add(up, remainder) / (2.0 * root) }
   normalized(root * down, correction * down)

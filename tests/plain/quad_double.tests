@@ -1,7 +1,7 @@
 // Quad-double arithmetic as it was before it was tuned. The package has to give the same words.
 
 import ../../src/error_free {
-  lift, quotient_and_remainder, root_and_remainder, tiny, two_product, two_sum,
+  lift_factor, quotient_and_remainder, root_and_remainder, least_unlifted, two_product, two_sum,
 }
 import ../../src/expansion
 
@@ -28,13 +28,19 @@ pub fn mul(a: Words, b: Words) -> Words {
 }
 
 pub fn div(a: Words, b: Words) -> Words {
-  if a[0].abs() < tiny { return scaled(quotient(scaled(a, lift), b), 1.0 / lift) }
+  if a[0].abs() < least_unlifted {
+    return times(quotient(times(a, lift_factor), b), 1.0 / lift_factor)
+  }
+
   quotient(a, b)
 }
 
 pub fn sqrt(a: Words) -> Words {
   if a[0] == 0.0 { return a }
-  if a[0] < tiny { return scaled(root(scaled(a, lift)), 1.0 / lift.sqrt()) }
+  if a[0] < least_unlifted {
+    return times(root(times(a, lift_factor)), 1.0 / lift_factor.sqrt())
+  }
+
   root(a)
 }
 
@@ -102,7 +108,7 @@ fn root(a: Words) -> Words {
   normalized(settled(q0, q1, q2, level3 / divisor))
 }
 
-fn scaled(a: Words, power_of_two: F64) -> Words {
+fn times(a: Words, power_of_two: F64) -> Words {
   var words = a
   for edit word in words { word *= power_of_two }
   normalized(words)

@@ -14,18 +14,18 @@ const long_sines = List.filled_by(129, steps => QuadDouble.from_words(sine_words
 const long_terms = List.filled_by(12, k => QuadDouble.from_words(coefficient_words<4>(k)))
 
 pub fn short_sin_cos(x: DoubleDouble) -> (DoubleDouble, DoubleDouble) {
-  if is_small(x) { return sin_cos(short_sines, 0, x, short_series) }
+  if is_within_half_step(x) { return sin_cos(short_sines, 0, x, short_series) }
   Reduced { steps, fraction } = reduction.reduce(x.words)
   sin_cos(short_sines, steps, DoubleDouble.from_words(fraction).mul(short_step), short_series)
 }
 
 pub fn long_sin_cos(x: QuadDouble) -> (QuadDouble, QuadDouble) {
-  if is_small(x) { return sin_cos(long_sines, 0, x, long_series) }
+  if is_within_half_step(x) { return sin_cos(long_sines, 0, x, long_series) }
   Reduced { steps, fraction } = reduction.reduce(x.words)
   sin_cos(long_sines, steps, QuadDouble.from_words(fraction).mul(long_step), long_series)
 }
 
-fn is_small<T: Real>(x: T) -> Bool { x.to_float().abs() <= math.pi / 512.0 }
+fn is_within_half_step<T: Real>(x: T) -> Bool { x.to_float().abs() <= math.pi / 512.0 }
 
 fn short_series(square: DoubleDouble, degree: Int) -> DoubleDouble {
   var total = short_terms[degree + 8]

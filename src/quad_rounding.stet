@@ -5,7 +5,7 @@ import ../proofs/expansions { are_finite, sum_of_first }
 import ../proofs/form_tests
 import ../proofs/ieee { is_ieee }
 import ../proofs/long_rounding {
-  adds_up, are_all_finite, four_from, is_padded, keep_sum, stands_for, sum_of_five,
+  adds_up, are_all_finite, four_from, is_padded, stands_for, sum_of_five,
 }
 import ../proofs/long_sum { is_sum }
 import ./error_free { two_sum }

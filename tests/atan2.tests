@@ -1,11 +1,12 @@
 import math
 import multidouble { DoubleDouble, QuadDouble, Real }
-import random { Rng }
+import random
 import ./bounds { is_close }
 import ./cases { expect_exactly, expect_figure, expect_nan, two_to }
 import ./exact { Exact }
 import ./exact_circle { angle_near }
-import ./samples { any_exponent, falling_floats, nearby_floats, sometimes_sparse }
+import ./numbers { sample }
+import ./samples { any_exponent, falling_floats, nearby_floats }
 
 // Returns the answer, once it has checked the rules that don't need the true one.
 fn angle_to<T: Real>(x: T, y: T) -> T {
@@ -29,11 +30,6 @@ fn check_point(x: QuadDouble, y: QuadDouble) {
   (short_x, short_y) = (x.to_double_double(), y.to_double_double())
   expect is_angle(angle_to(short_x, short_y).words, short_x.words, short_y.words, 100)
   _ = angle_to(x.to_float(), y.to_float())
-}
-
-fn sample(edit rng: Rng, exponent: Int) -> QuadDouble {
-  floats = falling_floats<4>(edit rng, exponent)
-  QuadDouble.from_words(sometimes_sparse(edit rng, floats))
 }
 
 test "the angle of a point of any size is within the bound" (seed: Int) {

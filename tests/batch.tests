@@ -1,31 +1,31 @@
 import multidouble { Batch, Batched, DoubleDouble, QuadDouble, Real }
 import random { Rng }
-import ./samples { any_exponent, falling_floats, misleading_sums, nearby_floats, sometimes_sparse }
+import ./numbers { Worded, is_same, sample }
+import ./samples { any_exponent, misleading_sums, nearby_floats }
 
-fn sample(edit rng: Rng) -> QuadDouble {
+fn any_sample(edit rng: Rng) -> QuadDouble {
   exponent = if rng.chance(0.2) { any_exponent(edit rng) } else { rng.between(-60, 60) }
-  floats = falling_floats<4>(edit rng, exponent)
-  QuadDouble.from_words(sometimes_sparse(edit rng, floats))
+  sample(edit rng, exponent)
 }
 
-fn is_same<T: Real>(a: T, b: T) -> Bool {
-  a == b or (a.to_float().is_nan() and b.to_float().is_nan())
+fn expect_lane<T: Batched + Worded>(batch: Batch<T>, lane: Int, alone: T) {
+  expect is_same(batch.get(lane).all_words(), alone.all_words())
 }
 
 fn padded<T: Real>(numbers: [T]) -> List<T> {
   numbers + List.filled(8 - numbers.size, T.from_int(0))
 }
 
-fn compare<T: Batched>(left: [T], right: [T]) {
+fn compare<T: Batched + Worded>(left: [T], right: [T]) {
   (x, y) = (Batch.of(left), Batch.of(right))
   (a, b) = (padded(left), padded(right))
   (sums, differences, products, quotients) = (x.add(y), x.sub(y), x.mul(y), x.div(y))
   for lane in 0..8 {
-    expect is_same(sums.get(lane), a[lane].add(b[lane]))
-    expect is_same(differences.get(lane), a[lane].sub(b[lane]))
-    expect is_same(products.get(lane), a[lane].mul(b[lane]))
-    expect is_same(quotients.get(lane), a[lane].div(b[lane]))
-    expect is_same(quotients.div(x).get(lane), a[lane].div(b[lane]).div(a[lane]))
+    expect_lane(sums, lane, a[lane].add(b[lane]))
+    expect_lane(differences, lane, a[lane].sub(b[lane]))
+    expect_lane(products, lane, a[lane].mul(b[lane]))
+    expect_lane(quotients, lane, a[lane].div(b[lane]))
+    expect_lane(quotients.div(x), lane, a[lane].div(b[lane]).div(a[lane]))
   }
 }
 
@@ -37,15 +37,15 @@ fn compare_each_precision(a: [QuadDouble], b: [QuadDouble]) {
 
 test "each lane gets the answer that it would alone" (seed: Int) {
   var rng = random.new(seed)
-  a = List.filled_by(8, _ => sample(edit rng))
-  compare_each_precision(a, List.filled_by(8, _ => sample(edit rng)))
+  a = List.filled_by(8, _ => any_sample(edit rng))
+  compare_each_precision(a, List.filled_by(8, _ => any_sample(edit rng)))
   compare_each_precision(a, a.map(x => QuadDouble.from_words(nearby_floats(edit rng, x.words))))
 }
 
 test "so it does however many numbers the batches are given" (seed: Int) {
   var rng = random.new(seed)
-  a = List.filled_by(rng.below(9), _ => sample(edit rng))
-  compare_each_precision(a, List.filled_by(rng.below(9), _ => sample(edit rng)))
+  a = List.filled_by(rng.below(9), _ => any_sample(edit rng))
+  compare_each_precision(a, List.filled_by(rng.below(9), _ => any_sample(edit rng)))
 }
 
 test "a sum that cancels isn't trusted, even when its words look right" {
@@ -87,9 +87,9 @@ test "a batch of plain doubles divides by zero as a double does" {
   for lane in 3..8 { expect quotients.get(lane).is_nan() }
 }
 
-fn compare_convolution<T: Batched>(edit rng: Rng, narrow: fn(QuadDouble) -> T) {
+fn compare_convolution<T: Batched + Worded>(edit rng: Rng, narrow: fn(QuadDouble) -> T) {
   count = rng.below(6)
-  numbers = List.filled_by(12, _ => List.filled_by(8, _ => narrow(sample(edit rng))))
+  numbers = List.filled_by(12, _ => List.filled_by(8, _ => narrow(any_sample(edit rng))))
   batches = numbers.map(lanes => Batch.of(lanes))
   totals = batches[5].add_convolution(batches[..count], batches[6..])
   for lane in 0..8 {
@@ -98,7 +98,7 @@ fn compare_convolution<T: Batched>(edit rng: Rng, narrow: fn(QuadDouble) -> T) {
       total = total.add(numbers[i][lane].mul(numbers[11 - i][lane]))
     }
 
-    expect is_same(totals.get(lane), total)
+    expect_lane(totals, lane, total)
   }
 }
 

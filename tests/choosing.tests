@@ -1,42 +1,23 @@
 // Smaller, larger, limit and sign. The true answers come from comparing exact values.
 
-import multidouble { Real }
+import multidouble { DoubleDouble, QuadDouble, Real }
 import random { Rng }
-import ../src/double_double { DoubleDouble }
-import ../src/quad_double { QuadDouble }
 import ./cases { sum_of, two_to }
 import ./exact { Exact }
-import ./samples { any_exponent, falling_floats, nearby_floats, sometimes_sparse }
-
-// Lets a check be written once for the three precisions.
-trait Worded: Real { word_list(self) -> List<F64> uses nothing }
-
-F64 is Worded {
-  fn word_list(self) -> List<F64> { [self] }
-}
-
-DoubleDouble is Worded {
-  fn word_list(self) -> List<F64> { @words.list() }
-}
-
-QuadDouble is Worded {
-  fn word_list(self) -> List<F64> { @words.list() }
-}
+import ./numbers { Worded, exact_value, sample }
+import ./samples { any_exponent, nearby_floats }
 
 // `==` would take one zero for the other.
 fn has_same_words<T: Worded>(a: T, b: T) -> Bool {
-  a.word_list().map(word => word.bits()) == b.word_list().map(word => word.bits())
+  a.all_words().map(word => word.bits()) == b.all_words().map(word => word.bits())
 }
 
-fn is_below<T: Worded>(a: T, b: T) -> Bool {
-  Exact.sum_of(a.word_list()).compare(Exact.sum_of(b.word_list())) < 0
-}
+fn is_below<T: Worded>(a: T, b: T) -> Bool { exact_value(a).compare(exact_value(b)) < 0 }
 
 // Numbers of any size that often share their first few words. Two differ only in their zeros'
 // signs.
 fn close_numbers(edit rng: Rng) -> List<QuadDouble> {
-  floats = falling_floats<4>(edit rng, any_exponent(edit rng))
-  x = QuadDouble.from_words(sometimes_sparse(edit rng, floats))
+  x = sample(edit rng, any_exponent(edit rng))
   var twin = copy x.words
   for edit word in twin {
     if word == 0.0 { word = -word }
@@ -61,14 +42,14 @@ fn plain_limit<T: Worded>(x: T, first: T, second: T) -> T {
 
 // Any zero among the answer's words has to be positive.
 fn expect_sign<T: Worded>(x: T, sign: Int) {
-  for i, word in x.sign().word_list() {
+  for i, word in x.sign().all_words() {
     expect word.bits() == if i == 0 { F64(sign).bits() } else { 0 }
   }
 }
 
 fn check_choices<T: Worded>(numbers: [T]) {
   for a in numbers {
-    expect_sign(a, Exact.sum_of(a.word_list()).compare(Exact.whole(0)))
+    expect_sign(a, exact_value(a).compare(Exact.whole(0)))
     for b in numbers {
       expect has_same_words(a.smaller(b), if is_below(b, a) { b } else { a })
       expect has_same_words(a.larger(b), if is_below(a, b) { b } else { a })

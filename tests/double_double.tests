@@ -4,7 +4,7 @@ import ./bounds { is_close, is_close_to_ratio, is_close_to_root }
 import ./exact { Exact }
 import ./samples { any_exponent, falling_floats, nearby_floats }
 
-fn sample(edit rng: Rng, exponent: Int) -> DoubleDouble {
+fn short_sample(edit rng: Rng, exponent: Int) -> DoubleDouble {
   DoubleDouble.from_words(falling_floats<2>(edit rng, exponent))
 }
 
@@ -26,14 +26,14 @@ fn check_operations(a: DoubleDouble, b: DoubleDouble) {
 test "each operation is within its bound" (seed: Int) {
   var rng = random.new(seed)
   for _ in 0..20 {
-    check_operations(sample(edit rng, 0), sample(edit rng, rng.between(-110, 110)))
+    check_operations(short_sample(edit rng, 0), short_sample(edit rng, rng.between(-110, 110)))
   }
 }
 
 test "the bounds hold when nearly equal values cancel" (seed: Int) {
   var rng = random.new(seed)
   for _ in 0..20 {
-    a = sample(edit rng, 0)
+    a = short_sample(edit rng, 0)
     b = DoubleDouble.from_words(nearby_floats(edit rng, a.words))
     check_operations(a, if rng.chance(0.5) { b } else { b.neg() })
   }
@@ -43,8 +43,8 @@ test "the bounds hold from underflow to overflow" (seed: Int) {
   var rng = random.new(seed)
   for _ in 0..10 {
     check_operations(
-      sample(edit rng, any_exponent(edit rng)),
-      sample(edit rng, any_exponent(edit rng)),
+      short_sample(edit rng, any_exponent(edit rng)),
+      short_sample(edit rng, any_exponent(edit rng)),
     )
   }
 }

@@ -4,7 +4,8 @@ import ./bounds { is_close }
 import ./cases { expect_exactly, expect_figure, expect_nan, two_to }
 import ./exact { Exact }
 import ./exact_powers { exp }
-import ./samples { any_exponent, falling_floats, sometimes_sparse }
+import ./numbers { dense_sample, sample }
+import ./samples { any_exponent }
 
 // The bounds are those in README.md.
 fn check_exp(long: QuadDouble) {
@@ -16,14 +17,13 @@ fn check_exp(long: QuadDouble) {
 test "an exponential of any size is within the bound" (seed: Int) {
   var rng = random.new(seed)
   for exponent in [rng.between(-12, 9), rng.between(-230, 0), any_exponent(edit rng)] {
-    floats = falling_floats<4>(edit rng, exponent)
-    check_exp(QuadDouble.from_words(sometimes_sparse(edit rng, floats)))
+    check_exp(sample(edit rng, exponent))
   }
 }
 
 test "so is one that nearly overflows, or underflows by any amount" (seed: Int) {
   var rng = random.new(seed)
-  rest = QuadDouble.from_words(falling_floats<4>(edit rng, -rng.below(4)))
+  rest = dense_sample(edit rng, -rng.below(4))
   check_exp(rest.add(QuadDouble.from_int(709)))
   check_exp(rest.add(QuadDouble.from_int(rng.between(-748, -740))))
   check_exp(rest.add(QuadDouble.from_int(rng.between(-740, -560))))

@@ -4,7 +4,8 @@ import ./bounds { is_close }
 import ./cases { expect_exactly, expect_figure, expect_nan, sum_of, two_to }
 import ./exact { Exact }
 import ./exact_powers { ln }
-import ./samples { any_exponent, falling_floats, next_to_one }
+import ./numbers { dense_sample }
+import ./samples { any_exponent, next_to_one }
 
 // The bounds are those in README.md.
 fn check_ln(long: QuadDouble) {
@@ -16,7 +17,7 @@ fn check_ln(long: QuadDouble) {
 test "the logarithm of a number of any size is within the bound" (seed: Int) {
   var rng = random.new(seed)
   for exponent in [rng.between(-3, 3), any_exponent(edit rng)] {
-    check_ln(QuadDouble.from_words(falling_floats<4>(edit rng, exponent)).abs())
+    check_ln(dense_sample(edit rng, exponent).abs())
   }
 }
 

@@ -1,12 +1,13 @@
 import big { Integer }
 import multidouble { DoubleDouble, QuadDouble, Real }
-import random { Rng }
+import random
 import ./bounds { is_close }
 import ./cases { expect_exactly, expect_figure, expect_nan, nearest, sum_of, two_to }
 import ./exact { Exact }
 import ./exact_circle { modulo }
 import ./exact_powers { exp, ln }
-import ./samples { any_exponent, falling_floats, is_same, next_to_one, sometimes_sparse }
+import ./numbers { is_same, sample }
+import ./samples { any_exponent, next_to_one }
 
 // The ticket's rules, for numbers that aren't NaN. It's none where there's no real answer.
 fn true_power(x: Exact, y: Exact) -> Exact? {
@@ -33,11 +34,6 @@ fn check_pow(x: QuadDouble, y: QuadDouble) {
   expect is_power(x.pow(y).words, x.words, y.words, 192)
   (short_x, short_y) = (x.to_double_double(), y.to_double_double())
   expect is_power(short_x.pow(short_y).words, short_x.words, short_y.words, 90)
-}
-
-fn sample(edit rng: Rng, exponent: Int) -> QuadDouble {
-  floats = falling_floats<4>(edit rng, exponent)
-  QuadDouble.from_words(sometimes_sparse(edit rng, floats))
 }
 
 test "a power of numbers of any size and sign is within the bound, or has no answer" (seed: Int) {

@@ -2,7 +2,8 @@ import big { Integer }
 import multidouble { DoubleDouble, QuadDouble, Real }
 import random
 import ./exact { Exact }
-import ./samples { any_exponent, falling_floats }
+import ./numbers { dense_sample }
+import ./samples { any_exponent }
 
 fn printed(text: Str) -> Text { "{QuadDouble.parse(text)}" }
 
@@ -49,7 +50,7 @@ test "NaN prints as NaN" {
 
 test "exact text reads back as the same words" (seed: Int) {
   var rng = random.new(seed)
-  long = QuadDouble.from_words(falling_floats<4>(edit rng, any_exponent(edit rng)))
+  long = dense_sample(edit rng, any_exponent(edit rng))
   short = long.to_double_double()
   expect QuadDouble.parse(long.to_exact_text()) == long
   expect DoubleDouble.parse(short.to_exact_text()) == short
@@ -78,7 +79,7 @@ test "31 or 63 digits print as they were written" (seed: Int) {
 
 test "rounded digits are within half a unit of the last one" (seed: Int) {
   var rng = random.new(seed)
-  x = QuadDouble.from_words(falling_floats<4>(edit rng, any_exponent(edit rng))).abs()
+  x = dense_sample(edit rng, any_exponent(edit rng)).abs()
   count = rng.between(1, 80)
   text = x.to_scientific(count)
   (mantissa, exponent) = text.cut('e')

@@ -1,12 +1,9 @@
 import multidouble { DoubleDouble, QuadDouble, Real }
-import random { Rng }
+import random
 import ./bounds { is_close, is_close_to_ratio, is_close_to_root }
 import ./exact { Exact }
+import ./numbers { dense_sample }
 import ./samples { any_exponent, awkward_float, falling_floats, nearby_floats }
-
-fn sample(edit rng: Rng, exponent: Int) -> QuadDouble {
-  QuadDouble.from_words(falling_floats<4>(edit rng, exponent))
-}
 
 fn number(x: F64) -> QuadDouble { QuadDouble.from_float(x) }
 
@@ -26,15 +23,15 @@ fn check_operations(a: QuadDouble, b: QuadDouble) {
 test "each operation is within its bound" (seed: Int) {
   var rng = random.new(seed)
   for _ in 0..10 {
-    check_operations(sample(edit rng, 0), sample(edit rng, rng.between(-2, 2)))
-    check_operations(sample(edit rng, 0), sample(edit rng, rng.between(-220, 220)))
+    check_operations(dense_sample(edit rng, 0), dense_sample(edit rng, rng.between(-2, 2)))
+    check_operations(dense_sample(edit rng, 0), dense_sample(edit rng, rng.between(-220, 220)))
   }
 }
 
 test "the bounds hold when nearly equal values cancel" (seed: Int) {
   var rng = random.new(seed)
   for _ in 0..20 {
-    a = sample(edit rng, 0)
+    a = dense_sample(edit rng, 0)
     b = QuadDouble.from_words(nearby_floats(edit rng, a.words))
     check_operations(a, if rng.chance(0.5) { b } else { b.neg() })
   }
@@ -45,7 +42,7 @@ test "the bounds hold for numbers of one word, whose levels are often empty" (se
   for _ in 0..10 {
     one_word = number(awkward_float(edit rng, rng.between(-60, 60)))
     check_operations(one_word, number(awkward_float(edit rng, 0)))
-    check_operations(sample(edit rng, 0), one_word)
+    check_operations(dense_sample(edit rng, 0), one_word)
   }
 }
 
@@ -53,8 +50,8 @@ test "the bounds hold from underflow to overflow" (seed: Int) {
   var rng = random.new(seed)
   for _ in 0..10 {
     check_operations(
-      sample(edit rng, any_exponent(edit rng)),
-      sample(edit rng, any_exponent(edit rng)),
+      dense_sample(edit rng, any_exponent(edit rng)),
+      dense_sample(edit rng, any_exponent(edit rng)),
     )
   }
 }
@@ -90,7 +87,7 @@ test "four words in any order make their sum" (seed: Int) {
 
 test "a number converts between the two sizes" (seed: Int) {
   var rng = random.new(seed)
-  long = sample(edit rng, any_exponent(edit rng))
+  long = dense_sample(edit rng, any_exponent(edit rng))
   short = long.to_double_double()
   expect is_close(short.words, Exact.sum_of(long.words), 105)
   expect QuadDouble.from_double_double(short).words == [short.words[0], short.words[1], 0.0, 0.0]

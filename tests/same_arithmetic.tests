@@ -1,17 +1,11 @@
 // The tuned arithmetic gives the very words that the plain arithmetic does.
 
 import multidouble { DoubleDouble, QuadDouble, Real }
-import random { Rng }
+import random
+import ./numbers { is_same, sample }
 import ./plain/double_double as plain_short
 import ./plain/quad_double as plain_long
-import ./samples {
-  any_exponent, falling_floats, is_same, misleading_sums, nearby_floats, sometimes_sparse,
-}
-
-fn sample(edit rng: Rng, exponent: Int) -> QuadDouble {
-  floats = falling_floats<4>(edit rng, exponent)
-  QuadDouble.from_words(sometimes_sparse(edit rng, floats))
-}
+import ./samples { any_exponent, falling_floats, misleading_sums, nearby_floats }
 
 fn compare_short(a: DoubleDouble, b: DoubleDouble) {
   expect is_same(a.add(b).words, plain_short.add(a.words, b.words))

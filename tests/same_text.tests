@@ -2,14 +2,14 @@
 
 import multidouble { DoubleDouble, ParseError, QuadDouble, Real }
 import random { Rng }
+import ./numbers { sample }
 import ./plain/parsing as plain_parsing
 import ./plain/printing as plain_printing
-import ./samples { any_exponent, falling_floats, sometimes_sparse }
+import ./samples { any_exponent, falling_floats }
 
-fn sample(edit rng: Rng) -> QuadDouble {
+fn any_sample(edit rng: Rng) -> QuadDouble {
   exponent = if rng.chance(0.5) { any_exponent(edit rng) } else { rng.between(-100, 100) }
-  floats = falling_floats<4>(edit rng, exponent)
-  QuadDouble.from_words(sometimes_sparse(edit rng, floats))
+  sample(edit rng, exponent)
 }
 
 fn compare_printing(long: QuadDouble, count: Int) {
@@ -24,11 +24,11 @@ fn compare_printing(long: QuadDouble, count: Int) {
 
 test "numbers of any size print the same" (seed: Int) {
   var rng = random.new(seed)
-  compare_printing(sample(edit rng), rng.between(1, 80))
-  compare_printing(sample(edit rng), rng.between(1, 1500))
+  compare_printing(any_sample(edit rng), rng.between(1, 80))
+  compare_printing(any_sample(edit rng), rng.between(1, 1500))
 
   // A fraction's last digit is a 5, so dropping just that one is a tie.
-  x = sample(edit rng)
+  x = any_sample(edit rng)
   compare_printing(x, max(x.to_exact_text().size - rng.below(9), 1))
 }
 
@@ -52,7 +52,7 @@ fn compare_parsing(text: Str) {
 
 test "what's printed reads the same, even after it's been changed or spoiled" (seed: Int) {
   var rng = random.new(seed)
-  x = sample(edit rng)
+  x = any_sample(edit rng)
   var text = (if rng.chance(0.5) { x.to_exact_text() } else { "{x}" }).into_bytes()
   for _ in 0..4 {
     compare_parsing(text.utf8_lossy())

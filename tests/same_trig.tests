@@ -2,14 +2,10 @@
 // that, they only have to be within the bound, which trig.tests checks.
 
 import multidouble { QuadDouble, Real }
-import random { Rng }
+import random
+import ./numbers { sample }
 import ./plain/trig as plain
-import ./samples { any_exponent, falling_floats, sometimes_sparse }
-
-fn sample(edit rng: Rng, exponent: Int) -> QuadDouble {
-  floats = falling_floats<4>(edit rng, exponent)
-  QuadDouble.from_words(sometimes_sparse(edit rng, floats))
-}
+import ./samples { any_exponent }
 
 fn compare(long: QuadDouble) {
   short = long.to_double_double()

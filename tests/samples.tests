@@ -91,9 +91,6 @@ pub fn sometimes_sparse<n>(edit rng: Rng, floats: [F64; n]) -> [F64; n] {
   sparse
 }
 
-// Whether two numbers have the same words, or are both NaN. A zero's sign means nothing.
-pub fn is_same<n>(a: [F64; n], b: [F64; n]) -> Bool { a == b or (a[0].is_nan() and b[0].is_nan()) }
-
 // 1, and then doubles that fall from 2^exponent.
 pub fn next_to_one(edit rng: Rng, exponent: Int) -> [F64; 4] {
   [a, b, c] = falling_floats<3>(edit rng, exponent)

@@ -4,7 +4,8 @@ import ./bounds { is_close }
 import ./cases { nearest }
 import ./exact { Exact }
 import ./exact_circle { nearest_right_angle, pi, sin_cos }
-import ./samples { any_exponent, awkward_float, falling_floats }
+import ./numbers { dense_sample }
+import ./samples { any_exponent, awkward_float }
 
 // The bounds are those in README.md.
 fn check_angle(long: QuadDouble) {
@@ -19,12 +20,12 @@ fn check_angle(long: QuadDouble) {
 
 test "ordinary angles are within the bound" (seed: Int) {
   var rng = random.new(seed)
-  check_angle(QuadDouble.from_words(falling_floats<4>(edit rng, rng.between(-10, 6))))
+  check_angle(dense_sample(edit rng, rng.between(-10, 6)))
 }
 
 test "so are huge and tiny ones" (seed: Int) {
   var rng = random.new(seed)
-  check_angle(QuadDouble.from_words(falling_floats<4>(edit rng, any_exponent(edit rng))))
+  check_angle(dense_sample(edit rng, any_exponent(edit rng)))
 }
 
 test "so are those of each size where the series' later terms fade" {

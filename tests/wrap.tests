@@ -5,7 +5,8 @@ import ./bounds { is_close }
 import ./cases { expect_figure, expect_nan, nearest, two_to }
 import ./exact { Exact }
 import ./exact_circle { pi, split }
-import ./samples { any_exponent, awkward_float, falling_floats }
+import ./numbers { dense_sample }
+import ./samples { any_exponent, awkward_float }
 
 // Returns the answer, once it has checked the rules that don't need the true one.
 fn wrapped<T: Real>(angle: T) -> T {
@@ -29,8 +30,8 @@ fn check_wrap(long: QuadDouble) {
 
 test "an angle of any size is wrapped within the bound" (seed: Int) {
   var rng = random.new(seed)
-  check_wrap(QuadDouble.from_words(falling_floats<4>(edit rng, rng.between(0, 40))))
-  check_wrap(QuadDouble.from_words(falling_floats<4>(edit rng, any_exponent(edit rng))))
+  check_wrap(dense_sample(edit rng, rng.between(0, 40)))
+  check_wrap(dense_sample(edit rng, any_exponent(edit rng)))
 }
 
 // Next to a whole turn the answer nearly vanishes, and next to a half turn its sign is in doubt.

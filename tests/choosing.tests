@@ -160,40 +160,41 @@ fn nans<T: Real>() -> [T; 3] {
   [huge.mul(huge), T.from_int(1).div(T.from_int(0)), T.from_int(-1).sqrt()]
 }
 
-fn check_nan_wins<T: Worded>(x: T) {
-  for nan in nans<T>() {
-    for answer in [x.smaller(nan), nan.smaller(x), x.larger(nan), nan.larger(x), nan.sign()] {
-      expect answer.to_float().is_nan() and has_same_words(answer, nan)
-    }
-
-    expect_limited(nan, (x, T.from_int(1)), nan)
-    expect_limited(x, (nan, T.from_int(1)), nan)
+fn check_nan_wins<T: Worded>(x: F64, nan: T) {
+  (other, one) = (T.from_float(x), T.from_int(1))
+  answers = [
+    other.smaller(nan),
+    nan.smaller(other),
+    other.larger(nan),
+    nan.larger(other),
+    nan.sign(),
+  ]
+  for answer in answers {
+    expect answer.to_float().is_nan() and has_same_words(answer, nan)
   }
+
+  expect_limited(nan, (other, one), nan)
+  expect_limited(other, (nan, one), nan)
 }
 
-test "a wide number's NaN is never lost, wherever it's given" {
-  x = each(-1e300, 0.0, 3.0)
-  check_nan_wins(DoubleDouble.from_float(x))
-  check_nan_wins(QuadDouble.from_float(x))
+test "a NaN is never lost, at any precision and wherever it's given" {
+  x = each(-1e300, 0.0, 3.0, 7.0)
+  for nan in nans<DoubleDouble>() { check_nan_wins(x, nan) }
+  for nan in nans<QuadDouble>() { check_nan_wins(x, nan) }
+
+  // Only a double has infinities, and its overflow is one of them.
+  for double in [x, F64.infinity()] { check_nan_wins(double, F64.nan()) }
 }
 
-fn largest<T: Real>(errors: [T]) -> T {
-  var worst = errors[0]
-  for error in errors[1..] { worst = worst.larger(error) }
-  worst
+fn largest<T: Real>(errors: [F64]) -> F64 {
+  var worst = T.from_float(errors[0])
+  for error in errors[1..] { worst = worst.larger(T.from_float(error)) }
+  worst.to_float()
 }
 
-test "the largest of a double's errors is NaN if one is, in any order" {
+test "the largest of some errors is NaN if one is, in any order" {
   var errors = [0.0, 1e-9, F64.nan(), 1e-8]
   for i in 0..3 { errors.swap(i, each(i..4)) }
-  expect largest(errors).is_nan()
-}
-
-test "worked cases of a double's NaN" {
-  (nan, x) = (F64.nan(), each(3.0, F64.infinity()))
-  expect Real.smaller(x, nan).is_nan() and Real.smaller(nan, x).is_nan()
-  expect Real.larger(x, nan).is_nan() and Real.larger(nan, x).is_nan()
-  expect_limited(7.0, (nan, 1.0), nan)
-  expect_limited(nan, (0.0, 1.0), nan)
-  expect Real.sign(nan).is_nan()
+  expect largest<F64>(errors).is_nan()
+  expect largest<DoubleDouble>(errors).is_nan() and largest<QuadDouble>(errors).is_nan()
 }

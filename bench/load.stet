@@ -124,7 +124,7 @@ fn run<T: Real>(title: Str, hash: fn(T) -> u64, exact_text: fn(T) -> Text) {
   time("{title} sines", () => repeat(1_000_000, hash, i => angles[i].sin()))
   time("{title} cosines", () => repeat(1_000_000, hash, i => angles[i].cos()))
 
-  // "In full" may mean every digit of the words, or all that the precision has, so both are timed.
+  // Exact text has every digit of the words, and rounded text just 31 or 63.
   time("{title} exact text", () => repeat(200_000, hash, i => read_back<T>(exact_text(a[i]))))
   time("{title} rounded text", () => repeat(200_000, hash, i => read_back<T>("{a[i]}")))
 }

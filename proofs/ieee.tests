@@ -12,7 +12,7 @@ test "the processor rounds as the proofs suppose, on ties and sums that cancel" 
   expect try_ieee(x, y, z) succeeds
 }
 
-test "and at the ends of the range" {
+test "the processor rounds as the proofs suppose at the ends of the range" {
   ends = [0.0, 5e-324, 0.5, 1.5, F64.smallest_normal(), 1.0.ldexp(970), F64.max_value()]
   x = each(ends[..] + [F64.infinity(), F64.nan()])
   y = each(ends[..] + [F64.infinity(), F64.nan()])

@@ -56,7 +56,9 @@ fn of_gentle_slope<T: Wide>(rise: T, run: T) -> T {
   (x, y) = (times_two_to(run, doublings), times_two_to(rise, doublings))
   slope = y.to_float() / x.to_float()
 
-  // A rise of ordinary size keeps its series, whose later terms can show in a short slope's words.
+  // Such a small slope is its own arctangent, to well within the bound. The shortcut is only taken
+  // if the rise is that small too, so a point such as (2^200, 1) keeps the series' later terms,
+  // which show in its angle's words. tests/first_term.tests checks both sides.
   if is_first_term_enough(slope) and is_first_term_enough(rise.to_float()) { return y.div(x) }
 
   marks = (slope * mark_count).round()

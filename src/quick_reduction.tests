@@ -61,7 +61,7 @@ test "an estimate is well within its doubt" (seed: Int) {
   for _ in 0..5 { check_margins(awkward_angle(edit rng, rng.between(-8, 29))) }
 }
 
-test "so is one that cancels, down to any level" (seed: Int) {
+test "an estimate that cancels, down to any level, is well within its doubt" (seed: Int) {
   var rng = random.new(seed)
   for _ in 0..5 {
     half_steps = Exact.whole(1 + rng.below(1 << rng.between(1, 36)))
@@ -69,7 +69,7 @@ test "so is one that cancels, down to any level" (seed: Int) {
   }
 }
 
-test "the largest angles that are tried, whose roundings are most often in doubt" (seed: Int) {
+test "the two methods agree on the largest angles tried, which are most in doubt" (seed: Int) {
   var rng = random.new(seed)
   for _ in 0..100 {
     floats = falling_floats<4>(edit rng, rng.between(24, 29))
@@ -78,7 +78,7 @@ test "the largest angles that are tried, whose roundings are most often in doubt
   }
 }
 
-test "angles whose fraction is next to a tie between two of its words" (seed: Int) {
+test "the two methods agree where a fraction is next to a tie between its words" (seed: Int) {
   var rng = random.new(seed)
   for _ in 0..20 {
     fraction = falling_floats<4>(edit rng, -2)

@@ -64,7 +64,8 @@ pub trait Real: Plain + Ordered + Shown {
 
 inline fn is_nan<T: Real>(x: T) -> Bool { x.to_float().is_nan() }
 
-// A line's constants, such as `F64.pi`, are only public if it's written on a `pub` type of ours.
+// This alias lets users write `F64.pi` and `F64.precision`. Stet would keep those private if the
+// block below said `F64 is Real`, since F64 isn't a `pub` type of this package.
 pub type Double = F64
 
 // These are a double's ordinary operations, so they overflow to an infinity.

@@ -92,7 +92,8 @@ fn check_size<T: Real>(exponent: Int) {
 }
 
 fn main() {
-  // This reaches just below 1e-290, and no slow stretch has been as narrow as its stride.
+  // This reaches just below 1e-290. A term is subnormal, and so slow, over a stretch of exponents
+  // that's wider than the stride.
   for exponent in -963..0 by 3 {
     check_size<QuadDouble>(exponent)
     check_size<DoubleDouble>(exponent)

@@ -39,7 +39,7 @@ test "the angle of a point of any size is within the bound" (seed: Int) {
   check_point(sample(edit rng, size), sample(edit rng, any_exponent(edit rng)))
 }
 
-test "so is that of a point next to an axis or a diagonal" (seed: Int) {
+test "the angle of a point next to an axis or a diagonal is within the bound" (seed: Int) {
   var rng = random.new(seed)
   floats = falling_floats<4>(edit rng, 0)
   near = QuadDouble.from_words(nearby_floats(edit rng, floats))
@@ -62,12 +62,12 @@ test "the angles at the ends of the range are within the bound" {
   )
 }
 
-test "so are those of points just off the x axis" {
+test "the angles of points just off the x axis are within the bound" {
   x = QuadDouble.from_int(each(1, -1))
   check_point(x, x.mul(QuadDouble.from_float(two_to(-500))))
 }
 
-test "so are those at each slope where the series' later terms fade, at any distance" {
+test "an angle is within the bound where its series' later terms fade, at any distance" {
   x = QuadDouble.from_float(each(1.0, -1.0, two_to(-150), -two_to(-900)))
   check_point(x, x.mul(QuadDouble.pi).mul(QuadDouble.from_float(two_to(each(-130..-45)))))
 }

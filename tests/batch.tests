@@ -42,7 +42,7 @@ test "each lane gets the answer that it would alone" (seed: Int) {
   compare_each_precision(a, a.map(x => QuadDouble.from_words(nearby_floats(edit rng, x.words))))
 }
 
-test "so it does however many numbers the batches are given" (seed: Int) {
+test "each lane gets its own answer, however many numbers the batches are given" (seed: Int) {
   var rng = random.new(seed)
   a = List.filled_by(rng.below(9), _ => any_sample(edit rng))
   compare_each_precision(a, List.filled_by(rng.below(9), _ => any_sample(edit rng)))

@@ -21,7 +21,7 @@ test "an exponential of any size is within the bound" (seed: Int) {
   }
 }
 
-test "so is one that nearly overflows, or underflows by any amount" (seed: Int) {
+test "an exponential that nearly overflows, or underflows, is within the bound" (seed: Int) {
   var rng = random.new(seed)
   rest = dense_sample(edit rng, -rng.below(4))
   check_exp(rest.add(QuadDouble.from_int(709)))
@@ -29,9 +29,11 @@ test "so is one that nearly overflows, or underflows by any amount" (seed: Int) 
   check_exp(rest.add(QuadDouble.from_int(rng.between(-740, -560))))
 }
 
-test "so is that of a tiny number" { check_exp(QuadDouble.from_float(two_to(-900))) }
+test "the exponential of a tiny number is within the bound" {
+  check_exp(QuadDouble.from_float(two_to(-900)))
+}
 
-test "so is one at each size where the series' later terms fade" {
+test "an exponential is within the bound at each size where the series' later terms fade" {
   check_exp(QuadDouble.pi.mul(QuadDouble.from_float(each(1.0, -1.0).ldexp(each(-130..-45)))))
 }
 

@@ -1,5 +1,5 @@
-// A function may take a shorter way for a number below 1e-30, within its bound. Any other answer
-// has to stay as it was, and these words are from before there was a shorter way.
+// Where a series stops at its first term, and where it goes on. Either way is within the bound, so
+// these tests compare the very words.
 
 import multidouble { DoubleDouble, QuadDouble, Real }
 import ./cases { sum_of, two_to }
@@ -12,7 +12,7 @@ test "at 1e-30, a series' later terms still show" {
     == [1e-30, -3.333333333333334e-91, 5.812558282598385e-108, 1.2027904972462366e-124]
 }
 
-test "so they do where only a step on the way is tiny" {
+test "a series' later terms show where only a step on the way is tiny" {
   expect of(2.0).pow(of(1e-40)).words
     == [1.0, 6.931471805599452e-41, 1.0647276376477864e-57, -3.811647277875635e-74]
   expect of(1.0).atan2(of(two_to(200))).words

@@ -21,7 +21,7 @@ test "the logarithm of a number of any size is within the bound" (seed: Int) {
   }
 }
 
-test "so is one next to 1, where the answer nearly vanishes" (seed: Int) {
+test "a logarithm is within the bound next to 1, where it nearly vanishes" (seed: Int) {
   var rng = random.new(seed)
   for exponent in [rng.between(-12, -2), rng.between(-260, -2), rng.between(-1074, -260)] {
     check_ln(QuadDouble.from_words(next_to_one(edit rng, exponent)))

@@ -9,7 +9,8 @@ import ./exact_powers { exp, ln }
 import ./numbers { is_same, sample }
 import ./samples { any_exponent, next_to_one }
 
-// The ticket's rules, for numbers that aren't NaN. It's none where there's no real answer.
+// x to the power y, with README.md's rules for zero and for a negative x. It's none where there's
+// no real answer.
 fn true_power(x: Exact, y: Exact) -> Exact? {
   if y.mantissa.is_zero() { return Exact.whole(1) }
   if x.mantissa.is_zero() {
@@ -48,14 +49,14 @@ fn check_aimed(x: QuadDouble, logarithm: F64) {
   if not y.is_nan() { check_pow(x, y) }
 }
 
-test "so is one at each end of the range, where errors are magnified most" (seed: Int) {
+test "a power is within the bound at the range's ends, where errors grow most" (seed: Int) {
   var rng = random.new(seed)
   x = sample(edit rng, rng.between(-2, 2)).abs()
   check_aimed(x, 700.0 + 11.0 * rng.float())
   check_aimed(x, -750.0 + 200.0 * rng.float())
 }
 
-test "so is a huge power of a number next to 1 or -1" (seed: Int) {
+test "a huge power of a number next to 1 or -1 is within the bound" (seed: Int) {
   var rng = random.new(seed)
   for exponent in [rng.between(-12, -2), rng.between(-260, -2), rng.between(-1030, -760)] {
     x = QuadDouble.from_words(next_to_one(edit rng, exponent))
@@ -68,7 +69,7 @@ test "the last bit of a tiny gap from 1 counts" {
   check_pow(x, QuadDouble.from_float(F64.max_value()))
 }
 
-test "so is a whole power of any number, even as it underflows or overflows" (seed: Int) {
+test "a whole power is within the bound, even as it underflows or overflows" (seed: Int) {
   var rng = random.new(seed)
   y = rng.between(1, 210)
   for exponent in [0, -1050 / y, 1023 / y] {

@@ -26,7 +26,7 @@ fn compare(a: QuadDouble, b: QuadDouble) {
   compare_short(a.to_double_double(), b.to_double_double())
 }
 
-test "numbers of like and unlike sizes" (seed: Int) {
+test "numbers of like and unlike sizes get the plain answers" (seed: Int) {
   var rng = random.new(seed)
   for _ in 0..50 {
     compare(sample(edit rng, 0), sample(edit rng, rng.between(-2, 2)))
@@ -34,7 +34,7 @@ test "numbers of like and unlike sizes" (seed: Int) {
   }
 }
 
-test "nearly equal numbers" (seed: Int) {
+test "nearly equal numbers get the plain answers" (seed: Int) {
   var rng = random.new(seed)
   for _ in 0..50 {
     a = sample(edit rng, 0)
@@ -43,13 +43,13 @@ test "nearly equal numbers" (seed: Int) {
   }
 }
 
-test "sums that cancel, and that the quick formula would round the wrong way" {
+test "sums that the quick formula would round the wrong way get the plain answers" {
   (a, b) = each(misleading_sums)
   compare(QuadDouble.from_words(a), QuadDouble.from_words(b))
 }
 
 // In (x + y)(x - y), the cross products cancel at every level.
-test "products whose middle levels cancel" (seed: Int) {
+test "products whose middle levels cancel get the plain answers" (seed: Int) {
   var rng = random.new(seed)
   for _ in 0..50 {
     a = sample(edit rng, 0)
@@ -59,7 +59,7 @@ test "products whose middle levels cancel" (seed: Int) {
   }
 }
 
-test "products that need their last sum to be in either order" {
+test "products that need their last sum to be in either order get the plain answers" {
   (a, b) = each(
     (
       [-1.5, 3.4305423591112704e-34, -1.3689234278263544e-50, 5.9347298410998848e-67],
@@ -73,7 +73,7 @@ test "products that need their last sum to be in either order" {
   compare(QuadDouble.from_words(a), QuadDouble.from_words(b))
 }
 
-test "a product whose cross terms just reach 2^53 of the smallest double" {
+test "a product whose cross terms just reach 2^53 of the smallest double gets the plain answer" {
   (place, sign) = (1.0.ldexp(-537), each(1.0, -1.0))
   a = QuadDouble.from_words([9007199254740991.0 * place, sign * place / 2.0, -sign * 1e-200, 0.0])
   expect a.words[1] == sign * place / 2.0
@@ -81,7 +81,7 @@ test "a product whose cross terms just reach 2^53 of the smallest double" {
   compare(a, a.neg())
 }
 
-test "numbers from underflow to overflow" (seed: Int) {
+test "numbers from underflow to overflow get the plain answers" (seed: Int) {
   var rng = random.new(seed)
   for _ in 0..50 {
     a = sample(edit rng, any_exponent(edit rng))
@@ -90,7 +90,7 @@ test "numbers from underflow to overflow" (seed: Int) {
   }
 }
 
-test "the largest and smallest numbers, and NaN" {
+test "the largest and smallest numbers, and NaN, get the plain answers" {
   largest = QuadDouble.from_words([F64.max_value(), 1.0.ldexp(970).nextafter(0.0), 1e270, 1e250])
   floats = [0.0, 5e-324, 1.0, 3.0, 1.5.ldexp(971), 1.0.ldexp(1023), F64.max_value(), F64.nan()]
   ends = floats.map(x => QuadDouble.from_float(x)) + [largest]
@@ -102,7 +102,7 @@ test "the largest and smallest numbers, and NaN" {
   }
 }
 
-test "any four words" (seed: Int) {
+test "any four words make the number that the plain version does" (seed: Int) {
   var rng = random.new(seed)
   for _ in 0..50 {
     var words = falling_floats<4>(edit rng, any_exponent(edit rng) + 1)
@@ -111,7 +111,7 @@ test "any four words" (seed: Int) {
   }
 }
 
-test "words that overflow only if they're added in the plain order" {
+test "words that overflow only if they're added in the plain order get the plain answer" {
   words = [F64.max_value(), 9.979201547673598e291, 9.272331054197984e275, -3.0750789159895283e259]
   expect is_same(QuadDouble.from_words(words).words, plain_long.normalized(words))
 }

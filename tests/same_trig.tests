@@ -17,7 +17,7 @@ fn compare(long: QuadDouble) {
   expect short.sin_cos() == plain.short_sin_cos(short)
 }
 
-test "angles of any size" (seed: Int) {
+test "an angle of any size gets the plain version's sine and cosine" (seed: Int) {
   var rng = random.new(seed)
   for _ in 0..5 {
     compare(sample(edit rng, rng.between(-10, 7)))
@@ -26,7 +26,7 @@ test "angles of any size" (seed: Int) {
   }
 }
 
-test "angles next to a whole step, or halfway between two" (seed: Int) {
+test "an angle next to a step, or halfway between two, gets the plain answers" (seed: Int) {
   var rng = random.new(seed)
   for _ in 0..10 {
     near = QuadDouble.pi.mul(QuadDouble.from_float(F64(rng.between(-9999, 9999)) / 512.0))

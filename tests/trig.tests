@@ -18,21 +18,21 @@ fn check_angle(long: QuadDouble) {
     and is_close(short.cos().words, short_cosine, 101)
 }
 
-test "ordinary angles are within the bound" (seed: Int) {
+test "the sine and cosine of an ordinary angle are within the bound" (seed: Int) {
   var rng = random.new(seed)
   check_angle(dense_sample(edit rng, rng.between(-10, 6)))
 }
 
-test "so are huge and tiny ones" (seed: Int) {
+test "the sine and cosine of a huge or tiny angle are within the bound" (seed: Int) {
   var rng = random.new(seed)
   check_angle(dense_sample(edit rng, any_exponent(edit rng)))
 }
 
-test "so are those of each size where the series' later terms fade" {
+test "the sine and cosine are within the bound at each size where the series' later terms fade" {
   check_angle(QuadDouble.pi.mul(QuadDouble.from_float(each(1.0, -1.0).ldexp(each(-130..-45)))))
 }
 
-test "so are those next to a right angle, where the answer nearly vanishes" (seed: Int) {
+test "the sine and cosine are within the bound where one of them nearly vanishes" (seed: Int) {
   var rng = random.new(seed)
   check_angle(
     nearest(nearest_right_angle(Exact.of_float(awkward_float(edit rng, rng.between(0, 60)))))

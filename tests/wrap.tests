@@ -35,7 +35,7 @@ test "an angle of any size is wrapped within the bound" (seed: Int) {
 }
 
 // Next to a whole turn the answer nearly vanishes, and next to a half turn its sign is in doubt.
-test "so is one next to a multiple of pi" (seed: Int) {
+test "an angle next to a multiple of pi is wrapped within the bound" (seed: Int) {
   var rng = random.new(seed)
   for most_bits in [4, 60, 220] {
     angle = Exact.of_float(awkward_float(edit rng, rng.between(1, most_bits)))
@@ -45,12 +45,12 @@ test "so is one next to a multiple of pi" (seed: Int) {
   }
 }
 
-test "so are the numbers on each side of pi, at each precision" {
+test "the numbers on each side of pi are wrapped within the bound, at each precision" {
   gap = Exact.whole(each(-2..3)).scaled(each(-51, -105, -215))
   check_wrap(nearest(pi.add(gap).mul(Exact.whole(each(-3, -1, 1, 3)))))
 }
 
-test "so are the largest angle, and a double that's within 2^-58 of a whole turn" {
+test "the largest angle, and a double within 2^-58 of a whole turn, are wrapped within the bound" {
   check_wrap(QuadDouble.from_float(each(F64.max_value(), 6381956970095103.0.ldexp(799))))
 }
 

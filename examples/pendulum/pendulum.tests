@@ -98,6 +98,6 @@ test "the path is the plain version's, to the last bit" {
   expect follows_plain_path<QuadDouble>(degrees, 0.125)
 }
 
-test "so is that from any release" (top: i8, middle: i8, bottom: i8) {
+test "any release follows the plain version's path" (top: i8, middle: i8, bottom: i8) {
   expect follows_plain_path<F64>(map_rods([top, middle, bottom], angle => 2.5 * F64(angle)), 0.25)
 }

@@ -1,4 +1,4 @@
-// The pendulum as it was before it was tuned. The example has to follow the very same path.
+// The pendulum in its plainest form, with no batches. The example has to follow the very same path.
 
 import multidouble { Real }
 
@@ -44,7 +44,8 @@ pub fn Pendulum.advance(edit self, seconds: F64) {
 // Each list is a power series in time, starting from now.
 type Series<T: Real> { angles: [List<T>; 3], rates: [List<T>; 3] }
 
-// Each pass uses the terms so far in the equations above, which give the next term of the motion.
+// Each pass uses the terms so far in the equations in pendulum.stet, which give the next term of
+// the motion.
 fn Pendulum.expand(self) -> Series<T> {
   var angles = map_rods(@angles, angle => [angle].list())
   var rates = map_rods(@rates, rate => [rate].list())

@@ -1,4 +1,4 @@
-// Parsing as it was before it was tuned. The package has to give the same words.
+// Parsing in its plainest form. The package has to give the same words.
 
 import big { Integer }
 import ../../src/big_words

@@ -1,4 +1,4 @@
-// Printing as it was before it was tuned. The package has to give the same text.
+// Printing in its plainest form. The package has to give the same text.
 
 import big { Integer }
 import ../../src/big_words

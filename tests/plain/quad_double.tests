@@ -1,4 +1,4 @@
-// Quad-double arithmetic as it was before it was tuned. The package has to give the same words.
+// Quad-double arithmetic in its plainest form. The package has to give the same words.
 
 import ../../src/error_free {
   lift_factor, quotient_and_remainder, root_and_remainder, least_unlifted, two_product, two_sum,

@@ -1,4 +1,4 @@
-// Sine and cosine as they were before they were tuned. The package has to give the same words.
+// Sine and cosine in their plainest form. The package has to give the same words.
 
 import math
 import multidouble { DoubleDouble, QuadDouble, Real }

@@ -1,6 +1,21 @@
-// This file is only here for its proofs, whose reasons are in proofs/. `is_ieee()` says that the
-// processor rounds as IEEE 754 requires, and `value` is a double's exact value. The claims
-// about NaN and about batches are in src/, on the operations themselves.
+// The rules that are proved of the package, under these headings:
+//
+//   1. The basic sum and product
+//   2. Words
+//   3. Error bounds
+//   4. Angles
+//   5. Comparing
+//   6. Choices: smaller, larger, limit and sign
+//   7. Batches
+//   8. Panics
+//   9. Allocation
+//
+// Their reasons are in proofs/. The rules about when an operation gives NaN, and about the power
+// one half, are claims on the operations themselves, in src/double_double.stet and
+// src/quad_double.stet.
+//
+// "Short" means double-double, and "long" quad-double. `is_ieee()` says that the processor rounds
+// as IEEE 754 requires, `value` is a double's exact value, and `total` is that of a number's words.
 
 import ./multidouble { Batch, Batched, DoubleDouble, QuadDouble, Real, two_product, two_sum }
 import ./src/double_words
@@ -18,19 +33,7 @@ import ./proofs/products { is_within_or_underflows, total_units }
 import ./proofs/short_product { short_product_is_close }
 import ./proofs/short_words { short_difference_is_close, short_sum_is_close }
 
-// Each operation claims that it never allocates, apart from these, which are shared by the
-// precisions or built into the language.
-pub fn shared_operations(short: DoubleDouble, long: QuadDouble) -> Bool {
-  claim never allocates
-
-  short.sin() < short.cos() or long.sin() < long.cos() or short.to_float() == long.to_float()
-}
-
-pub fn a_doubles_own_operations(x: F64, y: F64) -> F64 {
-  claim never allocates
-
-  Real.atan2(Real.pow(Real.exp(x), y), Real.ln(x))
-}
+// ---- 1. The basic sum and product ----
 
 // Unless it overflows, a sum and its error add up to exactly the true sum.
 pub proof fn two_sum_loses_nothing(a: F64, b: F64) {
@@ -56,6 +59,8 @@ pub proof fn two_product_loses_nothing(a: F64, b: F64) {
   product_is_exact(a, b)
 }
 
+// ---- 2. Words ----
+
 // Unless a number is NaN, each of its words is the double that's nearest to what the earlier ones
 // leave. So they descend in size, and don't overlap.
 pub proof fn short_words_never_overlap(x: DoubleDouble) {
@@ -74,65 +79,7 @@ pub proof fn long_words_never_overlap(x: QuadDouble) {
   normal_words_descend(x.words)
 }
 
-pub type Operation = add | sub | mul | div | sqrt | neg | abs
-
-inline fn apply<T: Real>(operation: Operation, a: T, b: T) -> T {
-  match operation {
-    :add => a.add(b)
-    :sub => a.sub(b)
-    :mul => a.mul(b)
-    :div => a.div(b)
-    :sqrt => a.sqrt()
-    :neg => a.neg()
-    :abs => a.abs()
-  }
-}
-
-// No arithmetic panics, whatever its operands. In particular, every result passes the check that a
-// number is made with.
-pub fn short_arithmetic(operation: Operation, a: DoubleDouble, b: DoubleDouble) -> DoubleDouble {
-  proved require is_ieee()
-  claim never panics
-
-  proof short_sum_is_close(a.words, b.words)
-  proof short_difference_is_close(a.words, b.words)
-  proof either_sign_is_normal(a.words, 1.0)
-  apply(operation, a, b)
-}
-
-pub fn long_arithmetic(operation: Operation, a: QuadDouble, b: QuadDouble) -> QuadDouble {
-  proved require is_ieee()
-  claim never panics
-
-  apply(operation, a, b)
-}
-
-pub type Source = float(F64) | whole(Int) | words([F64; 4]) | other_size(DoubleDouble, QuadDouble)
-
-// Nor does making a number from anything but text.
-pub fn short_conversions(source: Source) -> DoubleDouble {
-  proved require is_ieee()
-  claim never panics
-
-  match source {
-    :float(x) => DoubleDouble.from_float(x)
-    :whole(n) => DoubleDouble.from_int(n)
-    :words(words) => DoubleDouble.from_words([words[0], words[1]])
-    :other_size(_, long) => long.to_double_double()
-  }
-}
-
-pub fn long_conversions(source: Source) -> QuadDouble {
-  proved require is_ieee()
-  claim never panics
-
-  match source {
-    :float(x) => QuadDouble.from_float(x)
-    :whole(n) => QuadDouble.from_int(n)
-    :words(words) => QuadDouble.from_words(words)
-    :other_size(short, _) => QuadDouble.from_double_double(short)
-  }
-}
+// ---- 3. Error bounds ----
 
 // A sum or a difference that isn't NaN is within its bound, however much cancels.
 pub proof fn short_sums_are_within_bound(a: DoubleDouble, b: DoubleDouble) {
@@ -160,7 +107,7 @@ pub proof fn long_sums_are_within_bound(a: QuadDouble, b: QuadDouble) {
   unfold adds_up(a.add(b).words, a.words, b.words)
 }
 
-// So is a product, where underflow may add 2^-1070 to the error.
+// A product that isn't NaN is within its bound, where underflow may add 2^-1070 to the error.
 pub proof fn short_product_is_within_bound(a: DoubleDouble, b: DoubleDouble) {
   require is_ieee()
 
@@ -183,6 +130,8 @@ pub proof fn long_product_is_within_bound(a: QuadDouble, b: QuadDouble) {
     long_product_is_close(a.words, b.words, total(a.mul(b).words, 0))
   }
 }
+
+// ---- 4. Angles ----
 
 // The angles from -pi to pi, as a precision holds pi.
 spec fn is_within_pi<T: Real>(angle: T) -> Bool { T.pi.neg() <= angle and angle <= T.pi }
@@ -212,44 +161,7 @@ pub proof fn a_wrapped_double_stays_within_pi(x: F64) {
   claim x.wrap_angle().is_nan() or identical(x.wrap_angle().wrap_angle(), x.wrap_angle())
 }
 
-// Has the claims of `choose` proved for each kind of number.
-pub fn choices(doubles: [F64; 3], short: [DoubleDouble; 3], long: [QuadDouble; 3]) {
-  _ = choose(doubles[0], doubles[1], doubles[2])
-  _ = choose(short[0], short[1], short[2])
-  _ = choose(long[0], long[1], long[2])
-}
-
-// The smaller, the larger and the limited number are each one of those that were given.
-fn choose<T: Real>(x: T, a: T, b: T) -> (T, T, T, T) {
-  claim never allocates
-  claim identical(result.0, a) or identical(result.0, b)
-  claim identical(result.1, a) or identical(result.1, b)
-  claim identical(result.2, x) or identical(result.2, a) or identical(result.2, b)
-
-  (a.smaller(b), a.larger(b), x.limit(a, b), x.sign())
-}
-
-// They and the sign give NaN just when they're given one, so an overflow can't be lost in them.
-pub proof fn a_doubles_choices_keep_nan(x: F64, a: F64, b: F64) {
-  claim a.smaller(b).is_nan() == (a.is_nan() or b.is_nan())
-  claim a.larger(b).is_nan() == (a.is_nan() or b.is_nan())
-  claim x.limit(a, b).is_nan() == (x.is_nan() or a.is_nan() or b.is_nan())
-  claim Real.sign(x).is_nan() == x.is_nan()
-}
-
-pub proof fn short_choices_keep_nan(x: DoubleDouble, a: DoubleDouble, b: DoubleDouble) {
-  claim a.smaller(b).is_nan() == (a.is_nan() or b.is_nan())
-  claim a.larger(b).is_nan() == (a.is_nan() or b.is_nan())
-  claim x.limit(a, b).is_nan() == (x.is_nan() or a.is_nan() or b.is_nan())
-  claim x.sign().is_nan() == x.is_nan()
-}
-
-pub proof fn long_choices_keep_nan(x: QuadDouble, a: QuadDouble, b: QuadDouble) {
-  claim a.smaller(b).is_nan() == (a.is_nan() or b.is_nan())
-  claim a.larger(b).is_nan() == (a.is_nan() or b.is_nan())
-  claim x.limit(a, b).is_nan() == (x.is_nan() or a.is_nan() or b.is_nan())
-  claim x.sign().is_nan() == x.is_nan()
-}
+// ---- 5. Comparing ----
 
 // Every word counts when two numbers are compared.
 pub proof fn short_order_is_exact(a: DoubleDouble, b: DoubleDouble) {
@@ -276,11 +188,48 @@ pub proof fn long_order_is_exact(a: QuadDouble, b: QuadDouble) {
   four_words_compare(b.words, a.words)  // This is for `>`.
 }
 
+// ---- 6. Choices: smaller, larger, limit and sign ----
+
+// The smaller, the larger and the limited number are each one of those that were given.
+pub proof fn each_choice_is_a_given_number<T: Real>(x: T, a: T, b: T) {
+  claim identical(a.smaller(b), a) or identical(a.smaller(b), b)
+  claim identical(a.larger(b), a) or identical(a.larger(b), b)
+  claim identical(x.limit(a, b), x) or identical(x.limit(a, b), a) or identical(x.limit(a, b), b)
+}
+
+spec fn is_nan<T: Real>(x: T) -> Bool { x.to_float().is_nan() }
+
+// They and the sign give NaN just when they're given one, so an overflow can't be lost in them.
+pub proof fn choices_keep_nan<T: Real>(x: T, a: T, b: T) {
+  claim is_nan(a.smaller(b)) == (is_nan(a) or is_nan(b))
+  claim is_nan(a.larger(b)) == (is_nan(a) or is_nan(b))
+  claim is_nan(x.limit(a, b)) == (is_nan(x) or is_nan(a) or is_nan(b))
+  claim is_nan(x.sign()) == is_nan(x)
+}
+
+// A generic rule is only proved for the types that it's used with, so this uses those two with
+// each. It also ties `is_nan` above to the test that a user would make.
+pub proof fn choices_hold_at_each_precision(
+  doubles: [F64; 3],
+  short: [DoubleDouble; 3],
+  long: [QuadDouble; 3],
+) {
+  claim is_nan(doubles[0]) == doubles[0].is_nan()
+  claim is_nan(short[0]) == short[0].is_nan() and is_nan(long[0]) == long[0].is_nan()
+
+  each_choice_is_a_given_number(doubles[0], doubles[1], doubles[2])
+  each_choice_is_a_given_number(short[0], short[1], short[2])
+  each_choice_is_a_given_number(long[0], long[1], long[2])
+  choices_keep_nan(doubles[0], doubles[1], doubles[2])
+  choices_keep_nan(short[0], short[1], short[2])
+  choices_keep_nan(long[0], long[1], long[2])
+}
+
 spec fn sign_of(n: Int) -> F64 {
   if n > 0 { 1.0 } else if n < 0 { -1.0 } else { 0.0 }
 }
 
-// So the four go by the numbers' exact values.
+// The smaller, the larger, the limited number and the sign go by the numbers' exact values.
 pub proof fn short_choices_are_exact(x: DoubleDouble, a: DoubleDouble, b: DoubleDouble) {
   require is_ieee(), not x.is_nan(), not a.is_nan(), not b.is_nan()
 
@@ -325,13 +274,121 @@ pub proof fn long_choices_are_exact(x: QuadDouble, a: QuadDouble, b: QuadDouble)
   prove identical(QuadDouble.from_float(1.0).words, [1.0, 0.0, 0.0, 0.0])
 }
 
-// Has Batch's claims proved for each kind of number.
-pub fn batches(doubles: Batch<F64>, short: Batch<DoubleDouble>, long: Batch<QuadDouble>) {
-  use_batch(doubles)
-  use_batch(short)
-  use_batch(long)
+// ---- 7. Batches ----
+
+// Each lane gets the answer that it would alone, and nothing allocates. Batch's operations claim
+// that in src/batch.stet, and using each of them here has it proved for each kind of number.
+pub fn batch_lanes_get_their_own_answers(
+  doubles: Batch<F64>,
+  short: Batch<DoubleDouble>,
+  long: Batch<QuadDouble>,
+) {
+  use_each_operation(doubles)
+  use_each_operation(short)
+  use_each_operation(long)
 }
 
-fn use_batch<T: Batched>(a: Batch<T>) {
+fn use_each_operation<T: Batched>(a: Batch<T>) {
   _ = a.add(a).sub(a).mul(a).div(a).add_convolution([a], [Batch.filled(a.get(0))])
+}
+
+// ---- 8. Panics ----
+
+pub type Operation = add | sub | mul | div | sqrt | neg | abs
+
+inline fn apply<T: Real>(operation: Operation, a: T, b: T) -> T {
+  match operation {
+    :add => a.add(b)
+    :sub => a.sub(b)
+    :mul => a.mul(b)
+    :div => a.div(b)
+    :sqrt => a.sqrt()
+    :neg => a.neg()
+    :abs => a.abs()
+  }
+}
+
+// No arithmetic panics, whatever its operands. In particular, every result passes the check that a
+// number is made with.
+pub fn short_arithmetic_never_panics(
+  operation: Operation,
+  a: DoubleDouble,
+  b: DoubleDouble,
+) -> DoubleDouble {
+  proved require is_ieee()
+  claim never panics
+
+  proof short_sum_is_close(a.words, b.words)
+  proof short_difference_is_close(a.words, b.words)
+  proof either_sign_is_normal(a.words, 1.0)
+  apply(operation, a, b)
+}
+
+pub fn long_arithmetic_never_panics(
+  operation: Operation,
+  a: QuadDouble,
+  b: QuadDouble,
+) -> QuadDouble {
+  proved require is_ieee()
+  claim never panics
+
+  apply(operation, a, b)
+}
+
+pub type Source = float(F64) | whole(Int) | words([F64; 4]) | other_size(DoubleDouble, QuadDouble)
+
+// Making a number from anything but text never panics.
+pub fn short_conversions_never_panic(source: Source) -> DoubleDouble {
+  proved require is_ieee()
+  claim never panics
+
+  match source {
+    :float(x) => DoubleDouble.from_float(x)
+    :whole(n) => DoubleDouble.from_int(n)
+    :words(words) => DoubleDouble.from_words([words[0], words[1]])
+    :other_size(_, long) => long.to_double_double()
+  }
+}
+
+pub fn long_conversions_never_panic(source: Source) -> QuadDouble {
+  proved require is_ieee()
+  claim never panics
+
+  match source {
+    :float(x) => QuadDouble.from_float(x)
+    :whole(n) => QuadDouble.from_int(n)
+    :words(words) => QuadDouble.from_words(words)
+    :other_size(short, _) => QuadDouble.from_double_double(short)
+  }
+}
+
+// ---- 9. Allocation ----
+
+// Each operation claims in src/ that it never allocates, apart from these, which are shared by the
+// precisions or built into the language.
+pub fn sin_cos_and_comparing_never_allocate(short: DoubleDouble, long: QuadDouble) -> Bool {
+  claim never allocates
+
+  short.sin() < short.cos() or long.sin() < long.cos() or short.to_float() == long.to_float()
+}
+
+pub fn a_doubles_powers_and_angles_never_allocate(x: F64, y: F64) -> F64 {
+  claim never allocates
+
+  Real.atan2(Real.pow(Real.exp(x), y), Real.ln(x))
+}
+
+pub fn choices_never_allocate(
+  doubles: [F64; 3],
+  short: [DoubleDouble; 3],
+  long: [QuadDouble; 3],
+) -> ([F64; 4], [DoubleDouble; 4], [QuadDouble; 4]) {
+  claim never allocates
+
+  (each_choice(doubles), each_choice(short), each_choice(long))
+}
+
+fn each_choice<T: Real>(numbers: [T; 3]) -> [T; 4] {
+  [x, a, b] = numbers
+  [a.smaller(b), a.larger(b), x.limit(a, b), x.sign()]
 }

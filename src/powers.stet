@@ -130,7 +130,7 @@ fn by_doubling<T: Wide>(x: T, exponent: F64) -> F64? {
 
 // The answer's size is e^(y ln |x|). One that's in range magnifies the error of that logarithm and
 // product up to 710 times.
-fn by_logarithm<T: Wide>(x: T, y: T, is_negative: Bool) -> T {
+inline fn by_logarithm<T: Wide>(x: T, y: T, is_negative: Bool) -> T {
   logarithm = ln(x.abs())
 
   // A product that overflows has lost its sign, so the doubles say whether the answer vanishes.

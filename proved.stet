@@ -217,6 +217,7 @@ pub proof fn choices_hold_at_each_precision(
   claim is_nan(doubles[0]) == doubles[0].is_nan()
   claim is_nan(short[0]) == short[0].is_nan() and is_nan(long[0]) == long[0].is_nan()
 
+  // Keep all six, though `stet prove --prune` would drop four and leave the wider sizes unproved.
   each_choice_is_a_given_number(doubles[0], doubles[1], doubles[2])
   each_choice_is_a_given_number(short[0], short[1], short[2])
   each_choice_is_a_given_number(long[0], long[1], long[2])

@@ -195,7 +195,6 @@ proof fn lower_parts_break_ties(sum: F64, error: F64, next: F64, lower: Int) {
   whole_leasts(e)
   half_gap(s, e)
   half = gap(s, e) / 2
-  divides_itself(half)
   finer(step, half, half)
   apart(step, size(e), half)
   rounds_within_gap(s, e + lower)

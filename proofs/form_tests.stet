@@ -97,7 +97,6 @@ pub proof fn halfway_test_is_right(word: F64, error: F64) {
     subtracts(other, word)
     power_is_double(gap(w, e))
     stays(toward(e, gap(w, e)))
-    divides_itself(last_place(0))
     stays(0)
     if (other - word).is_finite() { compares(other - word, 2.0 * error) }
   }

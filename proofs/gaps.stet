@@ -79,7 +79,6 @@ pub proof fn half_gap(double: Int, x: Int) {
   claim size(x) <= half
 
   rounds_within_gap(double, x)
-  divides_itself(least())
   power_is_double(half)
 }
 

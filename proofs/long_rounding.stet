@@ -159,7 +159,6 @@ proof fn later_words(words: Words) {
 
   four_words(words)
   four_words(later)
-  has_a_value(0.0)
 }
 
 pub spec fn is_padded(words: [F64; 7]) -> Bool {
@@ -252,7 +251,6 @@ pub proof fn lifting_keeps_sign(words: Words, lifted: Words) {
     lifts(words[3])
     terms = times(words, lift_factor)
     prove value(terms[0]) + value(terms[1]) + value(terms[2]) + value(terms[3]) < 0
-    four_words(lifted)
     rounds_closely(total(lifted, 0))
     signs(lifted[0])
   }

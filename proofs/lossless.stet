@@ -51,7 +51,6 @@ pub proof fn dekker(a: Int, b: Int) {
   if last_place(a + b) > step and last_place(a) > step {
     finer(2 * step, last_place(a + b), sum)
     finer(2 * step, last_place(a), a)
-    divides_sum(2 * step, sum, a)
 
     // `sum - a` is at most twice b, on a grid that's twice as coarse.
     fits(2 * step, sum - a)
@@ -89,14 +88,12 @@ proof fn knuth(a: Int, b: Int) {
       negative_is_double(a)
       negative_is_double(error)
       sizes_keep_order(a + b, a)
-      on_grid_of(-a, sum)
 
       // from_b is `sum - a` rounded, and those terms are in order.
       dekker(sum, -a)
       negative_is_double(from_b - sum)
       negative_is_double(sum - a - from_b)
       nearest(a + b, b)
-      on_grid_of(-error, b)
 
       // It's also `b - error` rounded, and so are those.
       dekker(b, -error)

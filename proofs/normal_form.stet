@@ -54,7 +54,6 @@ pub proof fn next_is_small(word: Int, rest: Int) {
   if rest != 0 {
     half_gap(word, rest)
     sizes_keep_order(rest, gap(word, rest) / 2)
-    apart(least(), rest, 0)
   }
 }
 
@@ -115,6 +114,8 @@ pub proof fn negated_words(words: [F64; 4]) {
   signs(words[1])
   signs(words[2])
   signs(words[3])
+
+  // Rounding treats each tail and its negative alike.
   rounds_evenly(total(words, 0))
   rounds_evenly(total(words, 1))
   rounds_evenly(total(words, 3))

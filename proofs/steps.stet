@@ -25,7 +25,6 @@ pub proof fn rounded_sum(x: F64, y: F64) {
   has_a_value(x)
   has_a_value(y)
   adds(x, y)
-  divides_sum(least(), a, b)
   rounds_closely(a + b)
   nearest(a + b, a)
   nearest(a + b, b)
@@ -135,7 +134,6 @@ pub proof fn on_grid(x: F64, y: F64, next: F64) {
   claim sized(error) < sized(next) or are_ordered(error, next)
 
   sum_is_exact(x, y)
-  if are_ordered(x, next) and are_ordered(y, next) { pair_is_ordered(x, y, (sum, error), next) }
   smaller_or_ordered(x, next)
 }
 
@@ -199,5 +197,4 @@ proof fn small_difference(x: F64, y: F64) {
 
   adds(x, y)
   subtracts(x, y)
-  rounds_slightly(value(x) - value(y))
 }
